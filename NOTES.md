@@ -1,0 +1,14 @@
+# Notes
+
+## Open questions
+- **What is a "single" split?** Taken to be one group cut in two, the opposite of a merge. A group that mixes three trusted groups needs two splits, and one side of the first is still mixed.
+- **What does "help most" measure?** Taken to be the drop in the number of pairs that the proposal gets wrong. A wrong match and a missed one weigh the same. Another score may fall.
+- **Where do unjudged items go in a split?** Nothing says where they belong, so they stay, with the side that has at least half of the judged items.
+
+## Rules that must always hold
+1. Renaming groups changes no score.
+2. Every pair of judged items is counted once, as the kind that it is, so the four kinds add up to all the pairs judged.
+3. Unassigned items never count as one shared group.
+4. An item that the trusted set doesn't cover changes no score.
+5. Applying a suggested repair changes the pair counts by exactly the amounts promised.
+6. Every suggested repair helps, and no merge, or group's best split, that was left off the list helps more than one that's on it.
