@@ -38,3 +38,38 @@ pub fn leaders<Label: Key + Copy>(labels: [Label?]) -> List<Int> {
 
   found
 }
+
+// What the trusted set says of one item.
+pub type Verdict<Label> =
+  | group(Label)  // It belongs with the other items that have this label.
+  | alone         // It was judged, and belongs with no other item.
+  | unjudged      // The trusted set doesn't cover it, so it's left out of every score.
+
+pub fn Verdict.label<Label: Copy>(self) -> Label? {
+  if self is :group(label) { label } else { none }
+}
+
+pub spec fn is_judged<Label>(trusted: [Verdict<Label>], item: Int) -> Bool {
+  0 <= item < trusted.size and trusted[item] is not :unjudged
+}
+
+// Whether the trusted set puts two items in one group.
+pub spec fn belong_together<Label: Equal>(trusted: [Verdict<Label>], a: Int, b: Int) -> Bool {
+  is_judged(trusted, a)
+    and is_judged(trusted, b)
+    and (a == b or (trusted[a] is :group(_) and trusted[a] == trusted[b]))
+}
+
+// Returns each item's leader in the trusted set, or none for an item that wasn't judged.
+pub fn trusted_leaders<Label: Key + Copy>(trusted: [Verdict<Label>]) -> List<Int?> {
+  claim result.size == trusted.size
+  claim every item, leader in result { (leader is not none) == is_judged(trusted, item) }
+  claim every a in 0..trusted.size {
+    every b in 0..trusted.size {
+      (result[a] is not none and result[a] == result[b]) == belong_together(trusted, a, b)
+    }
+  }
+
+  all = leaders(trusted.map(verdict => verdict.label()))
+  List.filled_by(all.size, item => if trusted[item] is :unjudged { none } else { some(all[item]) })
+}

@@ -1,0 +1,112 @@
+// The sparse table of overlaps between the proposed groups and the trusted ones.
+import ./pairs { PairCounts, pairs_where }
+
+// A proposed group and a trusted one, each known by its first item.
+pub data Cell { proposed: Int, trusted: Int }
+
+// Every size counts only judged items, and none is 0.
+pub type Table {
+  pub readonly judged: Int = 0,
+  pub readonly proposed_sizes: Map<Int, Int> = Map(),
+  pub readonly trusted_sizes: Map<Int, Int> = Map(),
+  pub readonly overlaps: Map<Cell, Int> = Map(),
+  pub readonly pairs: PairCounts = PairCounts {},
+}
+
+// Takes each item's cell, which is none if the item wasn't judged.
+pub fn Table.of(cells: [Cell?]) -> Table {
+  claim result.judged == cells.count(cell => cell is not none)
+  claim result.has_pairs_of(cells, cells.size)
+  claim result.has_every_pair()
+
+  var table = Table {}
+  for item, cell in cells {
+    invariant table.judged == cells[..item].count(each => each is not none)
+    invariant table.has_sizes_of(cells, item)
+    invariant table.has_pairs_of(cells, item)
+    invariant table.has_every_pair()
+
+    proof sort_earlier_items(cells, item, item)
+    if cell is some(judged) { table.add(judged) }
+  }
+
+  table
+}
+
+// A new item makes one pair with each earlier one, whose cell decides the kind.
+fn Table.add(edit self, cell: Cell) {
+  in_both = count_one(edit @overlaps, cell)
+  in_proposed = count_one(edit @proposed_sizes, cell.proposed)
+  in_trusted = count_one(edit @trusted_sizes, cell.trusted)
+
+  @pairs.correct += in_both
+  @pairs.wrong += in_proposed - in_both
+  @pairs.missed += in_trusted - in_both
+  @pairs.apart += @judged - in_proposed - in_trusted + in_both
+  @judged += 1
+}
+
+// Adds 1 to a key's count, and returns what it was before.
+fn count_one<K: Key + Plain>(edit counts: Map<K, Int>, key: K) -> Int {
+  edit count = counts.get_or_insert(key, 0)
+  count += 1
+  count - 1
+}
+
+// Whether two items are both judged, and are together in just the groupings that are named.
+pub spec fn is_kind(cells: [Cell?], a: Int, b: Int, in_proposed: Bool, in_trusted: Bool) -> Bool {
+  cell_at(cells, a) is some(x)
+    and cell_at(cells, b) is some(y)
+    and (x.proposed == y.proposed) == in_proposed
+    and (x.trusted == y.trusted) == in_trusted
+}
+
+spec fn cell_at(cells: [Cell?], item: Int) -> Cell? {
+  if 0 <= item < cells.size { cells[item] } else { none }
+}
+
+pub spec fn Table.has_pairs_of(self, cells: [Cell?], size: Int) -> Bool {
+  @pairs.correct == pairs_where(size, (a, b) => is_kind(cells, a, b, true, true))
+    and @pairs.wrong == pairs_where(size, (a, b) => is_kind(cells, a, b, true, false))
+    and @pairs.missed == pairs_where(size, (a, b) => is_kind(cells, a, b, false, true))
+    and @pairs.apart == pairs_where(size, (a, b) => is_kind(cells, a, b, false, false))
+}
+
+pub spec fn Table.has_every_pair(self) -> Bool {
+  2 * (@pairs.correct + @pairs.wrong + @pairs.missed + @pairs.apart) == @judged * (@judged - 1)
+}
+
+spec fn Table.has_sizes_of(self, cells: [Cell?], size: Int) -> Bool {
+  items = range_list(0, size)
+  @judged == items.count(a => cell_at(cells, a) is not none)
+    and (every group: Int {
+      (@proposed_sizes.get(group) else 0) == items.count(a => cell_at(cells, a)?.proposed == group)
+    })
+    and (every group: Int {
+      (@trusted_sizes.get(group) else 0) == items.count(a => cell_at(cells, a)?.trusted == group)
+    })
+    and (every cell: Cell {
+      (@overlaps.get(cell) else 0) == items.count(a => cell_at(cells, a) == cell)
+    })
+}
+
+// The sizes that `add` reads say how many of the first `size` items make each kind of pair with
+// `item`.
+proof fn sort_earlier_items(cells: [Cell?], size: Int, item: Int) {
+  spec items = range_list(0, size)
+  spec correct = items.count(a => is_kind(cells, a, item, true, true))
+  spec wrong = items.count(a => is_kind(cells, a, item, true, false))
+  spec missed = items.count(a => is_kind(cells, a, item, false, true))
+  spec apart = items.count(a => is_kind(cells, a, item, false, false))
+
+  claim if cell_at(cells, item) is some(cell) {
+    correct == items.count(a => cell_at(cells, a) == cell)
+      and correct + wrong == items.count(a => cell_at(cells, a)?.proposed == cell.proposed)
+      and correct + missed == items.count(a => cell_at(cells, a)?.trusted == cell.trusted)
+      and correct + wrong + missed + apart == items.count(a => cell_at(cells, a) is not none)
+  } else {
+    correct == 0 and wrong == 0 and missed == 0 and apart == 0
+  }
+
+  if size > 0 { sort_earlier_items(cells, size - 1, item) }
+}
