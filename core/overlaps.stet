@@ -1,5 +1,6 @@
 // The sparse table of overlaps between the proposed groups and the trusted ones.
-import ./pairs { PairCounts, pairs_where }
+import ./labels { Verdict, belong_together, is_judged, together }
+import ./pairs { PairCounts, is_judged_as, pairs_of_kind, pairs_same, pairs_where }
 
 // A proposed group and a trusted one, each known by its first item.
 pub data Cell { proposed: Int, trusted: Int }
@@ -17,14 +18,14 @@ pub type Table {
 pub fn Table.of(cells: [Cell?]) -> Table {
   claim result.judged == cells.count(cell => cell is not none)
   claim result.has_pairs_of(cells, cells.size)
-  claim result.has_every_pair()
+  claim result.pairs.add_up_to_pairs_among(result.judged)
 
   var table = Table {}
   for item, cell in cells {
     invariant table.judged == cells[..item].count(each => each is not none)
     invariant table.has_sizes_of(cells, item)
     invariant table.has_pairs_of(cells, item)
-    invariant table.has_every_pair()
+    invariant table.pairs.add_up_to_pairs_among(table.judged)
 
     proof sort_earlier_items(cells, item, item)
     if cell is some(judged) { table.add(judged) }
@@ -72,10 +73,6 @@ pub spec fn Table.has_pairs_of(self, cells: [Cell?], size: Int) -> Bool {
     and @pairs.apart == pairs_where(size, (a, b) => is_kind(cells, a, b, false, false))
 }
 
-pub spec fn Table.has_every_pair(self) -> Bool {
-  2 * (@pairs.correct + @pairs.wrong + @pairs.missed + @pairs.apart) == @judged * (@judged - 1)
-}
-
 spec fn Table.has_sizes_of(self, cells: [Cell?], size: Int) -> Bool {
   items = range_list(0, size)
   @judged == items.count(a => cell_at(cells, a) is not none)
@@ -109,4 +106,39 @@ proof fn sort_earlier_items(cells: [Cell?], size: Int, item: Int) {
   }
 
   if size > 0 { sort_earlier_items(cells, size - 1, item) }
+}
+
+// Cells that group the items as their labels do have the same pairs as those labels.
+pub proof fn cells_stand_for_labels<P: Equal, T: Equal>(
+  cells: [Cell?],
+  proposed: [P?],
+  trusted: [Verdict<T>],
+) {
+  require cells.size == proposed.size, cells.size == trusted.size
+  require every item, cell in cells { (cell is not none) == is_judged(trusted, item) }
+  require every b in 0..cells.size {
+    every a in 0..b {
+      if cells[a] is some(x) and cells[b] is some(y) {
+        (x.proposed == y.proposed) == together(proposed, a, b)
+          and (x.trusted == y.trusted) == belong_together(trusted, a, b)
+      }
+    }
+  }
+
+  claim cells.count(cell => cell is not none) == trusted.count(verdict => verdict is not :unjudged)
+  claim every kind: (Bool, Bool) {
+    pairs_where(cells.size, (a, b) => is_kind(cells, a, b, kind.0, kind.1))
+      == pairs_of_kind(proposed, trusted, kind.0, kind.1)
+  } by {
+    pairs_same(
+      cells.size,
+      (a, b) => is_kind(cells, a, b, kind.0, kind.1),
+      (a, b) => together(proposed, a, b) == kind.0 and is_judged_as(trusted, a, b, kind.1),
+    )
+  }
+
+  prove every n in 0..=cells.size {
+    cells[..n].count(cell => cell is not none)
+      == trusted[..n].count(verdict => verdict is not :unjudged)
+  }
 }

@@ -1,4 +1,5 @@
 // The four kinds of item pair.
+import ./labels { Verdict, belong_together, is_judged, together }
 
 // How many pairs of judged items there are of each kind.
 pub data PairCounts {
@@ -12,6 +13,38 @@ pub fn PairCounts.total(self) -> Int { @correct + @wrong + @missed + @apart }
 
 // The number of pairs that the proposal gets wrong, in either way.
 pub fn PairCounts.errors(self) -> Int { @wrong + @missed }
+
+pub spec fn PairCounts.add_up_to_pairs_among(self, items: Int) -> Bool {
+  2 * (@correct + @wrong + @missed + @apart) == items * (items - 1)
+}
+
+// What the counts mean: they're what you'd get by looking at the labels of every pair of items.
+pub spec fn are_pair_counts<P: Equal, T: Equal>(
+  counts: PairCounts,
+  proposed: [P?],
+  trusted: [Verdict<T>],
+) -> Bool {
+  counts.correct == pairs_of_kind(proposed, trusted, true, true)
+    and counts.wrong == pairs_of_kind(proposed, trusted, true, false)
+    and counts.missed == pairs_of_kind(proposed, trusted, false, true)
+    and counts.apart == pairs_of_kind(proposed, trusted, false, false)
+}
+
+pub spec fn pairs_of_kind<P: Equal, T: Equal>(
+  proposed: [P?],
+  trusted: [Verdict<T>],
+  in_proposed: Bool,
+  in_trusted: Bool,
+) -> Int {
+  pairs_where(
+    proposed.size,
+    (a, b) => together(proposed, a, b) == in_proposed and is_judged_as(trusted, a, b, in_trusted),
+  )
+}
+
+pub spec fn is_judged_as<T: Equal>(trusted: [Verdict<T>], a: Int, b: Int, is_match: Bool) -> Bool {
+  is_judged(trusted, a) and is_judged(trusted, b) and belong_together(trusted, a, b) == is_match
+}
 
 // Looks at every pair a < b of the first `size` items, and counts those that pass the test.
 pub spec fn pairs_where(size: Int, test: fn(Int, Int) -> Bool) -> Int {

@@ -1,0 +1,69 @@
+// A slow, plain version that's written from the spec's words, and calls nothing of the package's.
+import regroup { PairCounts, Verdict }
+
+// There are few labels, so that generated groups overlap.
+pub type Label = Int where 0 <= it <= 3
+pub data Item { proposed: Label?, trusted: Verdict<Label> }
+
+pub data Labels { proposed: List<Int?>, trusted: List<Verdict<Int>> }
+
+pub fn Labels.of(items: [Item]) -> Labels {
+  var labels = Labels { proposed: [], trusted: [] }
+  for item in items {
+    labels.proposed.push(item.proposed.map(label => Int(label)))
+    labels.trusted.push(match item.trusted {
+      :group(label) => :group(label)
+      :alone => :alone
+      :unjudged => :unjudged
+    })
+  }
+
+  labels
+}
+
+// Each character is an item's label. "-" is unassigned or alone, and "?" is unjudged.
+pub fn Labels.spelled(proposed: Str, trusted: Str) -> Labels {
+  var labels = Labels { proposed: [], trusted: [] }
+  for c in proposed.bytes {
+    labels.proposed.push(if c == '-' { none } else { Int(c) })
+  }
+
+  for c in trusted.bytes {
+    labels.trusted.push(match c {
+      '-' => :alone
+      '?' => :unjudged
+      else => :group(Int(c))
+    })
+  }
+
+  labels
+}
+
+pub fn Labels.judged(self) -> List<Int> {
+  List.filled_by(@trusted.size, item => Int(item)).filter(item => @trusted[item] is not :unjudged)
+}
+
+pub fn Labels.proposes(self, a: Int, b: Int) -> Bool {
+  a == b or (@proposed[a] is some(x) and @proposed[b] is some(y) and x == y)
+}
+
+pub fn Labels.trusts(self, a: Int, b: Int) -> Bool {
+  a == b or (@trusted[a] is :group(x) and @trusted[b] is :group(y) and x == y)
+}
+
+pub fn Labels.pairs(self) -> PairCounts {
+  var counts = PairCounts {}
+  judged = @judged()
+  for at, a in judged {
+    for b in judged[..at] {
+      match (@proposes(a, b), @trusts(a, b)) {
+        (true, true) => counts.correct += 1
+        (true, false) => counts.wrong += 1
+        (false, true) => counts.missed += 1
+        (false, false) => counts.apart += 1
+      }
+    }
+  }
+
+  counts
+}
