@@ -1,5 +1,6 @@
-// The four kinds of item pair.
+// The four kinds of item pair, and the scores that follow from them.
 import ./labels { Verdict, belong_together, is_judged, together }
+import ./ratios { ratio }
 
 // How many pairs of judged items there are of each kind.
 pub data PairCounts {
@@ -13,6 +14,31 @@ pub fn PairCounts.total(self) -> Int { @correct + @wrong + @missed + @apart }
 
 // The number of pairs that the proposal gets wrong, in either way.
 pub fn PairCounts.errors(self) -> Int { @wrong + @missed }
+
+// The share of the proposed matches that are right, or none if there are none.
+pub fn PairCounts.precision(self) -> F64? { ratio(F64(@correct), F64(@correct + @wrong)) }
+
+// The share of the trusted matches that were found, or none if there are none.
+pub fn PairCounts.recall(self) -> F64? { ratio(F64(@correct), F64(@correct + @missed)) }
+
+// The harmonic mean of precision and recall. It's none only if neither side has a match.
+pub fn PairCounts.f1(self) -> F64? {
+  ratio(2.0 * F64(@correct), 2.0 * F64(@correct) + F64(@errors()))
+}
+
+// The share of all pairs on which the two sides agree, or none if there are no pairs.
+pub fn PairCounts.rand_index(self) -> F64? { ratio(F64(@correct + @apart), F64(@total())) }
+
+// Agreement corrected for chance (Hubert and Arabie). It's 1 for equal groupings, and averages 0
+// if the items are shuffled among groups of the same sizes. It's none if every such shuffle would
+// agree: both sides have one group, or both leave every item alone.
+pub fn PairCounts.adjusted_rand_index(self) -> F64? {
+  // These products pass 64 bits at about 100,000 items, and floats would lose their difference.
+  (correct, wrong, missed, apart) = (i128(@correct), i128(@wrong), i128(@missed), i128(@apart))
+  above_chance = 2 * (correct * apart - wrong * missed)
+  most_possible = (correct + wrong) * (wrong + apart) + (correct + missed) * (missed + apart)
+  ratio(F64(above_chance), F64(most_possible))
+}
 
 pub spec fn PairCounts.add_up_to_pairs_among(self, items: Int) -> Bool {
   2 * (@correct + @wrong + @missed + @apart) == items * (items - 1)

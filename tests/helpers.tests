@@ -6,3 +6,22 @@ pub fn graded(labels: Labels) -> Comparison { compare(labels.proposed, labels.tr
 pub fn spelled(proposed: Str, trusted: Str) -> Comparison {
   graded(Labels.spelled(proposed, trusted))
 }
+
+// Whether two scores are both none, or differ only by rounding.
+pub fn is_close(actual: F64?, expected: F64?) -> Bool {
+  if actual is some(a) and expected is some(b) { (a - b).abs() < 1e-12 } else { actual == expected }
+}
+
+// The labels with their proposed side in each of its possible orders, which is what chance means.
+pub fn shuffles(labels: Labels) -> List<Labels> {
+  var all: List<Labels> = [labels]
+  for last in 1..labels.proposed.size {
+    all = all.flat_map(earlier => List.filled_by(last + 1, other => {
+      var shuffled = copy earlier
+      shuffled.proposed.swap(other, last)
+      shuffled
+    }))
+  }
+
+  all
+}

@@ -67,3 +67,9 @@ pub fn Labels.pairs(self) -> PairCounts {
 
   counts
 }
+
+pub fn mean(values: [F64]) -> F64? {
+  var total = 0.0
+  for value in values { total += value }
+  if values.is_empty() { none } else { total / F64(values.size) }
+}
