@@ -5,6 +5,7 @@
 
 pub module
 
+import ./core/items
 import ./core/labels { leaders, trusted_leaders }
 import ./core/overlaps { Cell, Table, cells_stand_for_labels }
 import ./core/pairs { are_pair_counts }
@@ -13,6 +14,7 @@ import ./core/pairs { are_pair_counts }
 pub type Verdict<Label> = labels.Verdict<Label>
 
 pub type PairCounts = pairs.PairCounts
+pub type ItemScore = items.ItemScore
 
 // The two lists have to describe the same items, or their positions wouldn't line up.
 pub data SizesDiffer { proposed: Int, trusted: Int }
@@ -53,6 +55,9 @@ pub fn compare<P: Key + Copy, T: Key + Copy>(proposed: [P?], trusted: [Verdict<T
 
 fn cell_of(proposed: Int, trusted: Int?) -> Cell? { Cell { proposed, trusted: try trusted } }
 
+// The number of items, judged or not.
+pub fn Comparison.size(self) -> Int { @proposed.size }
+
 // The number of items that the trusted set covers.
 pub fn Comparison.judged(self) -> Int { @table.judged }
 
@@ -68,3 +73,13 @@ pub fn Comparison.overlaps(self) -> List<Overlap> {
     Overlap { proposed_item: cell.proposed, trusted_item: cell.trusted, size }
   })
 }
+
+// One item's precision and recall, or none if it wasn't judged.
+pub fn Comparison.item_score(self, item: Int) -> ItemScore? {
+  require 0 <= item < @size()
+
+  items.score_in(@table, try cell_of(@proposed[item], @trusted[item]))
+}
+
+// The mean over the judged items, or none if there are none.
+pub fn Comparison.mean_item_score(self) -> ItemScore? { items.mean_score(@table) }

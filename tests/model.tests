@@ -73,3 +73,15 @@ pub fn mean(values: [F64]) -> F64? {
   for value in values { total += value }
   if values.is_empty() { none } else { total / F64(values.size) }
 }
+
+// How many judged items are with this one in the proposal, in the trusted set, and in both.
+pub data Company { proposed: F64, trusted: F64, both: F64 }
+
+pub fn Labels.company(self, item: Int) -> Company {
+  judged = @judged()
+  Company {
+    proposed: F64(judged.count(other => @proposes(item, other))),
+    trusted: F64(judged.count(other => @trusts(item, other))),
+    both: F64(judged.count(other => @proposes(item, other) and @trusts(item, other))),
+  }
+}
