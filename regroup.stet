@@ -5,6 +5,7 @@
 
 pub module
 
+import ./core/information { information_in }
 import ./core/items
 import ./core/labels { leaders, trusted_leaders }
 import ./core/overlaps { Cell, Table, cells_stand_for_labels }
@@ -15,6 +16,7 @@ pub type Verdict<Label> = labels.Verdict<Label>
 
 pub type PairCounts = pairs.PairCounts
 pub type ItemScore = items.ItemScore
+pub type Information = information.Information
 
 // The two lists have to describe the same items, or their positions wouldn't line up.
 pub data SizesDiffer { proposed: Int, trusted: Int }
@@ -83,3 +85,5 @@ pub fn Comparison.item_score(self, item: Int) -> ItemScore? {
 
 // The mean over the judged items, or none if there are none.
 pub fn Comparison.mean_item_score(self) -> ItemScore? { items.mean_score(@table) }
+
+pub fn Comparison.information(self) -> Information { information_in(@table) }

@@ -85,3 +85,9 @@ pub fn Labels.company(self, item: Int) -> Company {
     both: F64(judged.count(other => @proposes(item, other) and @trusts(item, other))),
   }
 }
+
+// The mean surprise at which group an item is in, where `size_of` picks the grouping.
+pub fn Labels.entropy(self, size_of: fn(Company) -> F64) -> F64 {
+  judged = @judged()
+  mean(judged.map(item => -(size_of(@company(item)) / F64(judged.size)).ln())) else 0.0
+}
