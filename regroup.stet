@@ -5,6 +5,7 @@
 
 pub module
 
+import ./core/chance
 import ./core/information { information_in }
 import ./core/items
 import ./core/labels { leaders, trusted_leaders }
@@ -87,3 +88,9 @@ pub fn Comparison.item_score(self, item: Int) -> ItemScore? {
 pub fn Comparison.mean_item_score(self) -> ItemScore? { items.mean_score(@table) }
 
 pub fn Comparison.information(self) -> Information { information_in(@table) }
+
+// Mutual information corrected for chance. It's 1, 0 on average or none in the same cases as
+// `PairCounts.adjusted_rand_index`.
+pub fn Comparison.adjusted_mutual_information(self) -> F64? {
+  chance.adjusted_mutual_information(@table)
+}

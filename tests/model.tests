@@ -91,3 +91,14 @@ pub fn Labels.entropy(self, size_of: fn(Company) -> F64) -> F64 {
   judged = @judged()
   mean(judged.map(item => -(size_of(@company(item)) / F64(judged.size)).ln())) else 0.0
 }
+
+// Items that are all assigned and judged, with labels that follow from their positions.
+pub fn Labels.numbered(size: Int, proposed: fn(Int) -> Int, trusted: fn(Int) -> Int) -> Labels {
+  var labels = Labels { proposed: [], trusted: [] }
+  for item in 0..size {
+    labels.proposed.push(proposed(item))
+    labels.trusted.push(:group(trusted(item)))
+  }
+
+  labels
+}
