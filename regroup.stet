@@ -9,7 +9,7 @@ import ./core/chance
 import ./core/information { information_in }
 import ./core/items
 import ./core/labels { leaders, trusted_leaders }
-import ./core/overlaps { Cell, Table, cells_stand_for_labels }
+import ./core/overlaps { Table, cell_of, cells_of, table_counts_labels }
 import ./core/pairs { are_pair_counts }
 
 // What the trusted set says of an item: `:group(label)`, `:alone` or `:unjudged`.
@@ -45,18 +45,24 @@ pub fn compare<P: Key + Copy, T: Key + Copy>(proposed: [P?], trusted: [Verdict<T
   // The four kinds add up to all the pairs judged.
   claim if succeeds { result.pairs().add_up_to_pairs_among(result.judged()) }
 
+  // Nothing is kept of the labels but each item's leaders.
+  claim if succeeds {
+    result.proposed == leaders(proposed)
+      and result.trusted == trusted_leaders(trusted)
+      and identical(result.table, Table.of(cells_of(result.proposed, result.trusted)))
+  }
+
   if proposed.size != trusted.size {
     fail SizesDiffer { proposed: proposed.size, trusted: trusted.size }
   }
 
   by_proposal = leaders(proposed)
   by_trust = trusted_leaders(trusted)
-  cells = List.filled_by(proposed.size, item => cell_of(by_proposal[item], by_trust[item]))
-  proof cells_stand_for_labels(cells, proposed, trusted)
-  Comparison { proposed: by_proposal, trusted: by_trust, table: Table.of(cells) }
+  cells = cells_of(by_proposal, by_trust)
+  table = Table.of(cells)
+  proof table_counts_labels(table, cells, proposed, trusted)
+  Comparison { proposed: by_proposal, trusted: by_trust, table }
 }
-
-fn cell_of(proposed: Int, trusted: Int?) -> Cell? { Cell { proposed, trusted: try trusted } }
 
 // The number of items, judged or not.
 pub fn Comparison.size(self) -> Int { @proposed.size }

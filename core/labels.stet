@@ -70,6 +70,13 @@ pub fn trusted_leaders<Label: Key + Copy>(trusted: [Verdict<Label>]) -> List<Int
     }
   }
 
+  claim every item, leader in result {
+    if leader is some(first) {
+      belong_together(trusted, first, item)
+        and every other in 0..first { not belong_together(trusted, other, item) }
+    }
+  }
+
   all = leaders(trusted.map(verdict => verdict.label()))
   List.filled_by(all.size, item => if trusted[item] is :unjudged { none } else { some(all[item]) })
 }

@@ -1,6 +1,6 @@
 // The sparse table of overlaps between the proposed groups and the trusted ones.
 import ./labels { Verdict, belong_together, is_judged, together }
-import ./pairs { PairCounts, is_judged_as, pairs_of_kind, pairs_same, pairs_where }
+import ./pairs { PairCounts, are_pair_counts, is_judged_as, pairs_of_kind, pairs_same, pairs_where }
 
 // A proposed group and a trusted one, each known by its first item.
 pub data Cell { proposed: Int, trusted: Int }
@@ -13,6 +13,17 @@ pub type Table {
   pub readonly overlaps: Map<Cell, Int> = Map(),
   pub readonly pairs: PairCounts = PairCounts {},
 }
+
+// Each item's cell, from its leaders on the two sides.
+pub fn cells_of(proposed: [Int], trusted: [Int?]) -> List<Cell?> {
+  require proposed.size == trusted.size
+  claim result.size == proposed.size
+  claim every item, cell in result { cell == cell_of(proposed[item], trusted[item]) }
+
+  List.filled_by(proposed.size, item => cell_of(proposed[item], trusted[item]))
+}
+
+pub fn cell_of(proposed: Int, trusted: Int?) -> Cell? { Cell { proposed, trusted: try trusted } }
 
 // Takes each item's cell, which is none if the item wasn't judged.
 pub fn Table.of(cells: [Cell?]) -> Table {
@@ -108,37 +119,60 @@ proof fn sort_earlier_items(cells: [Cell?], size: Int, item: Int) {
   if size > 0 { sort_earlier_items(cells, size - 1, item) }
 }
 
-// Cells that group the items as their labels do have the same pairs as those labels.
-pub proof fn cells_stand_for_labels<P: Equal, T: Equal>(
+// Whether the cells judge and group the items as these labels do.
+pub spec fn stand_for<P: Equal, T: Equal>(
+  cells: [Cell?],
+  proposed: [P?],
+  trusted: [Verdict<T>],
+) -> Bool {
+  cells.size == proposed.size
+    and cells.size == trusted.size
+    and (every item, cell in cells { (cell is not none) == is_judged(trusted, item) })
+    and every b in 0..cells.size {
+      every a in 0..b {
+        if cells[a] is some(x) and cells[b] is some(y) {
+          (x.proposed == y.proposed) == together(proposed, a, b)
+            and (x.trusted == y.trusted) == belong_together(trusted, a, b)
+        }
+      }
+    }
+}
+
+// What a table counts of some cells is true of the labels that they stand for.
+pub proof fn table_counts_labels<P: Equal, T: Equal>(
+  table: Table,
   cells: [Cell?],
   proposed: [P?],
   trusted: [Verdict<T>],
 ) {
-  require cells.size == proposed.size, cells.size == trusted.size
-  require every item, cell in cells { (cell is not none) == is_judged(trusted, item) }
-  require every b in 0..cells.size {
-    every a in 0..b {
-      if cells[a] is some(x) and cells[b] is some(y) {
-        (x.proposed == y.proposed) == together(proposed, a, b)
-          and (x.trusted == y.trusted) == belong_together(trusted, a, b)
-      }
-    }
-  }
-
+  require stand_for(cells, proposed, trusted), table.has_pairs_of(cells, cells.size)
   claim cells.count(cell => cell is not none) == trusted.count(verdict => verdict is not :unjudged)
-  claim every kind: (Bool, Bool) {
-    pairs_where(cells.size, (a, b) => is_kind(cells, a, b, kind.0, kind.1))
-      == pairs_of_kind(proposed, trusted, kind.0, kind.1)
-  } by {
-    pairs_same(
-      cells.size,
-      (a, b) => is_kind(cells, a, b, kind.0, kind.1),
-      (a, b) => together(proposed, a, b) == kind.0 and is_judged_as(trusted, a, b, kind.1),
-    )
-  }
+  claim are_pair_counts(table.pairs, proposed, trusted)
 
+  kind_counts_labels(cells, proposed, trusted, true, true)
+  kind_counts_labels(cells, proposed, trusted, true, false)
+  kind_counts_labels(cells, proposed, trusted, false, true)
+  kind_counts_labels(cells, proposed, trusted, false, false)
   prove every n in 0..=cells.size {
     cells[..n].count(cell => cell is not none)
       == trusted[..n].count(verdict => verdict is not :unjudged)
   }
+}
+
+proof fn kind_counts_labels<P: Equal, T: Equal>(
+  cells: [Cell?],
+  proposed: [P?],
+  trusted: [Verdict<T>],
+  in_proposed: Bool,
+  in_trusted: Bool,
+) {
+  require stand_for(cells, proposed, trusted)
+  claim pairs_where(cells.size, (a, b) => is_kind(cells, a, b, in_proposed, in_trusted))
+    == pairs_of_kind(proposed, trusted, in_proposed, in_trusted)
+
+  pairs_same(
+    cells.size,
+    (a, b) => is_kind(cells, a, b, in_proposed, in_trusted),
+    (a, b) => together(proposed, a, b) == in_proposed and is_judged_as(trusted, a, b, in_trusted),
+  )
 }
