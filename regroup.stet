@@ -11,6 +11,8 @@ import ./core/items
 import ./core/labels { leaders, trusted_leaders }
 import ./core/overlaps { Table, cell_of, cells_of, table_counts_labels }
 import ./core/pairs { are_pair_counts }
+import ./core/ranking { best_repairs }
+import ./core/repair
 
 // What the trusted set says of an item: `:group(label)`, `:alone` or `:unjudged`.
 pub type Verdict<Label> = labels.Verdict<Label>
@@ -18,6 +20,10 @@ pub type Verdict<Label> = labels.Verdict<Label>
 pub type PairCounts = pairs.PairCounts
 pub type ItemScore = items.ItemScore
 pub type Information = information.Information
+pub type Overlap = overlaps.Overlap
+pub type Repair = repair.Repair
+pub type RepairKind = repair.RepairKind
+pub type RepairRefused = repair.RepairRefused
 
 // The two lists have to describe the same items, or their positions wouldn't line up.
 pub data SizesDiffer { proposed: Int, trusted: Int }
@@ -72,16 +78,8 @@ pub fn Comparison.judged(self) -> Int { @table.judged }
 
 pub fn Comparison.pairs(self) -> PairCounts { @table.pairs }
 
-// The judged items that a proposed group shares with a trusted one. Each group is given by its
-// first item, where its label can be looked up.
-pub data Overlap { proposed_item: Int, trusted_item: Int, size: Int }
-
-// The sparse table: every overlap that isn't empty, in the order of their first items.
-pub fn Comparison.overlaps(self) -> List<Overlap> {
-  @table.overlaps.map((cell, size) => {
-    Overlap { proposed_item: cell.proposed, trusted_item: cell.trusted, size }
-  })
-}
+// The sparse table: every overlap that isn't empty, one proposed group after another.
+pub fn Comparison.overlaps(self) -> List<Overlap> { @table.overlap_list() }
 
 // One item's precision and recall, or none if it wasn't judged.
 pub fn Comparison.item_score(self, item: Int) -> ItemScore? {
@@ -99,4 +97,12 @@ pub fn Comparison.information(self) -> Information { information_in(@table) }
 // `PairCounts.adjusted_rand_index`.
 pub fn Comparison.adjusted_mutual_information(self) -> F64? {
   chance.adjusted_mutual_information(@table)
+}
+
+// Up to `limit` single changes that leave the fewest pairs wrong, best first. Each one helps, and
+// each is priced as if it were the only one made. A group has at most one split, which is its best.
+pub fn Comparison.repairs(self, limit: Int) -> List<Repair> {
+  require limit >= 0
+
+  best_repairs(@table, @proposed, @trusted, limit)
 }

@@ -65,6 +65,29 @@ fn count_one<K: Key + Plain>(edit counts: Map<K, Int>, key: K) -> Int {
   count - 1
 }
 
+// The judged items that a proposed group shares with a trusted one. Each group is given by its
+// first item, where its label can be looked up.
+pub data Overlap { proposed_item: Int, trusted_item: Int, size: Int } where size > 0
+
+pub fn Table.overlap_list(self) -> List<Overlap> {
+  var list = @overlaps.map((cell, size) => {
+    Overlap { proposed_item: cell.proposed, trusted_item: cell.trusted, size }
+  })
+
+  list.sort_by_int(overlap => overlap.proposed_item)
+  list
+}
+
+// One proposed group's line of the table.
+pub data Row { group: Int, size: Int, overlaps: [Overlap] }
+
+// Cuts a table's `overlap_list` into rows.
+pub fn rows_of(list: [Overlap]) -> List<Row> {
+  list.chunks_by(overlap => overlap.proposed_item).map(overlaps => {
+    Row { group: overlaps[0].proposed_item, size: overlaps.sum(overlap => overlap.size), overlaps }
+  })
+}
+
 // Whether two items are both judged, and are together in just the groupings that are named.
 pub spec fn is_kind(cells: [Cell?], a: Int, b: Int, in_proposed: Bool, in_trusted: Bool) -> Bool {
   cell_at(cells, a) is some(x)

@@ -15,6 +15,16 @@ pub fn PairCounts.total(self) -> Int { @correct + @wrong + @missed + @apart }
 // The number of pairs that the proposal gets wrong, in either way.
 pub fn PairCounts.errors(self) -> Int { @wrong + @missed }
 
+// The counts after a repair's `change`, for seeing its scores without applying it.
+pub fn PairCounts.plus(self, change: PairCounts) -> PairCounts {
+  PairCounts {
+    correct: @correct + change.correct,
+    wrong: @wrong + change.wrong,
+    missed: @missed + change.missed,
+    apart: @apart + change.apart,
+  }
+}
+
 // The share of the proposed matches that are right, or none if there are none.
 pub fn PairCounts.precision(self) -> F64? { ratio(F64(@correct), F64(@correct + @wrong)) }
 

@@ -102,3 +102,34 @@ pub fn Labels.numbered(size: Int, proposed: fn(Int) -> Int, trusted: fn(Int) -> 
 
   labels
 }
+
+// The items of each proposed group, judged or not.
+pub fn Labels.groups(self) -> List<List<Int>> {
+  var groups = List<List<Int>>()
+  for item in 0..@proposed.size {
+    if groups.find_where(group => @proposes(group[0], item)) is some(at) {
+      groups[at].push(item)
+    } else {
+      groups.push([item])
+    }
+  }
+
+  groups
+}
+
+// How many fewer pairs are wrong if these items are made a group of their own.
+pub fn Labels.gain_by_grouping(self, items: [Int]) -> Int {
+  var changed = copy self
+  for item in items { changed.proposed[item] = -1 }
+  (before, after) = (@pairs(), changed.pairs())
+  before.wrong + before.missed - after.wrong - after.missed
+}
+
+// The gain of each group's best split, by trying every way to cut it in two.
+pub fn Labels.split_gains(self) -> List<Int> {
+  @groups().filter_map(group => {
+    var subsets: List<List<Int>> = [[]]
+    for item in group[1..] { subsets += subsets.map(subset => subset + [item]) }
+    subsets.map(subset => @gain_by_grouping(subset)).max()
+  })
+}

@@ -1,0 +1,34 @@
+// Keeps the few changes that help most, out of those that the searches offer.
+
+// Each group is known by its first item.
+pub type Plan =
+  | merge(Int, Int)       // Two proposed groups.
+  | split(Int, Set<Int>)  // A proposed group, and the trusted groups whose items leave it.
+
+type Candidate { gain: Int, arrival: Int, plan: Plan }
+
+// Ties go to the earlier offer, so a longer list always begins with a shorter one.
+fn Candidate.rank(self) -> (Int, Int) { (-@gain, @arrival) }
+
+fn is_worse(a: Candidate, b: Candidate) -> Bool { a.rank() > b.rank() }
+
+pub type Shortlist { limit: Int, arrivals: Int = 0, kept: Heap<Candidate> = Heap() } where limit > 0
+
+pub fn Shortlist.new(limit: Int) -> Shortlist { Shortlist { limit } }
+
+// Whether a change with this gain would get on the list. Once it's false, it stays false, so a
+// search can skip whatever can't gain more.
+pub fn Shortlist.wants(self, gain: Int) -> Bool {
+  if @kept.size == @limit and @kept.peek() is some(worst) { gain > worst.gain } else { gain > 0 }
+}
+
+pub fn Shortlist.offer(edit self, gain: Int, take plan: Plan) {
+  if not @wants(gain) { return }
+  if @kept.size == @limit { @kept.pop(is_worse) }
+  @kept.push(Candidate { gain, arrival: @arrivals, plan }, is_worse)
+  @arrivals += 1
+}
+
+pub fn Shortlist.best_first(self) -> List<Plan> {
+  @kept.unordered().sorted_by(candidate => candidate.rank()).map(candidate => candidate.plan)
+}
