@@ -1,4 +1,5 @@
 // Searches the table for the repairs that help most, and then finds the items that they involve.
+import ./merges { offer_merges }
 import ./overlaps { Table, rows_of }
 import ./repair { Repair, priced }
 import ./shortlist { Plan, Shortlist }
@@ -17,6 +18,7 @@ fn best_plans(table: Table, limit: Int) -> List<Plan> {
   rows = rows_of(overlaps)
   var best = Shortlist.new(limit)
   offer_splits(rows, edit best)
+  offer_merges(rows, edit best)
   best.best_first()
 }
 

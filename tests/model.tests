@@ -133,3 +133,14 @@ pub fn Labels.split_gains(self) -> List<Int> {
     subsets.map(subset => @gain_by_grouping(subset)).max()
   })
 }
+
+// The gain of every merge.
+pub fn Labels.merge_gains(self) -> List<Int> {
+  var gains = List<Int>()
+  groups = @groups()
+  for at, group in groups {
+    for other in groups[..at] { gains.push(@gain_by_grouping(group + other)) }
+  }
+
+  gains
+}

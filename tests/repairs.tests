@@ -1,8 +1,11 @@
+import random
 import regroup { PairCounts }
 import ./helpers { graded, spelled }
 import ./model { Item, Labels }
 
 const no_limit = Int.max_value()
+
+fn best_first(gains: [Int]) -> List<Int> { gains.filter(gain => gain > 0).sorted().reversed() }
 
 test "each repair applies, helps, and changes the counts as it promised" (items: List<Item>) {
   labels = Labels.of(items)
@@ -32,7 +35,7 @@ test "repairs that are applied in turn keep their promises, or change nothing" (
 
 test "the gains are the best that trying every change finds" (items: List<Item>) {
   labels = Labels.of(items.first_items(9))
-  expected = labels.split_gains().filter(gain => gain > 0).sorted().reversed()
+  expected = best_first(labels.split_gains() + labels.merge_gains())
   expect graded(labels).repairs(no_limit).map(repair => repair.gain()) == expected
 }
 
@@ -57,4 +60,33 @@ test "there's nothing to repair if the judged items are right" {
   expect spelled("aabb-a", "xxy?-?").repairs(9).is_empty()
   expect spelled("aa", "??").repairs(9).is_empty()
   expect spelled("", "").repairs(9).is_empty()
+}
+
+// Most items are in one trusted group, so that many groups compete, and the search has to skip
+// some.
+test "a crowd of mixed groups loses no merge, whatever the limit" {
+  var rng = random.new(each(0..40))
+  labels = Labels.numbered(60, _ => rng.below(16), item => if item % 5 == 0 { item % 3 } else { 9 })
+  comparison = graded(labels)
+  all = comparison.repairs(no_limit)
+  merges = all.filter(repair => repair.kind == :merge)
+  expect merges.map(merge => merge.gain()) == best_first(labels.merge_gains())
+  expect all.map(repair => -repair.gain()).is_sorted()
+  for limit in 0..all.size { expect comparison.repairs(limit) == all[..limit] }
+}
+
+test "a merge moves the smaller group, with its unjudged items" {
+  [merge] = spelled("aabbb", "x?xxx").repairs(9) else panic("there's one repair")
+  expect merge.kind == :merge and merge.staying == [2, 3, 4] and merge.moving == [0, 1]
+  expect merge.change == PairCounts { correct: 3, missed: -3 }
+}
+
+test "unassigned items are merged one at a time, and never split" {
+  repairs = spelled("----", "xxyx").repairs(9)
+  expect repairs.map(repair => repair.staying + repair.moving) == [[0, 1], [0, 3], [1, 3]]
+  expect repairs.all(repair => repair.kind == :merge)
+}
+
+test "a merge that makes as many wrong pairs as right ones isn't suggested" {
+  expect spelled("aab", "xyx").repairs(9).map(repair => repair.kind) == [:split]
 }
