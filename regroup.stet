@@ -103,6 +103,7 @@ pub fn Comparison.adjusted_mutual_information(self) -> F64? {
 // each is priced as if it were the only one made. A group has at most one split, which is its best.
 pub fn Comparison.repairs(self, limit: Int) -> List<Repair> {
   require limit >= 0
+  claim every each in result { each.is_priced_by(@trusted) }
 
   best_repairs(@table, @proposed, @trusted, limit)
 }

@@ -1,7 +1,7 @@
 // What joining two groups does to the pair counts. A split is a join run backward, so this covers
 // both kinds of repair. It's all proofs, and none of it is compiled.
-import ./labels { together }
-import ./pairs { pairs_same, pairs_where }
+import ./labels { Verdict, together }
+import ./pairs { is_judged_as, pairs_of_kind, pairs_where }
 
 // Whether `coarse` is `fine` with the groups `left` and `right` joined, and nothing else changed.
 pub spec fn joins<Label: Equal>(
@@ -41,40 +41,35 @@ pub spec fn pairs_across(left: [Int], right: [Int], test: fn(Int, Int) -> Bool) 
   left.sum(a => right.count(b => test(a, b)))
 }
 
-// Of the pairs that pass a test, a join brings together just those across it.
-pub proof fn join_moves_pairs<Label: Equal>(
-  fine: [Label?],
-  coarse: [Label?],
+// The pairs across a join are together on one side of it, and apart on the other. `more` is the
+// side on which they can be of this kind, and it has just those more of the kind.
+pub proof fn join_moves_pairs<P: Equal, T: Equal>(
+  more: [P?],
+  fewer: [P?],
   left: [Int],
   right: [Int],
-  test: fn(Int, Int) -> Bool,
+  trusted: [Verdict<T>],
+  in_proposed: Bool,
+  is_match: Bool,
 ) {
-  spec size = fine.size
-
-  require joins(fine, coarse, left, right)
-  require every a in 0..size {
-    every b in 0..size { test(a, b) == test(b, a) }
+  require if in_proposed {
+    joins(fewer, more, left, right)
+  } else {
+    joins(more, fewer, left, right)
   }
 
-  claim pairs_where(size, (a, b) => together(coarse, a, b) and test(a, b))
-    == pairs_where(size, (a, b) => together(fine, a, b) and test(a, b))
-      + pairs_across(left, right, test)
-  claim pairs_where(size, (a, b) => not together(fine, a, b) and test(a, b))
-    == pairs_where(size, (a, b) => not together(coarse, a, b) and test(a, b))
-      + pairs_across(left, right, test)
+  claim pairs_of_kind(more, trusted, in_proposed, is_match)
+    == pairs_of_kind(fewer, trusted, in_proposed, is_match)
+      + pairs_across(left, right, (a, b) => is_judged_as(trusted, a, b, is_match))
 
-  count_across(size, left, right, test)
+  prove more.size == fewer.size
+
+  count_across(more.size, left, right, (a, b) => is_judged_as(trusted, a, b, is_match))
   pairs_add(
-    size,
-    (a, b) => together(coarse, a, b) and test(a, b),
-    (a, b) => together(fine, a, b) and test(a, b),
-    (a, b) => crosses(left, right, a, b) and test(a, b),
-  )
-  pairs_add(
-    size,
-    (a, b) => not together(fine, a, b) and test(a, b),
-    (a, b) => not together(coarse, a, b) and test(a, b),
-    (a, b) => crosses(left, right, a, b) and test(a, b),
+    more.size,
+    (a, b) => together(more, a, b) == in_proposed and is_judged_as(trusted, a, b, is_match),
+    (a, b) => together(fewer, a, b) == in_proposed and is_judged_as(trusted, a, b, is_match),
+    (a, b) => crosses(left, right, a, b) and is_judged_as(trusted, a, b, is_match),
   )
 }
 

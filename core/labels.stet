@@ -80,3 +80,12 @@ pub fn trusted_leaders<Label: Key + Copy>(trusted: [Verdict<Label>]) -> List<Int
   all = leaders(trusted.map(verdict => verdict.label()))
   List.filled_by(all.size, item => if trusted[item] is :unjudged { none } else { some(all[item]) })
 }
+
+// Whether, by their trusted leaders, two items are both judged, and do or don't belong together.
+pub spec fn leaders_say(trusted: [Int?], a: Int, b: Int, is_match: Bool) -> Bool {
+  leader_at(trusted, a) is some(x) and leader_at(trusted, b) is some(y) and (x == y) == is_match
+}
+
+pub spec fn leader_at(trusted: [Int?], item: Int) -> Int? {
+  if 0 <= item < trusted.size { trusted[item] } else { none }
+}

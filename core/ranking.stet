@@ -7,6 +7,8 @@ import ./splits { offer_splits }
 
 // `proposed` and `trusted` have each item's leaders, which the table was made from.
 pub fn best_repairs(table: Table, proposed: [Int], trusted: [Int?], limit: Int) -> List<Repair> {
+  claim every repair in result { repair.is_priced_by(trusted) }
+
   if limit == 0 { return [] }
   plans = best_plans(table, limit)
   members = members_of(plans, proposed)
@@ -40,6 +42,8 @@ fn members_of(plans: [Plan], proposed: [Int]) -> Map<Int, List<Int>> {
 }
 
 fn repair_for(plan: Plan, members: Map<Int, List<Int>>, trusted: [Int?]) -> Repair {
+  claim result.is_priced_by(trusted)
+
   match plan {
     :merge(a, b) => {
       (larger, smaller) = if members[a].size >= members[b].size { (a, b) } else { (b, a) }

@@ -1,4 +1,6 @@
 // One merge or split: the items involved, what it promises, and how it's applied.
+import ./crossing { are_items, are_sides, joins, pairs_across }
+import ./labels { leader_at, leaders_say, together }
 import ./pairs { PairCounts }
 
 pub type RepairKind = merge | split
@@ -10,7 +12,7 @@ pub type Repair {
   pub readonly staying: List<Int>,
   pub readonly moving: List<Int>,   // These join the staying items, or leave them.
   pub readonly change: PairCounts,  // What applying it adds to each count, which may be negative.
-} where staying.size > 0 and moving.size > 0
+} where staying.size > 0 and moving.size > 0 and staying[0] != moving[0]
 
 pub Repair is Equal
 
@@ -38,6 +40,8 @@ pub fn priced(
   take moving: List<Int>,
   trusted: [Int?],
 ) -> Repair {
+  claim result.is_priced_by(trusted)
+
   (matches, others) = pairs_between(staying, moving, trusted)
   change = match kind {
     :merge => PairCounts { correct: matches, missed: -matches, wrong: others, apart: -others }
@@ -49,15 +53,27 @@ pub fn priced(
 
 // Counts the judged pairs that have an item on each side: those that belong together, and the rest.
 fn pairs_between(left: [Int], right: [Int], trusted: [Int?]) -> (Int, Int) {
+  claim result.0 == pairs_across(left, right, (a, b) => leaders_say(trusted, a, b, true))
+  claim result.1 == pairs_across(left, right, (a, b) => leaders_say(trusted, a, b, false))
+
   var sizes = Map<Int, Int>(), judged = 0
-  for item in right {
+  for at, item in right {
+    invariant judged == right[..at].count(b => leader_at(trusted, b) is not none)
+    invariant every leader: Int {
+      (sizes.get(leader) else 0) == right[..at].count(b => leader_at(trusted, b) == leader)
+    }
+
     group = trusted[item] else continue
     sizes.increment(group)
     judged += 1
   }
 
   var matches = 0, others = 0
-  for item in left {
+  for at, item in left {
+    invariant matches == pairs_across(left[..at], right, (a, b) => leaders_say(trusted, a, b, true))
+    invariant others == pairs_across(left[..at], right, (a, b) => leaders_say(trusted, a, b, false))
+
+    proof sort_other_side(item, right, trusted)
     group = trusted[item] else continue
     alike = sizes.get(group) else 0
     matches += alike
@@ -74,6 +90,9 @@ fn pairs_between(left: [Int], right: [Int], trusted: [Int?]) -> (Int, Int) {
 // the new one to join two unassigned items.
 pub fn Repair.apply<Label: Equal + Copy + Owned>(self, edit labels: [Label?], new_label: Label)
     fails RepairRefused {
+  claim if fails { labels == old labels }
+  claim if succeeds { @turns(old labels, labels) }
+
   if not @fits(labels) { fail :groups_changed }
   match @kind {
     :merge => {
@@ -86,6 +105,18 @@ pub fn Repair.apply<Label: Equal + Copy + Owned>(self, edit labels: [Label?], ne
 
 // Whether the groups that this repair changes still have just the items that it lists.
 pub fn Repair.fits<Label: Equal>(self, labels: [Label?]) -> Bool {
+  claim if result { are_sides(@staying, @moving, labels.size) }
+  claim if result {
+    every item in 0..labels.size {
+      if @kind is :merge {
+        @staying.has(item) == together(labels, @staying[0], item)
+          and @moving.has(item) == together(labels, @moving[0], item)
+      } else {
+        (@staying.has(item) or @moving.has(item)) == together(labels, @staying[0], item)
+      }
+    }
+  }
+
   match @kind {
     :merge => is_group(labels, @staying) and is_group(labels, @moving)
     :split => is_group(labels, (@staying + @moving).sorted())
@@ -95,11 +126,21 @@ pub fn Repair.fits<Label: Equal>(self, labels: [Label?]) -> Bool {
 // Whether these items, in rising order, are all of one group.
 fn is_group<Label: Equal>(labels: [Label?], items: [Int]) -> Bool {
   require items.size > 0
+  claim if result {
+    are_items(items, labels.size) and items.all(item => items[0] <= item)
+  }
+
+  claim if result {
+    every item in 0..labels.size { items.has(item) == together(labels, items[0], item) }
+  }
 
   first = items[0]
   if not (0 <= first < labels.size) { return false }
   var members = List<Int>()
   for item, label in labels {
+    invariant are_items(members, item) and members.all(member => members[0] <= member)
+    invariant every done in 0..item { members.has(done) == together(labels, first, done) }
+
     if item == first or (label is not none and label == labels[first]) { members.push(item) }
   }
 
@@ -113,5 +154,49 @@ fn unused<Label: Equal + Copy + Owned>(label: Label, labels: [Label?]) -> Label
 }
 
 fn relabel<Label: Equal + Copy + Owned>(edit labels: [Label?], items: [Int], label: Label) {
-  for item in items { labels[item] = label }
+  claim every item, now in labels {
+    now == if items.has(item) { some(label) } else { (old labels)[item] }
+  }
+
+  for at, item in items {
+    invariant every each, now in labels {
+      now == if items[..at].has(each) { some(label) } else { (old labels)[each] }
+    }
+
+    labels[item] = label
+  }
+}
+
+// Whether `after` is `before` with this repair made, and nothing else changed.
+pub spec fn Repair.turns<Label: Equal>(self, before: [Label?], after: [Label?]) -> Bool {
+  match @kind {
+    :merge => joins(before, after, @staying, @moving)
+    :split => joins(after, before, @staying, @moving)
+  }
+}
+
+// Whether the promise is for just the judged pairs across the two sides.
+pub spec fn Repair.is_priced_by(self, trusted: [Int?]) -> Bool {
+  sign = if @kind is :merge { 1 } else { -1 }
+  matches = pairs_across(@staying, @moving, (a, b) => leaders_say(trusted, a, b, true))
+  others = pairs_across(@staying, @moving, (a, b) => leaders_say(trusted, a, b, false))
+  @change.correct == sign * matches
+    and @change.missed == -sign * matches
+    and @change.wrong == sign * others
+    and @change.apart == -sign * others
+}
+
+// The sizes that `pairs_between` reads say how many of the other side match an item, and don't.
+proof fn sort_other_side(item: Int, side: [Int], trusted: [Int?]) {
+  spec matches = side.count(b => leaders_say(trusted, item, b, true))
+  spec others = side.count(b => leaders_say(trusted, item, b, false))
+
+  claim if leader_at(trusted, item) is some(leader) {
+    matches == side.count(b => leader_at(trusted, b) == leader)
+      and matches + others == side.count(b => leader_at(trusted, b) is not none)
+  } else {
+    matches == 0 and others == 0
+  }
+
+  if side.size > 0 { sort_other_side(item, side[..side.size - 1], trusted) }
 }

@@ -1,0 +1,73 @@
+// Why a repair's promise is just what applying it changes. It's all proofs.
+import ./crossing { join_moves_pairs, joins, pairs_across }
+import ./labels { Verdict, leaders_say }
+import ./pairs { is_judged_as, pairs_of_kind }
+import ./repair { Repair }
+
+pub proof fn promise_is_the_change(
+  repair: Repair,
+  before: [Text?],
+  after: [Text?],
+  trusted: [Verdict<Text>],
+  by_trust: [Int?],
+) {
+  require before.size == trusted.size, agree(by_trust, trusted)
+  require repair.is_priced_by(by_trust), repair.turns(before, after)
+  claim repair.change.correct
+    == pairs_of_kind(after, trusted, true, true) - pairs_of_kind(before, trusted, true, true)
+  claim repair.change.wrong
+    == pairs_of_kind(after, trusted, true, false) - pairs_of_kind(before, trusted, true, false)
+  claim repair.change.missed
+    == pairs_of_kind(after, trusted, false, true) - pairs_of_kind(before, trusted, false, true)
+  claim repair.change.apart
+    == pairs_of_kind(after, trusted, false, false) - pairs_of_kind(before, trusted, false, false)
+
+  (fine, coarse) = if repair.kind is :merge { (before, after) } else { (after, before) }
+  join_moves_kind(fine, coarse, repair.staying, repair.moving, trusted, by_trust, true)
+  join_moves_kind(fine, coarse, repair.staying, repair.moving, trusted, by_trust, false)
+}
+
+// Whether some leaders say of each pair what the verdicts do.
+spec fn agree(by_trust: [Int?], trusted: [Verdict<Text>]) -> Bool {
+  every a in 0..trusted.size {
+    every b in 0..trusted.size {
+      leaders_say(by_trust, a, b, true) == is_judged_as(trusted, a, b, true)
+        and leaders_say(by_trust, a, b, false) == is_judged_as(trusted, a, b, false)
+    }
+  }
+}
+
+// This is `join_moves_pairs`, with the pairs across the join counted by their leaders.
+proof fn join_moves_kind(
+  fine: [Text?],
+  coarse: [Text?],
+  left: [Int],
+  right: [Int],
+  trusted: [Verdict<Text>],
+  by_trust: [Int?],
+  is_match: Bool,
+) {
+  spec moved = pairs_across(left, right, (a, b) => leaders_say(by_trust, a, b, is_match))
+
+  require fine.size == trusted.size, agree(by_trust, trusted), joins(fine, coarse, left, right)
+
+  claim pairs_of_kind(coarse, trusted, true, is_match)
+    == pairs_of_kind(fine, trusted, true, is_match) + moved
+  claim pairs_of_kind(coarse, trusted, false, is_match)
+    == pairs_of_kind(fine, trusted, false, is_match) - moved
+
+  join_moves_pairs(coarse, fine, left, right, trusted, true, is_match)
+  join_moves_pairs(fine, coarse, left, right, trusted, false, is_match)
+  prove every a in left {
+    right.count(b => leaders_say(by_trust, a, b, is_match))
+      == right.count(b => is_judged_as(trusted, a, b, is_match))
+  } by {
+    count_same(
+      right,
+      b => leaders_say(by_trust, a, b, is_match),
+      b => is_judged_as(trusted, a, b, is_match),
+    )
+  }
+
+  prove moved == pairs_across(left, right, (a, b) => is_judged_as(trusted, a, b, is_match))
+}
