@@ -175,6 +175,4 @@ proof fn pairs_none(size: Int, test: fn(Int, Int) -> Bool) {
   }
 
   claim pairs_where(size, test) == 0
-
-  pairs_add(size, test, test, test)
 }

@@ -22,9 +22,7 @@ pub fn leaders<Label: Key + Copy>(labels: [Label?]) -> List<Int> {
 
   var first_with = Map<Label, Int>(), found = List<Int>()
   for item, label in labels {
-    invariant found.size == item
     invariant every name, first in first_with { 0 <= first < item and labels[first] == name }
-    invariant every done in 0..item { found[done] <= done }
     invariant every done in 0..item {
       if labels[done] is some(name) {
         first_with.get(name) == found[done]

@@ -95,8 +95,5 @@ pub proof fn pairs_same(size: Int, f: fn(Int, Int) -> Bool, g: fn(Int, Int) -> B
 
   claim pairs_where(size, f) == pairs_where(size, g)
 
-  if size > 0 {
-    pairs_same(size - 1, f, g)
-    count_same(range_list(0, size - 1), a => f(a, size - 1), a => g(a, size - 1))
-  }
+  if size > 0 { pairs_same(size - 1, f, g) }
 }

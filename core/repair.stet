@@ -158,13 +158,7 @@ fn relabel<Label: Equal + Copy + Owned>(edit labels: [Label?], items: [Int], lab
     now == if items.has(item) { some(label) } else { (old labels)[item] }
   }
 
-  for at, item in items {
-    invariant every each, now in labels {
-      now == if items[..at].has(each) { some(label) } else { (old labels)[each] }
-    }
-
-    labels[item] = label
-  }
+  for item in items { labels[item] = label }
 }
 
 // Whether `after` is `before` with this repair made, and nothing else changed.
