@@ -88,8 +88,10 @@ fn pairs_between(left: [Int], right: [Int], trusted: [Int?]) -> (Int, Int) {
 //
 // A split gives `new_label` to the moving items. A merge keeps a label that's there, and only needs
 // the new one to join two unassigned items.
-pub fn Repair.apply<Label: Equal + Copy + Owned>(self, edit labels: [Label?], new_label: Label)
+pub fn Repair.apply<Label: Equal + Copy>(self, edit labels: [Label?], new_label: Label)
     fails RepairRefused {
+  from new_label
+
   claim if fails { labels == old labels }
   claim if succeeds { @turns(old labels, labels) }
 
@@ -147,13 +149,14 @@ fn is_group<Label: Equal>(labels: [Label?], items: [Int]) -> Bool {
   members == items
 }
 
-fn unused<Label: Equal + Copy + Owned>(label: Label, labels: [Label?]) -> Label
-    fails RepairRefused {
+fn unused<Label: Equal + Copy>(label: Label, labels: [Label?]) -> Label fails RepairRefused {
   if labels.any(other => other == label) { fail :label_in_use }
   label
 }
 
-fn relabel<Label: Equal + Copy + Owned>(edit labels: [Label?], items: [Int], label: Label) {
+fn relabel<Label: Equal + Copy>(edit labels: [Label?], items: [Int], label: Label) {
+  from label
+
   claim every item, now in labels {
     now == if items.has(item) { some(label) } else { (old labels)[item] }
   }

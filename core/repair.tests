@@ -52,3 +52,9 @@ test "a repair is refused if its groups have grown, shrunk or gone" {
   expect repair.apply(edit labels, 9) fails :groups_changed
   expect labels == before
 }
+
+test "borrowed labels can be repaired too" {
+  var labels: List<Str?> = ["a", "a", "a"]
+  priced(:split, [0, 1], [2], trusted).apply(edit labels, "b")
+  expect labels == ["a", "a", "b"]
+}
