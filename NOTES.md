@@ -12,3 +12,8 @@
 4. An item that the trusted set doesn't cover changes no score.
 5. Applying a suggested repair changes the pair counts by exactly the amounts promised.
 6. Every suggested repair helps, and no merge, or group's best split, that was left off the list helps more than one that's on it.
+
+## Other rules
+- Ties in gain are broken the same way each time, splits first, so a longer list of repairs begins with the shorter one.
+- In a merge, the group with fewer items moves, and takes the other's label.
+- Moving an item from one group to another isn't a single repair. It shows as a split, and then as a merge in the next comparison.

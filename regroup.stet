@@ -99,8 +99,8 @@ pub fn Comparison.adjusted_mutual_information(self) -> F64? {
   chance.adjusted_mutual_information(@table)
 }
 
-// Up to `limit` single changes that leave the fewest pairs wrong, best first. Each one helps, and
-// each is priced as if it were the only one made. A group has at most one split, which is its best.
+// Up to `limit` merges and splits, with the greatest `gain` first. Each one helps, and is priced as
+// if it were the only one made. A group has at most one split on the list, which is its best.
 pub fn Comparison.repairs(self, limit: Int) -> List<Repair> {
   require limit >= 0
   claim every each in result { each.is_priced_by(@trusted) }
