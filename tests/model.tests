@@ -1,5 +1,5 @@
 // A slow, plain version that's written from the spec's words, and calls nothing of the package's.
-import regroup { PairCounts, Verdict }
+import regroup { Overlap, PairCounts, Verdict }
 
 // There are few labels, so that generated groups overlap.
 pub type Label = Int where 0 <= it <= 3
@@ -66,6 +66,23 @@ pub fn Labels.pairs(self) -> PairCounts {
   }
 
   counts
+}
+
+// Tries the first item of each proposed group against the first of each trusted one.
+pub fn Labels.overlaps(self) -> List<Overlap> {
+  var overlaps = List<Overlap>()
+  judged = @judged()
+  firsts = judged.filter(item => not judged.any(other => other < item and @trusts(other, item)))
+  for group in @groups() {
+    for first in firsts {
+      size = judged.count(item => group.has(item) and @trusts(first, item))
+      if size > 0 {
+        overlaps.push(Overlap { proposed_item: group[0], trusted_item: first, size })
+      }
+    }
+  }
+
+  overlaps
 }
 
 pub fn mean(values: [F64]) -> F64? {

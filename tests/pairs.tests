@@ -31,6 +31,8 @@ test "the two sides may have labels of different types" {
 test "lists of different sizes are refused" {
   expect spelled("aab", "xx") fails SizesDiffer { proposed: 3, trusted: 2 }
   expect spelled("", "x") fails SizesDiffer { proposed: 0, trusted: 1 }
+  expect "{SizesDiffer { proposed: 3, trusted: 2 }}"
+    == "there are 3 proposed labels, but 2 trusted ones"
 }
 
 test "an overlap names each group by its first item" {
@@ -39,4 +41,11 @@ test "an overlap names each group by its first item" {
     Overlap { proposed_item: 0, trusted_item: 3, size: 1 },
     Overlap { proposed_item: 4, trusted_item: 3, size: 1 },
   ]
+}
+
+test "the overlaps match a look at every two groups, in the proposal's order" (items: List<Item>) {
+  labels = Labels.of(items)
+  overlaps = graded(labels).overlaps()
+  expect overlaps.map(overlap => overlap.proposed_item).is_sorted()
+  expect overlaps.sorted_by(each => (each.proposed_item, each.trusted_item)) == labels.overlaps()
 }
