@@ -1,15 +1,32 @@
 // Laws about several calls. This file is only here for its proofs, and users can't import it.
 import ./core/labels { belong_together, leaders, together, trusted_leaders }
+import ./core/pairs { is_judged_as, pairs_none, pairs_of_kind }
 import ./core/promise { promise_is_the_change }
 import ./regroup { Verdict, compare }
 
-// Renaming the groups, here from texts to numbers, gives the very same Comparison. Every score and
-// repair is worked out from that alone. An unassigned item may even be given a label of its own.
-pub proof fn renaming_changes_nothing(
-  proposed: [Text?],
-  trusted: [Verdict<Text>],
-  new_proposed: [Int?],
-  new_trusted: [Verdict<Int>],
+// A generic law is proved for all of its inputs, but only at the types that some call gives it.
+// These calls give every law each mix of texts and whole numbers, and their values don't matter.
+pub fn laws_hold_for_texts_and_numbers() {
+  laws_hold_for<Text, Text>("")
+  laws_hold_for<Text, Int>("")
+  laws_hold_for<Int, Text>(0)
+  laws_hold_for<Int, Int>(0)
+}
+
+fn laws_hold_for<P: Key + Copy, T: Key + Copy>(label: P) {
+  var proposed = List<P?>(), trusted = List<Verdict<T>>()
+  proof renaming_changes_nothing<P, T, Int, Int>(proposed, trusted, [], [])
+  proof unassigned_items_match_nothing(proposed, trusted)
+  _ = repair_keeps_its_promise([], trusted, 0, 0, edit proposed, label)
+}
+
+// Renaming the groups gives the very same Comparison. Every score and repair is worked out from
+// that alone. An unassigned item may even be given a label of its own.
+pub proof fn renaming_changes_nothing<P: Key + Copy, T: Key + Copy, NewP: Key + Copy, NewT: Key + Copy>(
+  proposed: [P?],
+  trusted: [Verdict<T>],
+  new_proposed: [NewP?],
+  new_trusted: [Verdict<NewT>],
 ) {
   spec size = proposed.size
 
@@ -28,23 +45,34 @@ pub proof fn renaming_changes_nothing(
 }
 
 // Leaving every item unassigned proposes no match, however many items there are.
-pub proof fn unassigned_items_match_nothing(proposed: [Text?], trusted: [Verdict<Text>]) {
+pub proof fn unassigned_items_match_nothing<P: Key + Copy, T: Key + Copy>(
+  proposed: [P?],
+  trusted: [Verdict<T>],
+) {
   require proposed.size == trusted.size, every label in proposed { label is none }
 
   claim compare(proposed, trusted).pairs().correct == 0
   claim compare(proposed, trusted).pairs().wrong == 0
+
+  size = proposed.size
+  pairs_none(size, (a, b) => together(proposed, a, b) and is_judged_as(trusted, a, b, true))
+  pairs_none(size, (a, b) => together(proposed, a, b) and is_judged_as(trusted, a, b, false))
+  prove pairs_of_kind(proposed, trusted, true, true) == 0
+  prove pairs_of_kind(proposed, trusted, true, false) == 0
 }
 
 // Applying a suggested repair changes the pair counts by exactly the amounts promised. It's applied
 // here to any labels that accept it, which covers those that other repairs have changed.
-pub fn repair_keeps_its_promise(
-  proposed: [Text?],
-  trusted: [Verdict<Text>],
+pub fn repair_keeps_its_promise<P: Key + Copy, T: Key + Copy>(
+  proposed: [P?],
+  trusted: [Verdict<T>],
   limit: Size,
   rank: Size,
-  edit labels: [Text?],
-  new_label: Text,
+  edit labels: [P?],
+  new_label: P,
 ) -> Bool {
+  from new_label
+
   claim if succeeds { result }
 
   repairs = compare(proposed, trusted).repairs(limit)

@@ -1,7 +1,7 @@
 // What joining two groups does to the pair counts. A split is a join run backward, so this covers
 // both kinds of repair. It's all proofs, and none of it is compiled.
 import ./labels { Verdict, together }
-import ./pairs { is_judged_as, pairs_of_kind, pairs_where }
+import ./pairs { is_judged_as, pairs_none, pairs_of_kind, pairs_where }
 
 // Whether `coarse` is `fine` with the groups `left` and `right` joined, and nothing else changed.
 pub spec fn joins<Label: Equal>(
@@ -167,12 +167,4 @@ proof fn count_one_pair(size: Int, low: Int, high: Int, test: fn(Int, Int) -> Bo
       range_list(0, n).count(a => test(a, last)) == Int(low < n and test(low, last))
     }
   }
-}
-
-proof fn pairs_none(size: Int, test: fn(Int, Int) -> Bool) {
-  require every b in 0..size {
-    every a in 0..b { not test(a, b) }
-  }
-
-  claim pairs_where(size, test) == 0
 }

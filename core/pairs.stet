@@ -97,3 +97,11 @@ pub proof fn pairs_same(size: Int, f: fn(Int, Int) -> Bool, g: fn(Int, Int) -> B
 
   if size > 0 { pairs_same(size - 1, f, g) }
 }
+
+pub proof fn pairs_none(size: Int, test: fn(Int, Int) -> Bool) {
+  require every b in 0..size {
+    every a in 0..b { not test(a, b) }
+  }
+
+  claim pairs_where(size, test) == 0
+}

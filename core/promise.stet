@@ -4,11 +4,11 @@ import ./labels { Verdict, leaders_say }
 import ./pairs { is_judged_as, pairs_of_kind }
 import ./repair { Repair }
 
-pub proof fn promise_is_the_change(
+pub proof fn promise_is_the_change<P: Equal, T: Equal>(
   repair: Repair,
-  before: [Text?],
-  after: [Text?],
-  trusted: [Verdict<Text>],
+  before: [P?],
+  after: [P?],
+  trusted: [Verdict<T>],
   by_trust: [Int?],
 ) {
   require before.size == trusted.size, agree(by_trust, trusted)
@@ -28,7 +28,7 @@ pub proof fn promise_is_the_change(
 }
 
 // Whether some leaders say of each pair what the verdicts do.
-spec fn agree(by_trust: [Int?], trusted: [Verdict<Text>]) -> Bool {
+spec fn agree<T: Equal>(by_trust: [Int?], trusted: [Verdict<T>]) -> Bool {
   every a in 0..trusted.size {
     every b in 0..trusted.size {
       leaders_say(by_trust, a, b, true) == is_judged_as(trusted, a, b, true)
@@ -38,12 +38,12 @@ spec fn agree(by_trust: [Int?], trusted: [Verdict<Text>]) -> Bool {
 }
 
 // This is `join_moves_pairs`, with the pairs across the join counted by their leaders.
-proof fn join_moves_kind(
-  fine: [Text?],
-  coarse: [Text?],
+proof fn join_moves_kind<P: Equal, T: Equal>(
+  fine: [P?],
+  coarse: [P?],
   left: [Int],
   right: [Int],
-  trusted: [Verdict<Text>],
+  trusted: [Verdict<T>],
   by_trust: [Int?],
   is_match: Bool,
 ) {
