@@ -1,5 +1,5 @@
 // One merge or split: the items involved, what it promises, and how it's applied.
-import ./crossing { are_items, are_sides, joins, pairs_across }
+import ./crossing { are_items, are_sides, is_rising, joins, pairs_across }
 import ./labels { leader_at, leaders_say, together }
 import ./pairs { PairCounts }
 
@@ -95,6 +95,15 @@ pub fn Repair.apply<Label: Equal + Copy>(self, edit labels: [Label?], new_label:
   claim if fails { labels == old labels }
   claim if succeeds { @turns(old labels, labels) }
 
+  // It's refused for these two reasons, and no other.
+  claim if not @has_groups_in(old labels) {
+    fails :groups_changed
+  } else if @needs_label_in(old labels) and (old labels).any(label => label == new_label) {
+    fails :label_in_use
+  } else {
+    succeeds
+  }
+
   if not @fits(labels) { fail :groups_changed }
   match @kind {
     :merge => {
@@ -107,17 +116,7 @@ pub fn Repair.apply<Label: Equal + Copy>(self, edit labels: [Label?], new_label:
 
 // Whether the groups that this repair changes still have just the items that it lists.
 pub fn Repair.fits<Label: Equal>(self, labels: [Label?]) -> Bool {
-  claim if result { are_sides(@staying, @moving, labels.size) }
-  claim if result {
-    every item in 0..labels.size {
-      if @kind is :merge {
-        @staying.has(item) == together(labels, @staying[0], item)
-          and @moving.has(item) == together(labels, @moving[0], item)
-      } else {
-        (@staying.has(item) or @moving.has(item)) == together(labels, @staying[0], item)
-      }
-    }
-  }
+  claim result == @has_groups_in(labels)
 
   match @kind {
     :merge => is_group(labels, @staying) and is_group(labels, @moving)
@@ -128,22 +127,22 @@ pub fn Repair.fits<Label: Equal>(self, labels: [Label?]) -> Bool {
 // Whether these items, in rising order, are all of one group.
 fn is_group<Label: Equal>(labels: [Label?], items: [Int]) -> Bool {
   require items.size > 0
-  claim if result {
-    are_items(items, labels.size) and items.all(item => items[0] <= item)
-  }
-
-  claim if result {
-    every item in 0..labels.size { items.has(item) == together(labels, items[0], item) }
-  }
+  claim result == (is_rising(items) and is_whole_group(labels, items))
 
   first = items[0]
   if not (0 <= first < labels.size) { return false }
   var members = List<Int>()
   for item, label in labels {
-    invariant are_items(members, item) and members.all(member => members[0] <= member)
+    invariant are_items(members, item) and is_rising(members)
     invariant every done in 0..item { members.has(done) == together(labels, first, done) }
 
     if item == first or (label is not none and label == labels[first]) { members.push(item) }
+  }
+
+  proof if is_rising(items) and is_whole_group(labels, items) {
+    prove every item in items { members.has(item) }
+    prove every item in members { items.has(item) }
+    same_members_sorted(members, items, (a, b) => a < b)
   }
 
   members == items
@@ -162,6 +161,30 @@ fn relabel<Label: Equal + Copy>(edit labels: [Label?], items: [Int], label: Labe
   }
 
   for item in items { labels[item] = label }
+}
+
+// Whether a merge's sides are two whole groups, or a split's make up one.
+pub spec fn Repair.has_groups_in<Label: Equal>(self, labels: [Label?]) -> Bool {
+  are_sides(@staying, @moving, labels.size) and match @kind {
+    :merge => is_rising(@staying)
+      and is_whole_group(labels, @staying)
+      and is_rising(@moving)
+      and is_whole_group(labels, @moving)
+    :split => every item in 0..labels.size {
+      (@staying.has(item) or @moving.has(item)) == together(labels, @staying[0], item)
+    }
+  }
+}
+
+spec fn is_whole_group<Label: Equal>(labels: [Label?], items: [Int]) -> Bool {
+  items.size > 0
+    and are_items(items, labels.size)
+    and every item in 0..labels.size { items.has(item) == together(labels, items[0], item) }
+}
+
+spec fn Repair.needs_label_in<Label>(self, labels: [Label?]) -> Bool {
+  @kind is :split
+    or (labels.get(@staying[0]) is some(none) and labels.get(@moving[0]) is some(none))
 }
 
 // Whether `after` is `before` with this repair made, and nothing else changed.
