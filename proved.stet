@@ -1,8 +1,9 @@
 // Laws about several calls. This file is only here for its proofs, and users can't import it.
-import ./core/labels { belong_together, leaders, together, trusted_leaders }
+import ./core/labels { Leaders, belong_together, leaders, together, trusted_leaders }
+import ./core/overlaps { are_shared_by, cells_by, overlaps_of_cells_are_shared }
 import ./core/pairs { is_judged_as, pairs_none, pairs_of_kind }
 import ./core/promise { promise_is_the_change }
-import ./regroup { Verdict, compare }
+import ./regroup { Overlap, Verdict, compare }
 
 // A generic law is proved for all of its inputs, but only at the types that some call gives it.
 // These calls give every law each mix of texts and whole numbers, and their values don't matter.
@@ -17,6 +18,7 @@ fn laws_hold_for<P: Key + Copy, T: Key + Copy>(label: P) {
   var proposed = List<P?>(), trusted = List<Verdict<T>>()
   proof renaming_changes_nothing<P, T, Int, Int>(proposed, trusted, [], [])
   proof unassigned_items_match_nothing(proposed, trusted)
+  _ = overlaps_count_the_labels(proposed, trusted)
   _ = repair_keeps_its_promise([], trusted, 0, 0, edit proposed, label)
 }
 
@@ -59,6 +61,20 @@ pub proof fn unassigned_items_match_nothing<P: Key + Copy, T: Key + Copy>(
   pairs_none(size, (a, b) => together(proposed, a, b) and is_judged_as(trusted, a, b, false))
   prove pairs_of_kind(proposed, trusted, true, true) == 0
   prove pairs_of_kind(proposed, trusted, true, false) == 0
+}
+
+// Each overlap's size is the number of items that its two groups share, and each judged item is in
+// just one overlap.
+pub fn overlaps_count_the_labels<P: Key + Copy, T: Key + Copy>(
+  proposed: [P?],
+  trusted: [Verdict<T>],
+) -> List<Overlap> {
+  claim if succeeds { are_shared_by(result, proposed, trusted) }
+
+  overlaps = compare(proposed, trusted).overlaps()
+  spec cells = cells_by(Leaders { proposed: leaders(proposed), trusted: trusted_leaders(trusted) })
+  proof overlaps_of_cells_are_shared(overlaps, cells, proposed, trusted)
+  overlaps
 }
 
 // Applying a suggested repair changes the pair counts by exactly the amounts promised. It's applied

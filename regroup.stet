@@ -8,11 +8,13 @@ pub module
 import ./core/chance
 import ./core/information { information_in }
 import ./core/items
-import ./core/labels { leaders, trusted_leaders }
-import ./core/overlaps { Table, cell_of, cells_of, table_counts_labels }
+import ./core/labels { Leaders, leaders, trusted_leaders }
+import ./core/overlaps { Table, are_overlaps_of, cell_of, cells_by, cells_of, table_counts_labels }
 import ./core/pairs { are_pair_counts }
 import ./core/ranking { best_repairs }
 import ./core/repair
+
+pub type Cell = overlaps.Cell
 
 // What the trusted set says of an item: `:group(label)`, `:alone` or `:unjudged`.
 pub type Verdict<Label> = labels.Verdict<Label>
@@ -35,7 +37,8 @@ SizesDiffer is Shown {
 }
 
 // Two groupings of the same items. It keeps none of their labels.
-pub type Comparison { proposed: List<Int>, trusted: List<Int?>, table: Table }
+pub type Comparison { leaders: Leaders, table: Table }
+  claim @table.has_sizes_of(cells_by(@leaders), @leaders.proposed.size)
 
 // Compares two groupings. A proposed label of none leaves its item unassigned, in a group by
 // itself. It takes time and memory in proportion to the number of items.
@@ -53,25 +56,24 @@ pub fn compare<P: Key + Copy, T: Key + Copy>(proposed: [P?], trusted: [Verdict<T
 
   // Nothing is kept of the labels but each item's leaders.
   claim if succeeds {
-    result.proposed == leaders(proposed)
-      and result.trusted == trusted_leaders(trusted)
-      and identical(result.table, Table.of(cells_of(result.proposed, result.trusted)))
+    result.leaders.proposed == leaders(proposed)
+      and result.leaders.trusted == trusted_leaders(trusted)
+      and identical(result.table, Table.of(cells_of(result.leaders)))
   }
 
   if proposed.size != trusted.size {
     fail SizesDiffer { proposed: proposed.size, trusted: trusted.size }
   }
 
-  by_proposal = leaders(proposed)
-  by_trust = trusted_leaders(trusted)
-  cells = cells_of(by_proposal, by_trust)
+  both = Leaders { proposed: leaders(proposed), trusted: trusted_leaders(trusted) }
+  cells = cells_of(both)
   table = Table.of(cells)
   proof table_counts_labels(table, cells, proposed, trusted)
-  Comparison { proposed: by_proposal, trusted: by_trust, table }
+  Comparison { leaders: both, table }
 }
 
 // The number of items, judged or not.
-pub fn Comparison.size(self) -> Int { @proposed.size }
+pub fn Comparison.size(self) -> Int { @leaders.proposed.size }
 
 // The number of items that the trusted set covers.
 pub fn Comparison.judged(self) -> Int { @table.judged }
@@ -79,13 +81,17 @@ pub fn Comparison.judged(self) -> Int { @table.judged }
 pub fn Comparison.pairs(self) -> PairCounts { @table.pairs }
 
 // The sparse table: every overlap that isn't empty, one proposed group after another.
-pub fn Comparison.overlaps(self) -> List<Overlap> { @table.overlap_list() }
+pub fn Comparison.overlaps(self) -> List<Overlap> {
+  claim are_overlaps_of(result, cells_by(@leaders))
+
+  @table.overlap_list()
+}
 
 // One item's precision and recall, or none if it wasn't judged.
 pub fn Comparison.item_score(self, item: Int) -> ItemScore? {
   require 0 <= item < @size()
 
-  items.score_in(@table, try cell_of(@proposed[item], @trusted[item]))
+  items.score_in(@table, try cell_of(@leaders.proposed[item], @leaders.trusted[item]))
 }
 
 // The mean over the judged items, or none if there are none.
@@ -103,7 +109,7 @@ pub fn Comparison.adjusted_mutual_information(self) -> F64? {
 // if it were the only one made. A group has at most one split on the list, which is its best.
 pub fn Comparison.repairs(self, limit: Int) -> List<Repair> {
   require limit >= 0
-  claim every each in result { each.is_priced_by(@trusted) }
+  claim every each in result { each.is_priced_by(@leaders.trusted) }
 
-  best_repairs(@table, @proposed, @trusted, limit)
+  best_repairs(@table, @leaders, limit)
 }

@@ -87,3 +87,6 @@ pub spec fn leaders_say(trusted: [Int?], a: Int, b: Int, is_match: Bool) -> Bool
 pub spec fn leader_at(trusted: [Int?], item: Int) -> Int? {
   if 0 <= item < trusted.size { trusted[item] } else { none }
 }
+
+// Each item's leader on the two sides, which is all that a comparison keeps of the labels.
+pub data Leaders { proposed: List<Int>, trusted: List<Int?> } where proposed.size == trusted.size

@@ -1,5 +1,5 @@
 // The sparse table of overlaps between the proposed groups and the trusted ones.
-import ./labels { Verdict, belong_together, is_judged, together }
+import ./labels { Leaders, Verdict, belong_together, is_judged, together }
 import ./pairs { PairCounts, are_pair_counts, is_judged_as, pairs_of_kind, pairs_same, pairs_where }
 
 // A proposed group and a trusted one, each known by its first item.
@@ -15,12 +15,27 @@ pub type Table {
 }
 
 // Each item's cell, from its leaders on the two sides.
-pub fn cells_of(proposed: [Int], trusted: [Int?]) -> List<Cell?> {
-  require proposed.size == trusted.size
-  claim result.size == proposed.size
-  claim every item, cell in result { cell == cell_of(proposed[item], trusted[item]) }
+pub fn cells_of(leaders: Leaders) -> List<Cell?> {
+  claim result == cells_by(leaders)
 
-  List.filled_by(proposed.size, item => cell_of(proposed[item], trusted[item]))
+  List.filled_by(
+    leaders.proposed.size,
+    item => cell_of(leaders.proposed[item], leaders.trusted[item]),
+  )
+}
+
+pub spec fn cells_by(leaders: Leaders) -> [Cell?] {
+  claim result.size == leaders.proposed.size
+  claim every item, cell in result {
+    cell?.trusted == leaders.trusted[item]
+      and if cell is some(judged) { judged.proposed == leaders.proposed[item] }
+  }
+
+  range_list(0, leaders.proposed.size).map(item => if leaders.trusted[item] is some(trusted) {
+    some(Cell { proposed: leaders.proposed[item], trusted })
+  } else {
+    none
+  })
 }
 
 pub fn cell_of(proposed: Int, trusted: Int?) -> Cell? { Cell { proposed, trusted: try trusted } }
@@ -28,6 +43,7 @@ pub fn cell_of(proposed: Int, trusted: Int?) -> Cell? { Cell { proposed, trusted
 // Takes each item's cell, which is none if the item wasn't judged.
 pub fn Table.of(cells: [Cell?]) -> Table {
   claim result.judged == cells.count(cell => cell is not none)
+  claim result.has_sizes_of(cells, cells.size)
   claim result.has_pairs_of(cells, cells.size)
   claim result.pairs.add_up_to_pairs_among(result.judged)
 
@@ -69,13 +85,36 @@ fn count_one<K: Key + Plain>(edit counts: Map<K, Int>, key: K) -> Int {
 // first item, where its label can be looked up.
 pub data Overlap { proposed_item: Int, trusted_item: Int, size: Int } where size > 0
 
+pub spec fn Overlap.cell(self) -> Cell { Cell { proposed: @proposed_item, trusted: @trusted_item } }
+
 pub fn Table.overlap_list(self) -> List<Overlap> {
+  claim result.sorted((a, b) => a.proposed_item < b.proposed_item)
+  claim result.all_distinct(overlap => overlap.cell())
+  claim every overlap in result { @overlaps.get(overlap.cell()) == overlap.size }
+  claim every cell, _ in @overlaps {
+    any overlap in result { overlap.cell() == cell }
+  }
+
   var list = @overlaps.map((cell, size) => {
     Overlap { proposed_item: cell.proposed, trusted_item: cell.trusted, size }
   })
 
   list.sort_by_int(overlap => overlap.proposed_item)
   list
+}
+
+// Whether the list has each item's cell once, with the number of items in it, and keeps each
+// proposed group's cells together.
+pub spec fn are_overlaps_of(list: [Overlap], cells: [Cell?]) -> Bool {
+  list.sorted((a, b) => a.proposed_item < b.proposed_item)
+    and list.all_distinct(overlap => overlap.cell())
+    and (every overlap in list {
+      overlap.size
+        == range_list(0, cells.size).count(item => cell_at(cells, item) == overlap.cell())
+    })
+    and every cell in cells {
+      cell is none or any overlap in list { overlap.cell() == cell }
+    }
 }
 
 // One proposed group's line of the table.
@@ -96,7 +135,7 @@ pub spec fn is_kind(cells: [Cell?], a: Int, b: Int, in_proposed: Bool, in_truste
     and (x.trusted == y.trusted) == in_trusted
 }
 
-spec fn cell_at(cells: [Cell?], item: Int) -> Cell? {
+pub spec fn cell_at(cells: [Cell?], item: Int) -> Cell? {
   if 0 <= item < cells.size { cells[item] } else { none }
 }
 
@@ -107,7 +146,7 @@ pub spec fn Table.has_pairs_of(self, cells: [Cell?], size: Int) -> Bool {
     and @pairs.apart == pairs_where(size, (a, b) => is_kind(cells, a, b, false, false))
 }
 
-spec fn Table.has_sizes_of(self, cells: [Cell?], size: Int) -> Bool {
+pub spec fn Table.has_sizes_of(self, cells: [Cell?], size: Int) -> Bool {
   items = range_list(0, size)
   @judged == items.count(a => cell_at(cells, a) is not none)
     and (every group: Int {
@@ -198,4 +237,84 @@ proof fn kind_counts_labels<P: Equal, T: Equal>(
     (a, b) => is_kind(cells, a, b, in_proposed, in_trusted),
     (a, b) => together(proposed, a, b) == in_proposed and is_judged_as(trusted, a, b, in_trusted),
   )
+}
+
+// What `overlaps` means: each one counts the items that its two groups share, and each judged item
+// is in just one.
+pub spec fn are_shared_by<P: Equal, T: Equal>(
+  list: [Overlap],
+  proposed: [P?],
+  trusted: [Verdict<T>],
+) -> Bool {
+  (every overlap in list {
+    overlap.size
+      == range_list(0, proposed.size).count(item => is_in(overlap.cell(), item, proposed, trusted))
+  })
+    and every item in 0..proposed.size {
+      list.count(overlap => is_in(overlap.cell(), item, proposed, trusted))
+        == Int(is_judged(trusted, item))
+    }
+}
+
+spec fn is_in<P: Equal, T: Equal>(
+  cell: Cell,
+  item: Int,
+  proposed: [P?],
+  trusted: [Verdict<T>],
+) -> Bool {
+  together(proposed, cell.proposed, item) and belong_together(trusted, cell.trusted, item)
+}
+
+pub proof fn overlaps_of_cells_are_shared<P: Equal, T: Equal>(
+  list: [Overlap],
+  cells: [Cell?],
+  proposed: [P?],
+  trusted: [Verdict<T>],
+) {
+  require are_overlaps_of(list, cells), cells.size == proposed.size
+  require every item, cell in cells { (cell is not none) == is_judged(trusted, item) }
+  require every cell in cells {
+    if cell is some(judged) {
+      every item in 0..cells.size {
+        is_in(judged, item, proposed, trusted) == (cells[item] == cell)
+      }
+    }
+  }
+
+  claim are_shared_by(list, proposed, trusted)
+
+  prove every overlap in list { cells.has(overlap.cell()) } by {
+    count_range(range_list(0, cells.size), item => cell_at(cells, item) == overlap.cell())
+  }
+
+  prove every overlap in list {
+    overlap.size
+      == range_list(0, proposed.size).count(item => is_in(overlap.cell(), item, proposed, trusted))
+  } by {
+    count_same(
+      range_list(0, cells.size),
+      item => cell_at(cells, item) == overlap.cell(),
+      item => is_in(overlap.cell(), item, proposed, trusted),
+    )
+  }
+
+  prove every item in 0..proposed.size {
+    list.count(overlap => is_in(overlap.cell(), item, proposed, trusted))
+      == Int(is_judged(trusted, item))
+  } by {
+    count_same(
+      list,
+      overlap => is_in(overlap.cell(), item, proposed, trusted),
+      overlap => overlap.cell() == cells[item],
+    )
+    cell_is_listed_once(list, cells[item])
+  }
+}
+
+proof fn cell_is_listed_once(list: [Overlap], cell: Cell?) {
+  require list.all_distinct(overlap => overlap.cell())
+  claim list.count(overlap => overlap.cell() == cell)
+    == Int(list.any(overlap => overlap.cell() == cell))
+
+  if list.size > 0 { cell_is_listed_once(list[..list.size - 1], cell) }
 }

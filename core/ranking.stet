@@ -1,18 +1,19 @@
 // Searches the table for the repairs that help most, and then finds the items that they involve.
+import ./labels { Leaders }
 import ./merges { offer_merges }
 import ./overlaps { Table, rows_of }
 import ./repair { Repair, priced }
 import ./shortlist { Plan, Shortlist }
 import ./splits { offer_splits }
 
-// `proposed` and `trusted` have each item's leaders, which the table was made from.
-pub fn best_repairs(table: Table, proposed: [Int], trusted: [Int?], limit: Int) -> List<Repair> {
-  claim every repair in result { repair.is_priced_by(trusted) }
+// The table was made from these leaders.
+pub fn best_repairs(table: Table, leaders: Leaders, limit: Int) -> List<Repair> {
+  claim every repair in result { repair.is_priced_by(leaders.trusted) }
 
   if limit == 0 { return [] }
   plans = best_plans(table, limit)
-  members = members_of(plans, proposed)
-  plans.map(plan => repair_for(plan, members, trusted))
+  members = members_of(plans, leaders.proposed)
+  plans.map(plan => repair_for(plan, members, leaders.trusted))
 }
 
 fn best_plans(table: Table, limit: Int) -> List<Plan> {
