@@ -19,6 +19,7 @@ fn laws_hold_for<P: Key + Copy, T: Key + Copy>(label: P) {
   proof renaming_changes_nothing<P, T, Int, Int>(proposed, trusted, [], [])
   proof unassigned_items_match_nothing(proposed, trusted)
   _ = overlaps_count_the_labels(proposed, trusted)
+  _ = fresh_repair_is_accepted(edit proposed, trusted, 0, 0, label)
   _ = repair_keeps_its_promise([], trusted, 0, 0, edit proposed, label)
 }
 
@@ -75,6 +76,25 @@ pub fn overlaps_count_the_labels<P: Key + Copy, T: Key + Copy>(
   spec cells = cells_by(Leaders { proposed: leaders(proposed), trusted: trusted_leaders(trusted) })
   proof overlaps_of_cells_are_shared(overlaps, cells, proposed, trusted)
   overlaps
+}
+
+// The labels that a repair was suggested for accept it, given a new label that isn't in use.
+pub fn fresh_repair_is_accepted<P: Key + Copy, T: Key + Copy>(
+  edit proposed: [P?],
+  trusted: [Verdict<T>],
+  limit: Size,
+  rank: Size,
+  new_label: P,
+) -> Bool {
+  from new_label
+
+  require proposed.size == trusted.size, every label in proposed { label != new_label }
+  claim succeeds and result
+
+  repair = compare(proposed, trusted).repairs(limit).get(rank) else return true
+  fitted = repair.fits(proposed)
+  repair.apply(edit proposed, new_label)
+  fitted
 }
 
 // Applying a suggested repair changes the pair counts by exactly the amounts promised. It's applied

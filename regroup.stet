@@ -110,6 +110,7 @@ pub fn Comparison.adjusted_mutual_information(self) -> F64? {
 pub fn Comparison.repairs(self, limit: Int) -> List<Repair> {
   require limit >= 0
   claim every each in result { each.is_priced_by(@leaders.trusted) }
+  claim every each in result { each.has_groups_in(@leaders.as_labels()) }
 
   best_repairs(@table, @leaders, limit)
 }

@@ -32,8 +32,6 @@ pub spec fn are_items(items: [Int], size: Int) -> Bool {
   }
 }
 
-pub spec fn is_rising(items: [Int]) -> Bool { items.strictly_sorted((a, b) => a < b) }
-
 spec fn crosses(left: [Int], right: [Int], a: Int, b: Int) -> Bool {
   (left.has(a) and right.has(b)) or (left.has(b) and right.has(a))
 }

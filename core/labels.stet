@@ -90,3 +90,17 @@ pub spec fn leader_at(trusted: [Int?], item: Int) -> Int? {
 
 // Each item's leader on the two sides, which is all that a comparison keeps of the labels.
 pub data Leaders { proposed: List<Int>, trusted: List<Int?> } where proposed.size == trusted.size
+
+// The items of a proposed group, judged or not, in rising order.
+pub spec fn Leaders.members(self, group: Int) -> [Int] {
+  claim is_rising(result)
+  claim every item in result { 0 <= item < @proposed.size and @proposed[item] == group }
+  claim every item, leader in @proposed { result.has(item) == (leader == group) }
+
+  range_list(0, @proposed.size).filter(item => @proposed.get(item) == group)
+}
+
+pub spec fn is_rising(items: [Int]) -> Bool { items.strictly_sorted((a, b) => a < b) }
+
+// The proposal, with each group labeled by its leader.
+pub spec fn Leaders.as_labels(self) -> [Int?] { @proposed.map(leader => some(leader)) }

@@ -1,5 +1,5 @@
 // Searches the table for the repairs that help most, and then finds the items that they involve.
-import ./labels { Leaders }
+import ./labels { Leaders, is_rising, leader_at }
 import ./merges { offer_merges }
 import ./overlaps { Table, rows_of }
 import ./repair { Repair, priced }
@@ -9,11 +9,12 @@ import ./splits { offer_splits }
 // The table was made from these leaders.
 pub fn best_repairs(table: Table, leaders: Leaders, limit: Int) -> List<Repair> {
   claim every repair in result { repair.is_priced_by(leaders.trusted) }
+  claim every repair in result { repair.has_groups_in(leaders.as_labels()) }
 
   if limit == 0 { return [] }
   plans = best_plans(table, limit)
-  members = members_of(plans, leaders.proposed)
-  plans.map(plan => repair_for(plan, members, leaders.trusted))
+  members = members_of(plans, leaders)
+  plans.map(plan => repair_for(plan, members, leaders))
 }
 
 fn best_plans(table: Table, limit: Int) -> List<Plan> {
@@ -26,25 +27,36 @@ fn best_plans(table: Table, limit: Int) -> List<Plan> {
 }
 
 // The items of each proposed group that some plan changes.
-fn members_of(plans: [Plan], proposed: [Int]) -> Map<Int, List<Int>> {
+fn members_of(plans: [Plan], leaders: Leaders) -> Map<Int, List<Int>> {
+  claim every group, items in result { items == leaders.members(group) }
+
   var members = Map<Int, List<Int>>()
   for plan in plans {
+    invariant every _, items in members { items.is_empty() }
+
     match plan {
       :merge(a, b) => for group in [a, b] { members[group] = [] }
       :split(group, _) => members[group] = []
     }
   }
 
-  for item, group in proposed {
+  for item, group in leaders.proposed {
+    invariant every leader, items in members {
+      items == range_list(0, item).filter(done => leaders.proposed.get(done) == leader)
+    }
+
     if edit members.get(group) is some(items) { items.push(item) }
   }
 
   members
 }
 
-fn repair_for(plan: Plan, members: Map<Int, List<Int>>, trusted: [Int?]) -> Repair {
-  claim result.is_priced_by(trusted)
+fn repair_for(plan: Plan, members: Map<Int, List<Int>>, leaders: Leaders) -> Repair {
+  proved require every group, items in members { items == leaders.members(group) }
+  claim result.is_priced_by(leaders.trusted)
+  claim result.has_groups_in(leaders.as_labels())
 
+  trusted = leaders.trusted
   match plan {
     :merge(a, b) => {
       (larger, smaller) = if members[a].size >= members[b].size { (a, b) } else { (b, a) }
@@ -52,7 +64,11 @@ fn repair_for(plan: Plan, members: Map<Int, List<Int>>, trusted: [Int?]) -> Repa
     }
     :split(group, leaving) => {
       var staying = List<Int>(), moving = List<Int>()
-      for item in members[group] {
+      items = members[group]
+      for at, item in items {
+        invariant moving == items[..at].filter(done => leaves(done, leaving, trusted))
+        invariant staying == items[..at].filter(done => not leaves(done, leaving, trusted))
+
         if trusted[item] is some(leader) and leaving.has(leader) {
           moving.push(item)
         } else {
@@ -63,4 +79,8 @@ fn repair_for(plan: Plan, members: Map<Int, List<Int>>, trusted: [Int?]) -> Repa
       priced(:split, staying, moving, trusted)
     }
   }
+}
+
+spec fn leaves(item: Int, leaving: Set<Int>, trusted: [Int?]) -> Bool {
+  leader_at(trusted, item) is some(leader) and leaving.has(leader)
 }

@@ -1,6 +1,6 @@
 // One merge or split: the items involved, what it promises, and how it's applied.
-import ./crossing { are_items, are_sides, is_rising, joins, pairs_across }
-import ./labels { leader_at, leaders_say, together }
+import ./crossing { are_items, are_sides, joins, pairs_across }
+import ./labels { is_rising, leader_at, leaders_say, together }
 import ./pairs { PairCounts }
 
 pub type RepairKind = merge | split
@@ -13,6 +13,7 @@ pub type Repair {
   pub readonly moving: List<Int>,   // These join the staying items, or leave them.
   pub readonly change: PairCounts,  // What applying it adds to each count, which may be negative.
 } where staying.size > 0 and moving.size > 0 and staying[0] != moving[0]
+  claim is_rising(@staying) and is_rising(@moving)
 
 pub Repair is Equal
 
@@ -40,6 +41,8 @@ pub fn priced(
   take moving: List<Int>,
   trusted: [Int?],
 ) -> Repair {
+  proved require is_rising(staying), is_rising(moving)
+  claim result.kind == kind and result.staying == staying and result.moving == moving
   claim result.is_priced_by(trusted)
 
   (matches, others) = pairs_between(staying, moving, trusted)
@@ -164,19 +167,16 @@ fn relabel<Label: Equal + Copy>(edit labels: [Label?], items: [Int], label: Labe
 }
 
 // Whether a merge's sides are two whole groups, or a split's make up one.
-pub spec fn Repair.has_groups_in<Label: Equal>(self, labels: [Label?]) -> Bool {
+pub spec fn Repair.has_groups_in<Label: Exact + Equal>(self, labels: [Label?]) -> Bool {
   are_sides(@staying, @moving, labels.size) and match @kind {
-    :merge => is_rising(@staying)
-      and is_whole_group(labels, @staying)
-      and is_rising(@moving)
-      and is_whole_group(labels, @moving)
+    :merge => is_whole_group(labels, @staying) and is_whole_group(labels, @moving)
     :split => every item in 0..labels.size {
       (@staying.has(item) or @moving.has(item)) == together(labels, @staying[0], item)
     }
   }
 }
 
-spec fn is_whole_group<Label: Equal>(labels: [Label?], items: [Int]) -> Bool {
+spec fn is_whole_group<Label: Exact + Equal>(labels: [Label?], items: [Int]) -> Bool {
   items.size > 0
     and are_items(items, labels.size)
     and every item in 0..labels.size { items.has(item) == together(labels, items[0], item) }
