@@ -122,9 +122,60 @@ pub data Row { group: Int, size: Int, overlaps: [Overlap] }
 
 // Cuts a table's `overlap_list` into rows.
 pub fn rows_of(list: [Overlap]) -> List<Row> {
+  proved require list.sorted((a, b) => a.proposed_item < b.proposed_item)
+  claim are_rows_of(result, list)
+
+  proof runs_are_groups(list)
   list.chunks_by(overlap => overlap.proposed_item).map(overlaps => {
     Row { group: overlaps[0].proposed_item, size: overlaps.sum(overlap => overlap.size), overlaps }
   })
+}
+
+pub spec fn are_rows_of(rows: [Row], list: [Overlap]) -> Bool {
+  rows.all_distinct(row => row.group)
+    and (every row in rows { row.is_cut_from(list) })
+    and every overlap in list {
+      any row in rows { row.group == overlap.proposed_item }
+    }
+}
+
+pub spec fn Row.is_cut_from(self, list: [Overlap]) -> Bool {
+  @overlaps.size > 0
+    and @overlaps == list.filter(overlap => overlap.proposed_item == @group)
+    and @size == @overlaps.sum(overlap => overlap.size)
+}
+
+proof fn runs_are_groups(list: [Overlap]) {
+  spec runs = list.chunks_by(overlap => overlap.proposed_item)
+
+  require list.sorted((a, b) => a.proposed_item < b.proposed_item)
+
+  claim runs.all_distinct(run => run.first()?.proposed_item)
+  claim every run in runs {
+    run == list.filter(overlap => overlap.proposed_item == run[0].proposed_item)
+  }
+
+  claim every overlap in list {
+    any run in runs { run[0].proposed_item == overlap.proposed_item }
+  }
+
+  if list.size > 0 {
+    (first, group) = (runs[0], list[0].proposed_item)
+    rest = list[first.size..]
+    runs_are_groups(rest)
+    prove runs == [first] + rest.chunks_by(overlap => overlap.proposed_item)
+    prove list == first + rest
+    prove every overlap in first { overlap.proposed_item == group }
+    prove every overlap in rest { overlap.proposed_item > group }
+    prove first == list.filter(overlap => overlap.proposed_item == group)
+    prove every run in rest.chunks_by(overlap => overlap.proposed_item) {
+      run == list.filter(overlap => overlap.proposed_item == run[0].proposed_item)
+    } by {
+      prove rest.has(run[0])
+      filter_none(first, overlap => overlap.proposed_item == run[0].proposed_item)
+      filter_join(first, rest, overlap => overlap.proposed_item == run[0].proposed_item)
+    }
+  }
 }
 
 // Whether two items are both judged, and are together in just the groupings that are named.

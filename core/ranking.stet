@@ -1,25 +1,30 @@
 // Searches the table for the repairs that help most, and then finds the items that they involve.
 import ./labels { Leaders, is_rising, leader_at }
+import ./makeup { rows_are_true }
 import ./merges { offer_merges }
-import ./overlaps { Table, rows_of }
+import ./overlaps { Table, are_overlaps_of, cells_by, rows_of }
 import ./repair { Repair, priced }
 import ./shortlist { Plan, Shortlist }
 import ./splits { offer_splits }
 
 // The table was made from these leaders.
 pub fn best_repairs(table: Table, leaders: Leaders, limit: Int) -> List<Repair> {
+  proved require table.has_sizes_of(cells_by(leaders), leaders.proposed.size)
   claim every repair in result { repair.is_priced_by(leaders.trusted) }
   claim every repair in result { repair.has_groups_in(leaders.as_labels()) }
 
   if limit == 0 { return [] }
-  plans = best_plans(table, limit)
+  plans = best_plans(table, leaders, limit)
   members = members_of(plans, leaders)
   plans.map(plan => repair_for(plan, members, leaders))
 }
 
-fn best_plans(table: Table, limit: Int) -> List<Plan> {
+fn best_plans(table: Table, leaders: Leaders, limit: Int) -> List<Plan> {
+  proved require table.has_sizes_of(cells_by(leaders), leaders.proposed.size)
+
   overlaps = table.overlap_list()
   rows = rows_of(overlaps)
+  proof rows_are_true(rows, overlaps, leaders)
   var best = Shortlist.new(limit)
   offer_splits(rows, edit best)
   offer_merges(rows, edit best)
