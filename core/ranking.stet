@@ -1,6 +1,10 @@
 // Searches the table for the repairs that help most, and then finds the items that they involve.
-import ./labels { Leaders, is_rising, leader_at }
-import ./makeup { rows_are_true }
+import ./gains {
+  clean_cut_gain, join_gain, clean_cut_parts_no_match, join_gain_counts_pairs, join_gain_is_mutual,
+  leaves,
+}
+import ./labels { Leaders, is_rising }
+import ./makeup { makeup, makeup_of, rows_are_true }
 import ./merges { offer_merges }
 import ./overlaps { Table, are_overlaps_of, cells_by, rows_of }
 import ./repair { Repair, priced }
@@ -60,32 +64,66 @@ fn repair_for(plan: Plan, members: Map<Int, List<Int>>, leaders: Leaders) -> Rep
   proved require every group, items in members { items == leaders.members(group) }
   claim result.is_priced_by(leaders.trusted)
   claim result.has_groups_in(leaders.as_labels())
+  claim result.errors_mended() == plan.gain_in(leaders)
 
-  trusted = leaders.trusted
   match plan {
     :merge(a, b) => {
-      (larger, smaller) = if members[a].size >= members[b].size { (a, b) } else { (b, a) }
-      priced(:merge, members[larger], members[smaller], trusted)
+      proof unfold makeup_of(leaders, a)
+      proof unfold makeup_of(leaders, b)
+      merge = merge_of(members[a], members[b], leaders.trusted)
+      proof merge_has_groups(merge, a, b, leaders)
+      merge
     }
     :split(group, leaving) => {
-      var staying = List<Int>(), moving = List<Int>()
-      items = members[group]
-      for at, item in items {
-        invariant moving == items[..at].filter(done => leaves(done, leaving, trusted))
-        invariant staying == items[..at].filter(done => not leaves(done, leaving, trusted))
-
-        if trusted[item] is some(leader) and leaving.has(leader) {
-          moving.push(item)
-        } else {
-          staying.push(item)
-        }
-      }
-
-      priced(:split, staying, moving, trusted)
+      proof unfold makeup_of(leaders, group)
+      split = split_of(members[group], leaving, leaders.trusted)
+      proof split_has_group(split, group, leaders)
+      split
     }
   }
 }
 
-spec fn leaves(item: Int, leaving: Set<Int>, trusted: [Int?]) -> Bool {
-  leader_at(trusted, item) is some(leader) and leaving.has(leader)
+fn merge_of(a: [Int], b: [Int], trusted: [Int?]) -> Repair {
+  proved require is_rising(a), is_rising(b)
+  claim result.is_merge_of(a, b) and result.is_priced_by(trusted)
+  claim result.errors_mended() == join_gain(makeup(a, trusted), makeup(b, trusted))
+
+  (larger, smaller) = if a.size >= b.size { (a, b) } else { (b, a) }
+  proof join_gain_is_mutual(makeup(a, trusted), makeup(b, trusted))
+  proof join_gain_counts_pairs(larger, smaller, trusted)
+  priced(:merge, larger, smaller, trusted)
+}
+
+fn split_of(items: [Int], leaving: Set<Int>, trusted: [Int?]) -> Repair {
+  proved require is_rising(items)
+  claim result.is_split_of(items) and result.is_priced_by(trusted)
+  claim result.errors_mended() == clean_cut_gain(makeup(items, trusted), leaving)
+
+  var staying = List<Int>(), moving = List<Int>()
+  for at, item in items {
+    invariant moving == items[..at].filter(done => leaves(done, leaving, trusted))
+    invariant staying == items[..at].filter(done => not leaves(done, leaving, trusted))
+
+    if trusted[item] is some(leader) and leaving.has(leader) {
+      moving.push(item)
+    } else {
+      staying.push(item)
+    }
+  }
+
+  proof clean_cut_parts_no_match(items, leaving, trusted)
+  proof join_gain_counts_pairs(staying, moving, trusted)
+  priced(:split, staying, moving, trusted)
+}
+
+proof fn merge_has_groups(merge: Repair, a: Int, b: Int, leaders: Leaders) {
+  require merge.is_merge_of(leaders.members(a), leaders.members(b))
+  claim merge.has_groups_in(leaders.as_labels())
+}
+
+proof fn split_has_group(split: Repair, group: Int, leaders: Leaders) {
+  require split.is_split_of(leaders.members(group))
+  claim split.has_groups_in(leaders.as_labels())
+
+  prove leaders.members(group).has(split.staying[0])
 }

@@ -31,7 +31,13 @@ pub RepairRefused is Shown {
 }
 
 // How many fewer pairs the proposal gets wrong after this repair.
-pub fn Repair.gain(self) -> Int { -@change.errors() }
+pub fn Repair.gain(self) -> Int {
+  claim result == @errors_mended()
+
+  -@change.errors()
+}
+
+pub spec fn Repair.errors_mended(self) -> Int { -@change.wrong - @change.missed }
 
 // Makes a repair, and works out its promise from its own items, whatever search picked them.
 // `trusted` has each item's trusted leader.
@@ -185,6 +191,18 @@ spec fn is_whole_group<Label: Exact + Equal>(labels: [Label?], items: [Int]) -> 
 spec fn Repair.needs_label_in<Label>(self, labels: [Label?]) -> Bool {
   @kind is :split
     or (labels.get(@staying[0]) is some(none) and labels.get(@moving[0]) is some(none))
+}
+
+pub spec fn Repair.is_merge_of(self, a: [Int], b: [Int]) -> Bool {
+  @kind is :merge and ((@staying == a and @moving == b) or (@staying == b and @moving == a))
+}
+
+// Whether each of these items is on just one side, and no other item is on either.
+pub spec fn Repair.is_split_of(self, items: [Int]) -> Bool {
+  @kind is :split
+    and (every item in items { @staying.has(item) != @moving.has(item) })
+    and (every item in @staying { items.has(item) })
+    and every item in @moving { items.has(item) }
 }
 
 // Whether `after` is `before` with this repair made, and nothing else changed.

@@ -1,9 +1,20 @@
 // Keeps the few changes that help most, out of those that the searches offer.
+import ./gains { clean_cut_gain, join_gain }
+import ./labels { Leaders }
+import ./makeup { makeup_of }
 
 // Each group is known by its first item.
 pub type Plan =
   | merge(Int, Int)       // Two proposed groups.
   | split(Int, Set<Int>)  // A proposed group, and the trusted groups whose items leave it.
+
+// What the repair that's made from a plan will gain.
+pub spec fn Plan.gain_in(self, leaders: Leaders) -> Int {
+  match self {
+    :merge(a, b) => join_gain(makeup_of(leaders, a), makeup_of(leaders, b))
+    :split(group, leaving) => clean_cut_gain(makeup_of(leaders, group), leaving)
+  }
+}
 
 type Candidate { gain: Int, arrival: Int, plan: Plan }
 
