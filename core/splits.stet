@@ -4,9 +4,15 @@
 // in how many of one overlap's items move, so some best cut keeps every overlap whole. Its gain is
 // then the product of its sides' sizes, which is greatest when they're as even as they can be.
 import ./overlaps { Overlap, Row }
+import ./picking {
+  can_pick, is_run, is_shortest, more_overlaps_pick_more, order_picks_the_same, run_adds_one,
+  run_reaches,
+}
 import ./shortlist { Shortlist }
 
 pub fn offer_splits(rows: [Row], edit best: Shortlist) {
+  proved require every row in rows { row.overlaps.all_distinct(overlap => overlap.trusted_item) }
+
   for row in rows {
     half = row.size / 2
     if row.overlaps.size == 1 or not best.wants(half * (row.size - half)) { continue }
@@ -21,15 +27,61 @@ pub fn offer_splits(rows: [Row], edit best: Shortlist) {
 // Picks the overlaps whose sizes come closest to `room` without passing it. This is subset sum,
 // with one pass for each different size, so a group of n items takes at most about n^1.5 steps.
 fn fullest_subset(overlaps: [Overlap], room: Int) -> List<Overlap> {
-  by_size = overlaps.sorted_by(overlap => overlap.size)
+  spec picked_size = result.sum(overlap => overlap.size)
 
-  // For each total, the length of the shortest start of `by_size` that it can be picked from.
+  proved require overlaps.all_distinct(overlap => overlap.trusted_item)
+  claim result.all_distinct(overlap => overlap.trusted_item)
+  claim every overlap in result { overlaps.has(overlap) }
+  claim picked_size <= room
+  claim every total in picked_size + 1..=room { not can_pick(overlaps, total) }
+
+  by_size = overlaps.sorted_by(overlap => overlap.size)
+  needed = shortest_starts(by_size, room)
+  fullest = needed.find_last_where(length => length is not none) else panic("0 can be picked")
+  prove every total in fullest + 1..=room { not can_pick(overlaps, total) } by {
+    prove needed[total] is none
+    order_picks_the_same(by_size, overlaps, total)
+  }
+
+  prove by_size.all_distinct(overlap => overlap.trusted_item)
+  pick(by_size, needed, fullest)
+}
+
+// For each total, the length of the shortest start of `by_size` that it can be picked from.
+fn shortest_starts(by_size: [Overlap], room: Int) -> List<Int?> {
+  claim result.size == room + 1
+  claim every total, length in result { is_shortest(length, by_size, by_size.size, total) }
+
   var needed: List<Int?> = List.filled(room + 1, none)
   needed[0] = 0
   var start = 0
-  for run in by_size.chunks_by(overlap => overlap.size) {
+  runs = by_size.chunks_by(overlap => overlap.size)
+  for at, run in runs {
+    invariant 0 <= start <= by_size.size and needed.size == room + 1
+    invariant runs[at..] == by_size[start..].chunks_by(overlap => overlap.size)
+    invariant every total, length in needed { is_shortest(length, by_size, start, total) }
+
     (size, end) = (run[0].size, start + run.size)
-    for total in size..=room {
+    prove run == by_size[start..end] and is_run(by_size, start, end, size)
+    prove runs[at + 1..] == by_size[end..].chunks_by(overlap => overlap.size)
+    prove every total in 0..min(size, room + 1) {
+      is_shortest(needed[total], by_size, end, total)
+    } by {
+      if needed[total] is none { run_adds_one(by_size, start, end, size, total) }
+    }
+
+    for total in size..room + 1 {
+      invariant needed.size == room + 1
+      invariant every done in 0..min(total, room + 1) {
+        is_shortest(needed[done], by_size, end, done)
+      }
+
+      invariant every later in total..room + 1 { is_shortest(needed[later], by_size, start, later) }
+
+      proof if needed[total] is none {
+        run_reaches(by_size, start, end, size, total, needed[total - size])
+      }
+
       if needed[total] is none and needed[total - size] is some(used) and used < end {
         needed[total] = max(used, start) + 1
       }
@@ -38,11 +90,37 @@ fn fullest_subset(overlaps: [Overlap], room: Int) -> List<Overlap> {
     start = end
   }
 
-  var left = needed.find_last_where(length => length is not none) else panic("0 can be picked")
-  var picked = List<Overlap>()
+  needed
+}
+
+// The last overlap of a total's shortest start has to be picked, and the rest come from before it.
+fn pick(by_size: [Overlap], needed: [Int?], total: Int) -> List<Overlap> {
+  proved require by_size.all_distinct(overlap => overlap.trusted_item)
+  proved require 0 <= total < needed.size, needed[total] is not none
+  proved require every each, length in needed { is_shortest(length, by_size, by_size.size, each) }
+  claim result.all_distinct(overlap => overlap.trusted_item)
+  claim every overlap in result { by_size.has(overlap) }
+  claim result.sum(overlap => overlap.size) == total
+
+  var left = total, picked = List<Overlap>()
+  spec var end = by_size.size
   while needed[left] is some(length) and length > 0 {
+    invariant 0 <= left <= total and 0 <= end <= by_size.size
+    invariant needed[left] is some(used) and used <= end
+    invariant picked.sum(overlap => overlap.size) + left == total
+    invariant picked.all_distinct(overlap => overlap.trusted_item)
+    invariant every overlap in picked {
+      any at in end..by_size.size { by_size[at] == overlap }
+    }
+
     picked.push(by_size[length - 1])
     left -= by_size[length - 1].size
+    spec end = length - 1
+    prove can_pick(by_size[..end], left)
+    proof more_overlaps_pick_more(by_size, end, by_size.size, left)
+    proof if needed[left] is some(used) and used > end {
+      more_overlaps_pick_more(by_size, end, used - 1, left)
+    }
   }
 
   picked
