@@ -111,6 +111,11 @@ pub fn Comparison.repairs(self, limit: Int) -> List<Repair> {
   require limit >= 0
   claim every each in result { each.is_priced_by(@leaders.trusted) }
   claim every each in result { each.has_groups_in(@leaders.as_labels()) }
+  claim result.size <= limit
+  claim every each in result { each.gain() > 0 }
+  claim every later in 0..result.size {
+    every earlier in 0..later { result[earlier].gain() >= result[later].gain() }
+  }
 
   best_repairs(@table, @leaders, limit)
 }

@@ -1,7 +1,8 @@
 // What a merge or a split gains, in terms of its sides' makeups. It's all proofs.
 import ./crossing { pairs_across }
-import ./labels { leader_at, leaders_say }
-import ./makeup { makeup, share }
+import ./labels { Leaders, leader_at, leaders_say }
+import ./makeup { is_true_row, makeup, makeup_of, share, sum_by_overlaps, tallies }
+import ./overlaps { Overlap, Row }
 
 // The pairs across two sides that belong together.
 pub spec fn matches_between(left: [Int], right: [Int]) -> Int {
@@ -82,4 +83,69 @@ proof fn clean_cut_sizes(items: [Int], leaving: Set<Int>, trusted: [Int?]) {
   claim staying.size + moving.size == makeup(items, trusted).size
 
   if items.size > 0 { clean_cut_sizes(items[..items.size - 1], leaving, trusted) }
+}
+
+pub proof fn picked_overlaps_leave(picked: [Overlap], whole: [Int], leaving: Set<Int>) {
+  require picked.all_distinct(overlap => overlap.trusted_item)
+  require every overlap in picked { overlap.size == share(whole, overlap.trusted_item) }
+  require every group in whole {
+    leaving.has(group) == picked.any(overlap => overlap.trusted_item == group)
+  }
+
+  claim whole.count(group => leaving.has(group)) == picked.sum(overlap => overlap.size)
+
+  moving = whole.filter(group => leaving.has(group))
+  prove every overlap in picked {
+    share(moving, overlap.trusted_item) == share(whole, overlap.trusted_item)
+  } by {
+    share_of_leavers(whole, leaving, overlap.trusted_item)
+  }
+
+  sum_by_overlaps(picked, moving, _ => 1)
+}
+
+proof fn share_of_leavers(whole: [Int], leaving: Set<Int>, one: Int) {
+  require if whole.has(one) { leaving.has(one) }
+  claim share(whole.filter(group => leaving.has(group)), one) == share(whole, one)
+
+  if whole.size > 0 { share_of_leavers(whole[..whole.size - 1], leaving, one) }
+}
+
+// The pairs across two rows that belong together.
+pub spec fn row_matches(left: Row, right: Row) -> Int {
+  left.overlaps.sum(overlap => overlap.size * size_in(right.overlaps, overlap.trusted_item))
+}
+
+pub spec fn size_in(overlaps: [Overlap], group: Int) -> Int {
+  overlaps.sum(overlap => if overlap.trusted_item == group { overlap.size } else { 0 })
+}
+
+pub spec fn row_gain(left: Row, right: Row) -> Int {
+  2 * row_matches(left, right) - left.size * right.size
+}
+
+pub proof fn row_gain_is_true(left: Row, right: Row, leaders: Leaders) {
+  require is_true_row(left, leaders), is_true_row(right, leaders)
+  claim row_gain(left, right)
+    == join_gain(makeup_of(leaders, left.group), makeup_of(leaders, right.group))
+
+  other = makeup_of(leaders, right.group)
+  sum_by_overlaps(left.overlaps, makeup_of(leaders, left.group), group => share(other, group))
+  prove every overlap in left.overlaps {
+    size_in(right.overlaps, overlap.trusted_item) == share(other, overlap.trusted_item)
+  } by {
+    size_is_share(right.overlaps, other, overlap.trusted_item)
+  }
+}
+
+pub proof fn size_is_share(overlaps: [Overlap], whole: [Int], group: Int) {
+  require tallies(overlaps, whole)
+  claim size_in(overlaps, group) == share(whole, group)
+
+  sum_by_overlaps(overlaps, whole, each => Int(each == group))
+  sum_same(
+    overlaps,
+    overlap => overlap.size * Int(overlap.trusted_item == group),
+    overlap => if overlap.trusted_item == group { overlap.size } else { 0 },
+  )
 }

@@ -26,6 +26,7 @@ pub spec fn tallies(overlaps: [Overlap], makeup: [Int]) -> Bool {
 }
 
 pub spec fn is_true_row(row: Row, leaders: Leaders) -> Bool {
+  opaque
   tallies(row.overlaps, makeup_of(leaders, row.group))
     and row.size == makeup_of(leaders, row.group).size
     and row.size > 0

@@ -8,12 +8,16 @@
 //   the two leads, and gets that if all those other items belong together.
 // - No group in a block is a better partner than one that had the block's smallest size and all of
 //   its largest overlaps.
-import ./overlaps { Row }
+import ./gains { row_gain_is_true, row_matches, size_in }
+import ./makeup { is_true_row }
+import ./overlaps { Overlap, Row }
 import ./shortlist { Shortlist }
 
 type Contender { row: Row, majority: Int, lead: Int }
 
 pub fn offer_merges(rows: [Row], edit best: Shortlist) {
+  proved require every row in rows { is_true_row(row, best.leaders) }
+
   var contenders = rows.filter_map(row => contender_of(row))
   contenders.sort_by(each => (each.majority, -each.lead, each.row.size))
   for peers in contenders.chunks_by(each => each.majority) {
@@ -29,24 +33,44 @@ fn contender_of(row: Row) -> Contender? {
 // The peers have the same majority, and their leads never rise. Each block of them is tried against
 // the peers up to its end, so two groups meet at most once.
 fn offer_among(peers: [Contender], edit best: Shortlist) {
+  proved require every peer in peers { is_true_row(peer.row, best.leaders) }
+
+  width = peers.size.isqrt()
   var start = 0
-  for members in peers.chunks(peers.size.isqrt()) {
-    if not best.wants(peers[0].lead * members[0].lead) { break }
+  while start < peers.size and best.wants(peers[0].lead * peers[start].lead) {
+    end = min(start + width, peers.size)
+    offer_block(peers[..end], start, edit best)
+    start = end
+  }
+}
 
-    block = Block.of(members)
-    for at, peer in peers[..start + members.size] {
-      if not best.wants(peer.lead * members[0].lead) { break }
-      if not best.wants(block.most_gain_with(peer.row)) { continue }
+// Tries each peer from `start` on against all those before it.
+fn offer_block(peers: [Contender], start: Int, edit best: Shortlist) {
+  proved require every peer in peers { is_true_row(peer.row, best.leaders) }
 
-      matches = block.matches_with(peer.row)
-      for slot in max(at + 1 - start, 0)..members.size {
-        partner = members[slot].row
-        gain = gain_of(matches[slot], peer.row.size * partner.size)
-        best.offer(gain, :merge(peer.row.group, partner.group))
-      }
-    }
+  members = peers[start..]
+  block = Block.of(members)
+  for at, peer in peers {
+    if not best.wants(peer.lead * members[0].lead) { break }
+    if not best.wants(block.most_gain_with(peer.row)) { continue }
 
-    start += members.size
+    matches = block.matches_with(peer.row)
+    prove every slot, member in members { matches[slot] == row_matches(peer.row, member.row) }
+    first = max(at + 1 - start, 0)
+    offer_partners(peer.row, members[first..], matches[first..], edit best)
+  }
+}
+
+fn offer_partners(row: Row, partners: [Contender], matches: [Int], edit best: Shortlist) {
+  proved require is_true_row(row, best.leaders), matches.size == partners.size
+  proved require every at, partner in partners {
+    is_true_row(partner.row, best.leaders) and matches[at] == row_matches(row, partner.row)
+  }
+
+  for at, partner in partners {
+    proof row_gain_is_true(row, partner.row, best.leaders)
+    gain = gain_of(matches[at], row.size * partner.row.size)
+    best.offer(gain, :merge(row.group, partner.row.group))
   }
 }
 
@@ -57,18 +81,61 @@ type Block { rows: Int, smallest_row: Int, columns: Map<Int, Column> }
 type Column { largest: Int = 0, shares: List<Share> = [] }
 type Share { slot: Int, size: Int }
 
+// How many items the row in a slot has of a trusted group.
+spec fn Block.size_at(self, slot: Int, group: Int) -> Int {
+  if @columns.get(group) is some(column) { size_for(column.shares, slot) } else { 0 }
+}
+
+spec fn size_for(shares: [Share], slot: Int) -> Int {
+  shares.sum(share => if share.slot == slot { share.size } else { 0 })
+}
+
 fn Block.of(members: [Contender]) -> Block {
-  var block = Block { rows: members.size, smallest_row: members[0].row.size, columns: Map() }
-  for slot, member in members {
-    block.smallest_row = min(block.smallest_row, member.row.size)
-    for overlap in member.row.overlaps {
-      edit column = block.columns.get_or_insert(overlap.trusted_item, Column {})
-      column.largest = max(column.largest, overlap.size)
-      column.shares.push(Share { slot, size: overlap.size })
+  claim result.rows == members.size
+  claim every slot, member in members {
+    every group: Int {
+      result.size_at(slot, group) == size_in(member.row.overlaps, group)
     }
   }
 
+  var block = Block { rows: members.size, smallest_row: members[0].row.size, columns: Map() }
+  for slot, member in members {
+    invariant every each in 0..members.size {
+      every group: Int {
+        block.size_at(each, group)
+          == if each < slot { size_in(members[each].row.overlaps, group) } else { 0 }
+      }
+    }
+
+    block.add(slot, member.row)
+  }
+
   block
+}
+
+fn Block.add(edit self, slot: Int, row: Row) {
+  claim every each: Int {
+    every group: Int {
+      @size_at(each, group)
+        == (old self).size_at(each, group)
+          + if each == slot { size_in(row.overlaps, group) } else { 0 }
+    }
+  }
+
+  @smallest_row = min(@smallest_row, row.size)
+  for at, overlap in row.overlaps {
+    invariant every each: Int {
+      every group: Int {
+        @size_at(each, group)
+          == (old self).size_at(each, group)
+            + if each == slot { size_in(row.overlaps[..at], group) } else { 0 }
+      }
+    }
+
+    edit column = @columns.get_or_insert(overlap.trusted_item, Column {})
+    column.largest = max(column.largest, overlap.size)
+    column.shares.push(Share { slot, size: overlap.size })
+  }
 }
 
 // No merge of this row with one of the block's gains more than this.
@@ -80,11 +147,30 @@ fn Block.most_gain_with(self, row: Row) -> Int {
 
 // For each slot, the pairs that belong together between its row and this one.
 fn Block.matches_with(self, row: Row) -> List<Int> {
+  claim result.size == @rows
+  claim every slot, count in result { count == @matches_at(slot, row.overlaps) }
+
   var matches = List.filled(@rows, 0)
-  for overlap in row.overlaps {
+  for at, overlap in row.overlaps {
+    invariant matches.size == @rows
+    invariant every slot, count in matches { count == @matches_at(slot, row.overlaps[..at]) }
+
     column = @columns.get(overlap.trusted_item) else continue
-    for share in column.shares { matches[share.slot] += overlap.size * share.size }
+    for done, share in column.shares {
+      invariant matches.size == @rows
+      invariant every slot, count in matches {
+        count
+          == @matches_at(slot, row.overlaps[..at])
+            + overlap.size * size_for(column.shares[..done], slot)
+      }
+
+      matches[share.slot] += overlap.size * share.size
+    }
   }
 
   matches
+}
+
+spec fn Block.matches_at(self, slot: Int, overlaps: [Overlap]) -> Int {
+  overlaps.sum(overlap => overlap.size * @size_at(slot, overlap.trusted_item))
 }

@@ -8,7 +8,7 @@ import ./makeup { makeup, makeup_of, rows_are_true }
 import ./merges { offer_merges }
 import ./overlaps { Table, are_overlaps_of, cells_by, rows_of }
 import ./repair { Repair, priced }
-import ./shortlist { Plan, Shortlist }
+import ./shortlist { Plan, Shortlist, are_ranked }
 import ./splits { offer_splits }
 
 // The table was made from these leaders.
@@ -16,6 +16,7 @@ pub fn best_repairs(table: Table, leaders: Leaders, limit: Int) -> List<Repair> 
   proved require table.has_sizes_of(cells_by(leaders), leaders.proposed.size)
   claim every repair in result { repair.is_priced_by(leaders.trusted) }
   claim every repair in result { repair.has_groups_in(leaders.as_labels()) }
+  claim are_ranked(result.map(repair => repair.errors_mended()), limit)
 
   if limit == 0 { return [] }
   plans = best_plans(table, leaders, limit)
@@ -25,11 +26,12 @@ pub fn best_repairs(table: Table, leaders: Leaders, limit: Int) -> List<Repair> 
 
 fn best_plans(table: Table, leaders: Leaders, limit: Int) -> List<Plan> {
   proved require table.has_sizes_of(cells_by(leaders), leaders.proposed.size)
+  claim are_ranked(result.map(plan => plan.gain_in(leaders)), limit)
 
   overlaps = table.overlap_list()
   rows = rows_of(overlaps)
   proof rows_are_true(rows, overlaps, leaders)
-  var best = Shortlist.new(limit)
+  var best = Shortlist.new(limit, proof_only(leaders))
   offer_splits(rows, edit best)
   offer_merges(rows, edit best)
   best.best_first()

@@ -10,6 +10,7 @@ pub type Plan =
 
 // What the repair that's made from a plan will gain.
 pub spec fn Plan.gain_in(self, leaders: Leaders) -> Int {
+  opaque
   match self {
     :merge(a, b) => join_gain(makeup_of(leaders, a), makeup_of(leaders, b))
     :split(group, leaving) => clean_cut_gain(makeup_of(leaders, group), leaving)
@@ -23,9 +24,20 @@ fn Candidate.rank(self) -> (Int, Int) { (-@gain, @arrival) }
 
 fn is_worse(a: Candidate, b: Candidate) -> Bool { a.rank() > b.rank() }
 
-pub type Shortlist { limit: Int, arrivals: Int = 0, kept: Heap<Candidate> = Heap() } where limit > 0
+pub type Shortlist {
+  pub readonly limit: Int,
+  pub readonly leaders: ProofOnly<Leaders>,  // The groupings that its plans are for.
+  arrivals: Int = 0,
+  kept: Heap<Candidate> = Heap(),
+} where limit > 0
+  claim @kept.size <= @limit and is_heap(@kept.items(), is_worse)
+  claim every candidate in @kept.items() {
+    candidate.gain > 0 and candidate.gain == candidate.plan.gain_in(@leaders)
+  }
 
-pub fn Shortlist.new(limit: Int) -> Shortlist { Shortlist { limit } }
+pub fn Shortlist.new(limit: Int, leaders: ProofOnly<Leaders>) -> Shortlist {
+  Shortlist { limit, leaders }
+}
 
 // Whether a change with this gain would get on the list. Once it's false, it stays false, so a
 // search can skip whatever can't gain more.
@@ -34,6 +46,8 @@ pub fn Shortlist.wants(self, gain: Int) -> Bool {
 }
 
 pub fn Shortlist.offer(edit self, gain: Int, take plan: Plan) {
+  proved require gain == plan.gain_in(@leaders)
+
   if not @wants(gain) { return }
   if @kept.size == @limit { @kept.pop(is_worse) }
   @kept.push(Candidate { gain, arrival: @arrivals, plan }, is_worse)
@@ -41,5 +55,12 @@ pub fn Shortlist.offer(edit self, gain: Int, take plan: Plan) {
 }
 
 pub fn Shortlist.best_first(self) -> List<Plan> {
+  claim are_ranked(result.map(plan => plan.gain_in(@leaders)), @limit)
+
   @kept.unordered().sorted_by(candidate => candidate.rank()).map(candidate => candidate.plan)
+}
+
+// Whether a list's gains all help and never rise, and are no more than were asked for.
+pub spec fn are_ranked(gains: [Int], limit: Int) -> Bool {
+  gains.size <= limit and gains.all(gain => gain > 0) and gains.sorted((a, b) => a > b)
 }

@@ -3,6 +3,8 @@
 // A cut gains 1 for each wrong pair that it parts, and loses 1 for each correct one. That's convex
 // in how many of one overlap's items move, so some best cut keeps every overlap whole. Its gain is
 // then the product of its sides' sizes, which is greatest when they're as even as they can be.
+import ./gains { picked_overlaps_leave }
+import ./makeup { is_true_row, makeup_of }
 import ./overlaps { Overlap, Row }
 import ./picking {
   can_pick, is_run, is_shortest, more_overlaps_pick_more, order_picks_the_same, run_adds_one,
@@ -11,7 +13,7 @@ import ./picking {
 import ./shortlist { Shortlist }
 
 pub fn offer_splits(rows: [Row], edit best: Shortlist) {
-  proved require every row in rows { row.overlaps.all_distinct(overlap => overlap.trusted_item) }
+  proved require every row in rows { is_true_row(row, best.leaders) }
 
   for row in rows {
     half = row.size / 2
@@ -20,6 +22,7 @@ pub fn offer_splits(rows: [Row], edit best: Shortlist) {
     leaving = fullest_subset(row.overlaps, half)
     size = leaving.sum(overlap => overlap.size)
     groups = Set.of(leaving.map(overlap => overlap.trusted_item))
+    proof picked_overlaps_leave(leaving, makeup_of(best.leaders, row.group), groups)
     best.offer(size * (row.size - size), :split(row.group, groups))
   }
 }
