@@ -16,13 +16,17 @@ pub spec fn makeup_of(leaders: Leaders, group: Int) -> [Int] {
 // How many of a makeup's items are in one trusted group.
 pub spec fn share(makeup: [Int], group: Int) -> Int { makeup.count(each => each == group) }
 
-// Whether the overlaps have each trusted group of a makeup once, with its share.
+// Whether the overlaps have each trusted group of a makeup once.
+pub spec fn covers(overlaps: [Overlap], makeup: [Int]) -> Bool {
+  overlaps.all_distinct(overlap => overlap.trusted_item) and every group in makeup {
+    any overlap in overlaps { overlap.trusted_item == group }
+  }
+}
+
+// Whether they do, and each one's size is its share.
 pub spec fn tallies(overlaps: [Overlap], makeup: [Int]) -> Bool {
-  overlaps.all_distinct(overlap => overlap.trusted_item)
-    and (every overlap in overlaps { overlap.size == share(makeup, overlap.trusted_item) })
-    and every group in makeup {
-      any overlap in overlaps { overlap.trusted_item == group }
-    }
+  covers(overlaps, makeup)
+    and every overlap in overlaps { overlap.size == share(makeup, overlap.trusted_item) }
 }
 
 pub spec fn is_true_row(row: Row, leaders: Leaders) -> Bool {
@@ -46,6 +50,14 @@ pub proof fn sum_by_overlaps(overlaps: [Overlap], makeup: [Int], f: fn(Int) -> I
   require tallies(overlaps, makeup)
   claim makeup.sum(f) == overlaps.sum(overlap => overlap.size * f(overlap.trusted_item))
 
+  sum_by_shares(overlaps, makeup, f)
+}
+
+pub proof fn sum_by_shares(overlaps: [Overlap], makeup: [Int], f: fn(Int) -> Int) {
+  require covers(overlaps, makeup)
+  claim makeup.sum(f)
+    == overlaps.sum(overlap => share(makeup, overlap.trusted_item) * f(overlap.trusted_item))
+
   prove every group in makeup {
     f(group) == overlaps.sum(overlap => if overlap.trusted_item == group { f(group) } else { 0 })
   } by {
@@ -53,7 +65,7 @@ pub proof fn sum_by_overlaps(overlaps: [Overlap], makeup: [Int], f: fn(Int) -> I
   }
 
   prove every overlap in overlaps {
-    overlap.size * f(overlap.trusted_item)
+    share(makeup, overlap.trusted_item) * f(overlap.trusted_item)
       == makeup.sum(group => if overlap.trusted_item == group { f(group) } else { 0 })
   } by {
     sum_of_one_group(makeup, overlap.trusted_item, f)
@@ -64,7 +76,7 @@ pub proof fn sum_by_overlaps(overlaps: [Overlap], makeup: [Int], f: fn(Int) -> I
     overlaps,
     (group, overlap) => if overlap.trusted_item == group { f(group) } else { 0 },
     f,
-    overlap => overlap.size * f(overlap.trusted_item),
+    overlap => share(makeup, overlap.trusted_item) * f(overlap.trusted_item),
   )
 }
 

@@ -8,21 +8,42 @@
 //   the two leads, and gets that if all those other items belong together.
 // - No group in a block is a better partner than one that had the block's smallest size and all of
 //   its largest overlaps.
-import ./gains { row_gain_is_true, row_matches, size_in }
-import ./makeup { is_true_row }
+import ./gains { join_gain_is_mutual, row_gain_is_true, row_matches, size_in }
+import ./labels { Leaders }
+import ./makeup { is_true_row, makeup_of }
 import ./overlaps { Overlap, Row }
+import ./runs { runs_are_groups }
 import ./shortlist { Shortlist }
 
 type Contender { row: Row, majority: Int, lead: Int }
 
+spec fn are_contenders(contenders: [Contender], leaders: Leaders) -> Bool {
+  contenders.all_distinct(each => each.row.group)
+    and every each in contenders { is_true_row(each.row, leaders) }
+}
+
 pub fn offer_merges(rows: [Row], edit best: Shortlist) {
+  proved require rows.all_distinct(row => row.group)
   proved require every row in rows { is_true_row(row, best.leaders) }
 
-  var contenders = rows.filter_map(row => contender_of(row))
-  contenders.sort_by(each => (each.majority, -each.lead, each.row.size))
+  contenders = contenders_in(rows, best.leaders)
+  proof runs_are_groups(contenders, each => each.majority)
   for peers in contenders.chunks_by(each => each.majority) {
+    prove peers == contenders.filter(each => each.majority == peers[0].majority)
     if peers.size > 1 { offer_among(peers, edit best) }
   }
+}
+
+fn contenders_in(rows: [Row], leaders: ProofOnly<Leaders>) -> List<Contender> {
+  proved require rows.all_distinct(row => row.group)
+  proved require every row in rows { is_true_row(row, leaders) }
+  claim are_contenders(result, leaders)
+  claim result.sorted((a, b) => a.majority < b.majority)
+
+  var contenders = rows.filter_map(row => contender_of(row))
+  prove contenders.all_distinct(each => each.row.group)
+  contenders.sort_by(each => (each.majority, -each.lead, each.row.size))
+  contenders
 }
 
 fn contender_of(row: Row) -> Contender? {
@@ -33,7 +54,7 @@ fn contender_of(row: Row) -> Contender? {
 // The peers have the same majority, and their leads never rise. Each block of them is tried against
 // the peers up to its end, so two groups meet at most once.
 fn offer_among(peers: [Contender], edit best: Shortlist) {
-  proved require every peer in peers { is_true_row(peer.row, best.leaders) }
+  proved require are_contenders(peers, best.leaders)
 
   width = peers.size.isqrt()
   var start = 0
@@ -46,7 +67,7 @@ fn offer_among(peers: [Contender], edit best: Shortlist) {
 
 // Tries each peer from `start` on against all those before it.
 fn offer_block(peers: [Contender], start: Int, edit best: Shortlist) {
-  proved require every peer in peers { is_true_row(peer.row, best.leaders) }
+  proved require are_contenders(peers, best.leaders)
 
   members = peers[start..]
   block = Block.of(members)
@@ -64,11 +85,18 @@ fn offer_block(peers: [Contender], start: Int, edit best: Shortlist) {
 fn offer_partners(row: Row, partners: [Contender], matches: [Int], edit best: Shortlist) {
   proved require is_true_row(row, best.leaders), matches.size == partners.size
   proved require every at, partner in partners {
-    is_true_row(partner.row, best.leaders) and matches[at] == row_matches(row, partner.row)
+    is_true_row(partner.row, best.leaders)
+      and partner.row.group != row.group
+      and matches[at] == row_matches(row, partner.row)
   }
 
   for at, partner in partners {
     proof row_gain_is_true(row, partner.row, best.leaders)
+    proof row_gain_is_true(partner.row, row, best.leaders)
+    proof join_gain_is_mutual(
+      makeup_of(best.leaders, row.group),
+      makeup_of(best.leaders, partner.row.group),
+    )
     gain = gain_of(matches[at], row.size * partner.row.size)
     best.offer(gain, :merge(row.group, partner.row.group))
   }

@@ -1,6 +1,7 @@
 // The sparse table of overlaps between the proposed groups and the trusted ones.
 import ./labels { Leaders, Verdict, belong_together, is_judged, together }
 import ./pairs { PairCounts, are_pair_counts, is_judged_as, pairs_of_kind, pairs_same, pairs_where }
+import ./runs { runs_are_groups }
 
 // A proposed group and a trusted one, each known by its first item.
 pub data Cell { proposed: Int, trusted: Int }
@@ -125,7 +126,7 @@ pub fn rows_of(list: [Overlap]) -> List<Row> {
   proved require list.sorted((a, b) => a.proposed_item < b.proposed_item)
   claim are_rows_of(result, list)
 
-  proof runs_are_groups(list)
+  proof runs_are_groups(list, overlap => overlap.proposed_item)
   list.chunks_by(overlap => overlap.proposed_item).map(overlaps => {
     Row { group: overlaps[0].proposed_item, size: overlaps.sum(overlap => overlap.size), overlaps }
   })
@@ -143,39 +144,6 @@ pub spec fn Row.is_cut_from(self, list: [Overlap]) -> Bool {
   @overlaps.size > 0
     and @overlaps == list.filter(overlap => overlap.proposed_item == @group)
     and @size == @overlaps.sum(overlap => overlap.size)
-}
-
-proof fn runs_are_groups(list: [Overlap]) {
-  spec runs = list.chunks_by(overlap => overlap.proposed_item)
-
-  require list.sorted((a, b) => a.proposed_item < b.proposed_item)
-
-  claim runs.all_distinct(run => run.first()?.proposed_item)
-  claim every run in runs {
-    run == list.filter(overlap => overlap.proposed_item == run[0].proposed_item)
-  }
-
-  claim every overlap in list {
-    any run in runs { run[0].proposed_item == overlap.proposed_item }
-  }
-
-  if list.size > 0 {
-    (first, group) = (runs[0], list[0].proposed_item)
-    rest = list[first.size..]
-    runs_are_groups(rest)
-    prove runs == [first] + rest.chunks_by(overlap => overlap.proposed_item)
-    prove list == first + rest
-    prove every overlap in first { overlap.proposed_item == group }
-    prove every overlap in rest { overlap.proposed_item > group }
-    prove first == list.filter(overlap => overlap.proposed_item == group)
-    prove every run in rest.chunks_by(overlap => overlap.proposed_item) {
-      run == list.filter(overlap => overlap.proposed_item == run[0].proposed_item)
-    } by {
-      prove rest.has(run[0])
-      filter_none(first, overlap => overlap.proposed_item == run[0].proposed_item)
-      filter_join(first, rest, overlap => overlap.proposed_item == run[0].proposed_item)
-    }
-  }
 }
 
 // Whether two items are both judged, and are together in just the groupings that are named.

@@ -1,4 +1,5 @@
 // Keeps the few changes that help most, out of those that the searches offer.
+import ./cuts { cuts_gain_at_most }
 import ./gains { clean_cut_gain, join_gain }
 import ./labels { Leaders }
 import ./makeup { makeup_of }
@@ -17,6 +18,42 @@ pub spec fn Plan.gain_in(self, leaders: Leaders) -> Int {
   }
 }
 
+// The groups that a plan changes, lower first. A split names its group twice.
+pub spec fn Plan.groups(self) -> (Int, Int) {
+  match self {
+    :merge(a, b) => both(a, b)
+    :split(group, _) => (group, group)
+  }
+}
+
+pub spec fn both(a: Int, b: Int) -> (Int, Int) {
+  if a <= b { (a, b) } else { (b, a) }
+}
+
+// Whether merging two groups gains at most this much, or if they're the same, whether every split
+// of that group does.
+pub spec fn gains_at_most(leaders: Leaders, groups: (Int, Int), most: Int) -> Bool {
+  opaque
+  (a, b) = groups
+  if a == b {
+    cuts_gain_at_most(makeup_of(leaders, a), most)
+  } else {
+    join_gain(makeup_of(leaders, a), makeup_of(leaders, b)) <= most
+  }
+}
+
+pub proof fn bound_can_rise(leaders: Leaders, groups: (Int, Int), most: Int, higher: Int) {
+  about gains_at_most(leaders, groups, most), gains_at_most(leaders, groups, higher)
+  claim if most <= higher and gains_at_most(leaders, groups, most) {
+    gains_at_most(leaders, groups, higher)
+  }
+
+  unfold gains_at_most(leaders, groups, most)
+  unfold gains_at_most(leaders, groups, higher)
+  unfold cuts_gain_at_most(makeup_of(leaders, groups.0), most)
+  unfold cuts_gain_at_most(makeup_of(leaders, groups.0), higher)
+}
+
 type Candidate { gain: Int, arrival: Int, plan: Plan }
 
 // Ties go to the earlier offer, so a longer list always begins with a shorter one.
@@ -32,26 +69,70 @@ pub type Shortlist {
 } where limit > 0
   claim @kept.size <= @limit and is_heap(@kept.items(), is_worse)
   claim every candidate in @kept.items() {
-    candidate.gain > 0 and candidate.gain == candidate.plan.gain_in(@leaders)
+    candidate.gain > 0
+      and candidate.gain == candidate.plan.gain_in(@leaders)
+      and gains_at_most(@leaders, candidate.plan.groups(), candidate.gain)
   }
 
 pub fn Shortlist.new(limit: Int, leaders: ProofOnly<Leaders>) -> Shortlist {
   Shortlist { limit, leaders }
 }
 
+// The gain that a change has to beat.
+pub spec fn Shortlist.bar(self) -> Int {
+  opaque
+
+  claim result >= 0
+
+  if @kept.size == @limit and @kept.size > 0 { @kept.items()[0].gain } else { 0 }
+}
+
+pub spec fn Shortlist.has(self, groups: (Int, Int)) -> Bool {
+  opaque
+  any candidate in @kept.items() { candidate.plan.groups() == groups }
+}
+
+// Whether the best change to these groups is on the list, or doesn't belong there.
+pub spec fn Shortlist.has_settled(self, groups: (Int, Int)) -> Bool {
+  opaque
+  @has(groups) or gains_at_most(@leaders, groups, @bar())
+}
+
+// Whether all that an earlier state of the list had settled is still settled.
+pub spec fn Shortlist.follows(self, earlier: Shortlist) -> Bool {
+  @leaders == earlier.leaders and @limit == earlier.limit and every groups: (Int, Int) {
+    if earlier.has_settled(groups) { @has_settled(groups) }
+  }
+}
+
+// A search may skip a change that can't gain enough to be wanted.
+pub proof fn skipping_settles(best: Shortlist, groups: (Int, Int), most: Int) {
+  require gains_at_most(best.leaders, groups, most), most <= best.bar()
+  claim best.has_settled(groups)
+
+  unfold best.has_settled(groups)
+}
+
 // Whether a change with this gain would get on the list. Once it's false, it stays false, so a
 // search can skip whatever can't gain more.
 pub fn Shortlist.wants(self, gain: Int) -> Bool {
+  claim result == (gain > @bar())
+
   if @kept.size == @limit and @kept.peek() is some(worst) { gain > worst.gain } else { gain > 0 }
 }
 
 pub fn Shortlist.offer(edit self, gain: Int, take plan: Plan) {
-  proved require gain == plan.gain_in(@leaders)
+  proved require gain == plan.gain_in(@leaders), gains_at_most(@leaders, plan.groups(), gain)
+  claim @follows(old self) and @has_settled(plan.groups())
 
   if not @wants(gain) { return }
   if @kept.size == @limit { @kept.pop(is_worse) }
   @kept.push(Candidate { gain, arrival: @arrivals, plan }, is_worse)
   @arrivals += 1
+  prove @bar() >= (old self).bar()
+  prove every candidate in (old @kept).items() {
+    candidate.gain <= @bar() or @has(candidate.plan.groups())
+  }
 }
 
 pub fn Shortlist.best_first(self) -> List<Plan> {

@@ -3,6 +3,7 @@
 // A cut gains 1 for each wrong pair that it parts, and loses 1 for each correct one. That's convex
 // in how many of one overlap's items move, so some best cut keeps every overlap whole. Its gain is
 // then the product of its sides' sizes, which is greatest when they're as even as they can be.
+import ./cuts { most_even_cut_is_best, one_overlap_has_no_cut }
 import ./gains { picked_overlaps_leave }
 import ./makeup { is_true_row, makeup_of }
 import ./overlaps { Overlap, Row }
@@ -10,21 +11,47 @@ import ./picking {
   can_pick, is_run, is_shortest, more_overlaps_pick_more, order_picks_the_same, run_adds_one,
   run_reaches,
 }
-import ./shortlist { Shortlist }
+import ./shortlist { Shortlist, skipping_settles }
 
 pub fn offer_splits(rows: [Row], edit best: Shortlist) {
   proved require every row in rows { is_true_row(row, best.leaders) }
+  claim best.follows(old best)
+  claim every row in rows { best.has_settled((row.group, row.group)) }
 
-  for row in rows {
-    half = row.size / 2
-    if row.overlaps.size == 1 or not best.wants(half * (row.size - half)) { continue }
+  for at, row in rows {
+    invariant best.follows(old best)
+    invariant every done in rows[..at] { best.has_settled((done.group, done.group)) }
 
-    leaving = fullest_subset(row.overlaps, half)
-    size = leaving.sum(overlap => overlap.size)
-    groups = Set.of(leaving.map(overlap => overlap.trusted_item))
-    proof picked_overlaps_leave(leaving, makeup_of(best.leaders, row.group), groups)
-    best.offer(size * (row.size - size), :split(row.group, groups))
+    offer_split(row, edit best)
   }
+}
+
+fn offer_split(row: Row, edit best: Shortlist) {
+  spec whole = makeup_of((old best).leaders, row.group)
+
+  proved require is_true_row(row, best.leaders)
+  claim best.follows(old best) and best.has_settled((row.group, row.group))
+
+  proof unfold is_true_row(row, best.leaders)
+  half = row.size / 2
+  if row.overlaps.size == 1 {
+    proof one_overlap_has_no_cut(row.overlaps, whole)
+    proof skipping_settles(best, (row.group, row.group), 0)
+    return
+  }
+
+  if not best.wants(half * (row.size - half)) {
+    proof most_even_cut_is_best(row.overlaps, whole, half)
+    proof skipping_settles(best, (row.group, row.group), half * (row.size - half))
+    return
+  }
+
+  leaving = fullest_subset(row.overlaps, half)
+  size = leaving.sum(overlap => overlap.size)
+  groups = Set.of(leaving.map(overlap => overlap.trusted_item))
+  proof picked_overlaps_leave(leaving, whole, groups)
+  proof most_even_cut_is_best(row.overlaps, whole, size)
+  best.offer(size * (row.size - size), :split(row.group, groups))
 }
 
 // Picks the overlaps whose sizes come closest to `room` without passing it. This is subset sum,
