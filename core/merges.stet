@@ -8,10 +8,11 @@
 //   the two leads, and gets that if all those other items belong together.
 // - No group in a block is a better partner than one that had the block's smallest size and all of
 //   its largest overlaps.
-import ./gains { join_gain_is_mutual, row_gain_is_true, row_matches, size_in }
+import ./block { Block, gain_of }
+import ./gains { join_gain_is_mutual, row_gain_is_true, row_matches }
 import ./labels { Leaders }
 import ./makeup { is_true_row, makeup_of }
-import ./overlaps { Overlap, Row }
+import ./overlaps { Row }
 import ./runs { runs_are_groups }
 import ./shortlist { Shortlist }
 
@@ -70,13 +71,12 @@ fn offer_block(peers: [Contender], start: Int, edit best: Shortlist) {
   proved require are_contenders(peers, best.leaders)
 
   members = peers[start..]
-  block = Block.of(members)
+  block = Block.of(members.map(member => member.row))
   for at, peer in peers {
     if not best.wants(peer.lead * members[0].lead) { break }
     if not best.wants(block.most_gain_with(peer.row)) { continue }
 
     matches = block.matches_with(peer.row)
-    prove every slot, member in members { matches[slot] == row_matches(peer.row, member.row) }
     first = max(at + 1 - start, 0)
     offer_partners(peer.row, members[first..], matches[first..], edit best)
   }
@@ -100,105 +100,4 @@ fn offer_partners(row: Row, partners: [Contender], matches: [Int], edit best: Sh
     gain = gain_of(matches[at], row.size * partner.row.size)
     best.offer(gain, :merge(row.group, partner.row.group))
   }
-}
-
-fn gain_of(matches: Int, new_pairs: Int) -> Int { matches - (new_pairs - matches) }
-
-// A few rows of the table, indexed by trusted group. A row's slot is its position among them.
-type Block { rows: Int, smallest_row: Int, columns: Map<Int, Column> }
-type Column { largest: Int = 0, shares: List<Share> = [] }
-type Share { slot: Int, size: Int }
-
-// How many items the row in a slot has of a trusted group.
-spec fn Block.size_at(self, slot: Int, group: Int) -> Int {
-  if @columns.get(group) is some(column) { size_for(column.shares, slot) } else { 0 }
-}
-
-spec fn size_for(shares: [Share], slot: Int) -> Int {
-  shares.sum(share => if share.slot == slot { share.size } else { 0 })
-}
-
-fn Block.of(members: [Contender]) -> Block {
-  claim result.rows == members.size
-  claim every slot, member in members {
-    every group: Int {
-      result.size_at(slot, group) == size_in(member.row.overlaps, group)
-    }
-  }
-
-  var block = Block { rows: members.size, smallest_row: members[0].row.size, columns: Map() }
-  for slot, member in members {
-    invariant every each in 0..members.size {
-      every group: Int {
-        block.size_at(each, group)
-          == if each < slot { size_in(members[each].row.overlaps, group) } else { 0 }
-      }
-    }
-
-    block.add(slot, member.row)
-  }
-
-  block
-}
-
-fn Block.add(edit self, slot: Int, row: Row) {
-  claim every each: Int {
-    every group: Int {
-      @size_at(each, group)
-        == (old self).size_at(each, group)
-          + if each == slot { size_in(row.overlaps, group) } else { 0 }
-    }
-  }
-
-  @smallest_row = min(@smallest_row, row.size)
-  for at, overlap in row.overlaps {
-    invariant every each: Int {
-      every group: Int {
-        @size_at(each, group)
-          == (old self).size_at(each, group)
-            + if each == slot { size_in(row.overlaps[..at], group) } else { 0 }
-      }
-    }
-
-    edit column = @columns.get_or_insert(overlap.trusted_item, Column {})
-    column.largest = max(column.largest, overlap.size)
-    column.shares.push(Share { slot, size: overlap.size })
-  }
-}
-
-// No merge of this row with one of the block's gains more than this.
-fn Block.most_gain_with(self, row: Row) -> Int {
-  matches =
-    row.overlaps.sum(overlap => overlap.size * (@columns.get(overlap.trusted_item)?.largest else 0))
-  gain_of(matches, row.size * @smallest_row)
-}
-
-// For each slot, the pairs that belong together between its row and this one.
-fn Block.matches_with(self, row: Row) -> List<Int> {
-  claim result.size == @rows
-  claim every slot, count in result { count == @matches_at(slot, row.overlaps) }
-
-  var matches = List.filled(@rows, 0)
-  for at, overlap in row.overlaps {
-    invariant matches.size == @rows
-    invariant every slot, count in matches { count == @matches_at(slot, row.overlaps[..at]) }
-
-    column = @columns.get(overlap.trusted_item) else continue
-    for done, share in column.shares {
-      invariant matches.size == @rows
-      invariant every slot, count in matches {
-        count
-          == @matches_at(slot, row.overlaps[..at])
-            + overlap.size * size_for(column.shares[..done], slot)
-      }
-
-      matches[share.slot] += overlap.size * share.size
-    }
-  }
-
-  matches
-}
-
-spec fn Block.matches_at(self, slot: Int, overlaps: [Overlap]) -> Int {
-  overlaps.sum(overlap => overlap.size * @size_at(slot, overlap.trusted_item))
 }
