@@ -11,8 +11,9 @@ import ./core/items
 import ./core/labels { Leaders, leaders, trusted_leaders }
 import ./core/overlaps { Table, are_overlaps_of, cell_of, cells_by, cells_of, table_counts_labels }
 import ./core/pairs { are_pair_counts }
-import ./core/ranking { best_repairs }
+import ./core/ranking { best_repairs, entries_of }
 import ./core/repair
+import ./core/shortlist { answer_for_all }
 
 pub type Cell = overlaps.Cell
 
@@ -115,6 +116,11 @@ pub fn Comparison.repairs(self, limit: Int) -> List<Repair> {
   claim every each in result { each.gain() > 0 }
   claim every later in 0..result.size {
     every earlier in 0..later { result[earlier].gain() >= result[later].gain() }
+  }
+
+  // Nothing that's left out is better. proved.stet has this law in terms of the labels.
+  claim if limit > 0 {
+    answer_for_all(entries_of(result, @leaders), limit, @leaders)
   }
 
   best_repairs(@table, @leaders, limit)

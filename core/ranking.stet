@@ -1,4 +1,5 @@
 // Searches the table for the repairs that help most, and then finds the items that they involve.
+import ./cuts { most_even_cut_is_best }
 import ./gains {
   clean_cut_gain, join_gain, clean_cut_parts_no_match, join_gain_counts_pairs, join_gain_is_mutual,
   leaves,
@@ -8,7 +9,9 @@ import ./makeup { makeup, makeup_of, rows_are_true }
 import ./merges { offer_merges }
 import ./overlaps { Table, are_overlaps_of, cells_by, rows_of }
 import ./repair { Repair, priced }
-import ./shortlist { Plan, Shortlist, are_ranked }
+import ./shortlist {
+  Entry, Plan, Shortlist, answer_for_all, are_ranked, both, gains_at_most, skipping_settles,
+}
 import ./splits { offer_splits }
 
 // The table was made from these leaders.
@@ -16,17 +19,21 @@ pub fn best_repairs(table: Table, leaders: Leaders, limit: Int) -> List<Repair> 
   proved require table.has_sizes_of(cells_by(leaders), leaders.proposed.size)
   claim every repair in result { repair.is_priced_by(leaders.trusted) }
   claim every repair in result { repair.has_groups_in(leaders.as_labels()) }
-  claim are_ranked(result.map(repair => repair.errors_mended()), limit)
+  claim are_ranked(entries_of(result, leaders), limit)
+  claim if limit > 0 { answer_for_all(entries_of(result, leaders), limit, leaders) }
 
   if limit == 0 { return [] }
   plans = best_plans(table, leaders, limit)
   members = members_of(plans, leaders)
-  plans.map(plan => repair_for(plan, members, leaders))
+  repairs = plans.map(plan => repair_for(plan, members, leaders))
+  prove entries_of(repairs, leaders) == plans.map(plan => plan.entry_in(leaders))
+  repairs
 }
 
 fn best_plans(table: Table, leaders: Leaders, limit: Int) -> List<Plan> {
   proved require table.has_sizes_of(cells_by(leaders), leaders.proposed.size)
-  claim are_ranked(result.map(plan => plan.gain_in(leaders)), limit)
+  claim are_ranked(result.map(plan => plan.entry_in(leaders)), limit)
+  claim answer_for_all(result.map(plan => plan.entry_in(leaders)), limit, leaders)
 
   overlaps = table.overlap_list()
   rows = rows_of(overlaps)
@@ -34,6 +41,15 @@ fn best_plans(table: Table, leaders: Leaders, limit: Int) -> List<Plan> {
   var best = Shortlist.new(limit, proof_only(leaders))
   offer_splits(rows, edit best)
   offer_merges(rows, edit best)
+  prove every a in leaders.proposed {
+    every b in leaders.proposed { best.has_settled(both(a, b)) }
+  } by {
+    if makeup_of(leaders, a).size == 0 or makeup_of(leaders, b).size == 0 {
+      unjudged_groups_gain_nothing(a, b, leaders)
+      skipping_settles(best, both(a, b), 0)
+    }
+  }
+
   best.best_first()
 }
 
@@ -66,7 +82,7 @@ fn repair_for(plan: Plan, members: Map<Int, List<Int>>, leaders: Leaders) -> Rep
   proved require every group, items in members { items == leaders.members(group) }
   claim result.is_priced_by(leaders.trusted)
   claim result.has_groups_in(leaders.as_labels())
-  claim result.errors_mended() == plan.gain_in(leaders)
+  claim entry_of(result, leaders) == plan.entry_in(leaders)
 
   match plan {
     :merge(a, b) => {
@@ -118,14 +134,39 @@ fn split_of(items: [Int], leaving: Set<Int>, trusted: [Int?]) -> Repair {
   priced(:split, staying, moving, trusted)
 }
 
+pub spec fn entries_of(repairs: [Repair], leaders: Leaders) -> [Entry] {
+  repairs.map(repair => entry_of(repair, leaders))
+}
+
+spec fn entry_of(repair: Repair, leaders: Leaders) -> Entry {
+  Entry { groups: groups_of(repair, leaders), gain: repair.errors_mended() }
+}
+
+// The groups that a repair's two sides are in, which are the same for a split.
+pub spec fn groups_of(repair: Repair, leaders: Leaders) -> (Int, Int) {
+  both(
+    leaders.proposed.get(repair.staying[0]) else -1,
+    leaders.proposed.get(repair.moving[0]) else -1,
+  )
+}
+
+proof fn unjudged_groups_gain_nothing(a: Int, b: Int, leaders: Leaders) {
+  require makeup_of(leaders, a).size == 0 or makeup_of(leaders, b).size == 0
+  claim gains_at_most(leaders, both(a, b), 0)
+
+  unfold gains_at_most(leaders, both(a, b), 0)
+  join_gain_is_mutual(makeup_of(leaders, a), makeup_of(leaders, b))
+  if a == b { most_even_cut_is_best([], makeup_of(leaders, a), 0) }
+}
+
 proof fn merge_has_groups(merge: Repair, a: Int, b: Int, leaders: Leaders) {
   require merge.is_merge_of(leaders.members(a), leaders.members(b))
-  claim merge.has_groups_in(leaders.as_labels())
+  claim merge.has_groups_in(leaders.as_labels()) and groups_of(merge, leaders) == both(a, b)
 }
 
 proof fn split_has_group(split: Repair, group: Int, leaders: Leaders) {
   require split.is_split_of(leaders.members(group))
-  claim split.has_groups_in(leaders.as_labels())
+  claim split.has_groups_in(leaders.as_labels()) and groups_of(split, leaders) == (group, group)
 
-  prove leaders.members(group).has(split.staying[0])
+  prove leaders.members(group).has(split.staying[0]) and leaders.members(group).has(split.moving[0])
 }

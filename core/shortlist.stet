@@ -54,7 +54,7 @@ pub proof fn bound_can_rise(leaders: Leaders, groups: (Int, Int), most: Int, hig
   unfold cuts_gain_at_most(makeup_of(leaders, groups.0), higher)
 }
 
-type Candidate { gain: Int, arrival: Int, plan: Plan }
+type Candidate { gain: Int, arrival: Int, plan: Plan } where gain > 0
 
 // Ties go to the earlier offer, so a longer list always begins with a shorter one.
 fn Candidate.rank(self) -> (Int, Int) { (-@gain, @arrival) }
@@ -69,8 +69,7 @@ pub type Shortlist {
 } where limit > 0
   claim @kept.size <= @limit and is_heap(@kept.items(), is_worse)
   claim every candidate in @kept.items() {
-    candidate.gain > 0
-      and candidate.gain == candidate.plan.gain_in(@leaders)
+    candidate.gain == candidate.plan.gain_in(@leaders)
       and gains_at_most(@leaders, candidate.plan.groups(), candidate.gain)
   }
 
@@ -136,12 +135,54 @@ pub fn Shortlist.offer(edit self, gain: Int, take plan: Plan) {
 }
 
 pub fn Shortlist.best_first(self) -> List<Plan> {
-  claim are_ranked(result.map(plan => plan.gain_in(@leaders)), @limit)
+  spec entries = result.map(plan => plan.entry_in(@leaders))
 
-  @kept.unordered().sorted_by(candidate => candidate.rank()).map(candidate => candidate.plan)
+  claim are_ranked(entries, @limit)
+  claim every groups: (Int, Int) {
+    if @has_settled(groups) { answer_for(entries, groups, @limit, @leaders) }
+  }
+
+  ranked = @kept.unordered().sorted_by(candidate => candidate.rank())
+  plans = ranked.map(candidate => candidate.plan)
+  prove bar_of(plans.map(plan => plan.entry_in(@leaders)), @limit) >= @bar()
+  prove every groups: (Int, Int) {
+    if @has(groups) {
+      any candidate in ranked { candidate.plan.groups() == groups }
+    }
+  }
+
+  plans
 }
 
-// Whether a list's gains all help and never rise, and are no more than were asked for.
-pub spec fn are_ranked(gains: [Int], limit: Int) -> Bool {
-  gains.size <= limit and gains.all(gain => gain > 0) and gains.sorted((a, b) => a > b)
+// What a list says of one change: the groups that it's to, and its gain.
+pub spec data Entry { groups: (Int, Int), gain: Int }
+
+pub spec fn Plan.entry_in(self, leaders: Leaders) -> Entry {
+  Entry { groups: @groups(), gain: @gain_in(leaders) }
+}
+
+// Whether a list's changes all help, best first, and are no more than were asked for.
+pub spec fn are_ranked(entries: [Entry], limit: Int) -> Bool {
+  entries.size <= limit
+    and entries.all(entry => entry.gain > 0)
+    and entries.sorted((a, b) => a.gain > b.gain)
+}
+
+// The most that a change which was left off a list may gain.
+pub spec fn bar_of(entries: [Entry], limit: Int) -> Int {
+  if entries.size == limit and entries.last() is some(last) { last.gain } else { 0 }
+}
+
+// Whether a list has the best change to these groups, or no change to them belongs on it.
+pub spec fn answer_for(entries: [Entry], groups: (Int, Int), limit: Int, leaders: Leaders) -> Bool {
+  gains_at_most(leaders, groups, bar_of(entries, limit)) or any entry in entries {
+    entry.groups == groups and gains_at_most(leaders, groups, entry.gain)
+  }
+}
+
+// Whether that's so of every merge, and every group's splits.
+pub spec fn answer_for_all(entries: [Entry], limit: Int, leaders: Leaders) -> Bool {
+  every a in leaders.proposed {
+    every b in leaders.proposed { answer_for(entries, both(a, b), limit, leaders) }
+  }
 }
