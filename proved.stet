@@ -3,24 +3,27 @@ import ./core/labels { Leaders, belong_together, leaders, together, trusted_lead
 import ./core/overlaps { are_shared_by, cells_by, overlaps_of_cells_are_shared }
 import ./core/pairs { is_judged_as, pairs_none, pairs_of_kind }
 import ./core/promise { promise_is_the_change }
-import ./regroup { Overlap, Verdict, compare }
+import ./core/repair { priced }
+import ./core/rivals { is_outdone, rival_is_outdone }
+import ./regroup { Overlap, Repair, Verdict, compare }
 
 // A generic law is proved for all of its inputs, but only at the types that some call gives it.
 // These calls give every law each mix of texts and whole numbers, and their values don't matter.
-pub fn laws_hold_for_texts_and_numbers() {
-  laws_hold_for<Text, Text>("")
-  laws_hold_for<Text, Int>("")
-  laws_hold_for<Int, Text>(0)
-  laws_hold_for<Int, Int>(0)
+pub fn laws_hold_for_texts_and_numbers(repair: Repair) {
+  laws_hold_for<Text, Text>("", repair)
+  laws_hold_for<Text, Int>("", repair)
+  laws_hold_for<Int, Text>(0, repair)
+  laws_hold_for<Int, Int>(0, repair)
 }
 
-fn laws_hold_for<P: Key + Copy, T: Key + Copy>(label: P) {
+fn laws_hold_for<P: Key + Copy, T: Key + Copy>(label: P, repair: Repair) {
   var proposed = List<P?>(), trusted = List<Verdict<T>>()
   proof renaming_changes_nothing<P, T, Int, Int>(proposed, trusted, [], [])
   proof unassigned_items_match_nothing(proposed, trusted)
   _ = overlaps_count_the_labels(proposed, trusted)
   _ = fresh_repair_is_accepted(edit proposed, trusted, 0, 0, label)
   _ = repair_keeps_its_promise([], trusted, 0, 0, edit proposed, label)
+  _ = no_better_repair_is_left_out(edit proposed, trusted, 1, repair, label)
 }
 
 // Renaming the groups gives the very same Comparison. Every score and repair is worked out from
@@ -119,4 +122,31 @@ pub fn repair_keeps_its_promise<P: Key + Copy, T: Key + Copy>(
 
   proof promise_is_the_change(repair, old labels, labels, trusted, trusted_leaders(trusted))
   after == before.plus(repair.change)
+}
+
+// Make any merge or split at all, and count the errors before and after. If it helped, it's on the
+// list, or the list has as good a split of that group, or is full of repairs that help as much.
+pub fn no_better_repair_is_left_out<P: Key + Copy, T: Key + Copy>(
+  edit proposed: [P?],
+  trusted: [Verdict<T>],
+  limit: Size,
+  any_change: Repair,
+  new_label: P,
+) -> ProofOnly<Bool> {
+  from new_label
+
+  claim if succeeds { result }
+
+  both = Leaders { proposed: leaders(proposed), trusted: trusted_leaders(trusted) }
+  before = compare(proposed, trusted)
+  repairs = before.repairs(limit)
+
+  // Its sides may be any that `apply` accepts, and what it promised doesn't matter.
+  rival = priced(any_change.kind, any_change.staying, any_change.moving, both.trusted)
+  rival.apply(edit proposed, new_label)
+  gain = before.pairs().errors() - compare(proposed, trusted).pairs().errors()
+
+  proof promise_is_the_change(rival, old proposed, proposed, trusted, both.trusted)
+  proof if limit > 0 { rival_is_outdone(rival, repairs, limit, both) }
+  proof_only(is_outdone(rival, gain, repairs, limit))
 }

@@ -16,6 +16,13 @@ pub spec fn cuts_gain_at_most(whole: [Int], most: Int) -> Bool {
   }
 }
 
+pub proof fn cut_gains_at_most(cut: Cut, whole: [Int], most: Int) {
+  require is_permutation(cut.left + cut.right, whole)
+  claim if cuts_gain_at_most(whole, most) { -join_gain(cut.left, cut.right) <= most }
+
+  unfold cuts_gain_at_most(whole, most)
+}
+
 // No cut gains more than a clean one that moves `moved` items, if none that's more even is clean.
 pub proof fn most_even_cut_is_best(overlaps: [Overlap], whole: [Int], moved: Int) {
   require tallies(overlaps, whole), 0 <= moved <= whole.size / 2
