@@ -24,6 +24,7 @@ import ./shortlist { Plan, Shortlist, both, gains_at_most, skipping_settles }
 pub fn offer_merges(rows: [Row], edit best: Shortlist) {
   proved require rows.all_distinct(row => row.group)
   proved require every row in rows { is_true_row(row, best.leaders) }
+  proved require every groups: (Int, Int) { groups.0 == groups.1 or not best.has(groups) }
   claim best.follows(old best)
   claim every a in rows {
     every b in rows {
@@ -37,6 +38,7 @@ pub fn offer_merges(rows: [Row], edit best: Shortlist) {
   for at, peers in runs {
     invariant best.follows(old best)
     invariant every done in runs[..at] { are_settled(best, done, 0, done.size) }
+    invariant every later in at..runs.size { are_untried(best, runs[later], 0) }
 
     if peers.size > 1 { offer_among(peers, edit best) }
   }
@@ -53,14 +55,17 @@ pub fn offer_merges(rows: [Row], edit best: Shortlist) {
 // The peers have the same majority, and their leads never rise. Each block of them is tried against
 // the peers up to its end, so two groups meet at most once.
 fn offer_among(peers: [Contender], edit best: Shortlist) {
-  proved require are_peers(peers, best.leaders)
+  proved require are_peers(peers, best.leaders), are_untried(best, peers, 0)
   claim best.follows(old best) and are_settled(best, peers, 0, peers.size)
+  claim best.has_added_only(old best, groups => are_among(groups, peers))
 
   width = peers.size.isqrt()
   var start = 0
   while start < peers.size and best.wants(peers[0].lead * peers[start].lead) {
     invariant 0 <= start <= peers.size
     invariant best.follows(old best) and are_settled(best, peers, 0, start)
+    invariant best.has_added_only(old best, groups => are_among(groups, peers[..start]))
+    invariant are_untried(best, peers, start)
 
     end = min(start + width, peers.size)
     offer_block(peers[..end], start, edit best)
@@ -72,13 +77,19 @@ fn offer_among(peers: [Contender], edit best: Shortlist) {
 
 // Tries each peer from `start` on against all those before it.
 fn offer_block(peers: [Contender], start: Int, edit best: Shortlist) {
-  proved require are_peers(peers, best.leaders)
+  proved require are_peers(peers, best.leaders), are_untried(best, peers, start)
   claim best.follows(old best) and are_settled(best, peers, start, peers.size)
+  claim best.has_added_only(old best, groups => are_among(groups, peers))
 
   members = peers[start..]
   block = Block.of(members.map(member => member.row))
   for at, peer in peers {
     invariant best.follows(old best)
+    invariant best.has_added_only(old best, groups => are_among(groups, peers))
+    invariant every j in start..peers.size {
+      every i in at..j { not best.has(peers[i].and_also(peers[j])) }
+    }
+
     invariant every j in start..peers.size {
       every i in 0..min(at, j) { best.has_settled(peers[i].and_also(peers[j])) }
     }
@@ -113,14 +124,24 @@ fn offer_partners(peer: Contender, partners: [Contender], matches: [Int], edit b
   proved require every at, partner in partners {
     is_true_row(partner.row, best.leaders)
       and partner.row.group != peer.row.group
+      and not best.has(peer.and_also(partner))
       and matches[at] == row_matches(peer.row, partner.row)
   }
 
+  proved require partners.all_distinct(partner => partner.row.group)
   claim best.follows(old best)
+  claim best.has_added_only(
+    old best,
+    groups => partners.any(partner => groups == peer.and_also(partner)),
+  )
   claim every partner in partners { best.has_settled(peer.and_also(partner)) }
 
   for at, partner in partners {
     invariant best.follows(old best)
+    invariant best.has_added_only(
+      old best,
+      groups => partners[..at].any(done => groups == peer.and_also(done)),
+    )
     invariant every done in partners[..at] { best.has_settled(peer.and_also(done)) }
 
     proof merge_is_priced(peer.row, partner.row, best.leaders)
@@ -134,6 +155,17 @@ spec fn are_settled(best: Shortlist, peers: [Contender], start: Int, end: Int) -
   every j in max(start, 0)..min(end, peers.size) {
     every i in 0..j { best.has_settled(peers[i].and_also(peers[j])) }
   }
+}
+
+// Whether no peer from `start` on has a merge with one before it on the list.
+spec fn are_untried(best: Shortlist, peers: [Contender], start: Int) -> Bool {
+  every j in max(start, 0)..peers.size {
+    every i in 0..j { not best.has(peers[i].and_also(peers[j])) }
+  }
+}
+
+spec fn are_among(groups: (Int, Int), peers: [Contender]) -> Bool {
+  peers.any(peer => peer.row.group == groups.0) and peers.any(peer => peer.row.group == groups.1)
 }
 
 proof fn merge_is_priced(a: Row, b: Row, leaders: Leaders) {
@@ -170,6 +202,13 @@ proof fn runs_are_peers(contenders: [Contender], runs: [List<Contender>], leader
   require are_contenders(contenders, leaders), runs == contenders.chunks_by(each => each.majority)
   claim are_runs_of(runs, contenders)
   claim every run in runs { are_peers(run, leaders) }
+  claim every j in 0..runs.size {
+    every i in 0..j {
+      every a in runs[i] {
+        every b in runs[j] { a.row.group != b.row.group }
+      }
+    }
+  }
 
   runs_are_groups(contenders, each => each.majority)
   prove every run in runs { are_peers(run, leaders) } by {

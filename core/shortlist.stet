@@ -68,12 +68,15 @@ pub type Shortlist {
   kept: Heap<Candidate> = Heap(),
 } where limit > 0
   claim @kept.size <= @limit and is_heap(@kept.items(), is_worse)
+  claim @kept.items().all_distinct(candidate => candidate.plan.groups())
   claim every candidate in @kept.items() {
     candidate.gain == candidate.plan.gain_in(@leaders)
       and gains_at_most(@leaders, candidate.plan.groups(), candidate.gain)
   }
 
 pub fn Shortlist.new(limit: Int, leaders: ProofOnly<Leaders>) -> Shortlist {
+  claim every groups: (Int, Int) { not result.has(groups) }
+
   Shortlist { limit, leaders }
 }
 
@@ -104,6 +107,17 @@ pub spec fn Shortlist.follows(self, earlier: Shortlist) -> Bool {
   }
 }
 
+// Whether each change that it has, and an earlier state of it didn't, passes the test.
+pub spec fn Shortlist.has_added_only(
+  self,
+  earlier: Shortlist,
+  test: fn((Int, Int)) -> Bool,
+) -> Bool {
+  every groups: (Int, Int) {
+    if @has(groups) { earlier.has(groups) or test(groups) }
+  }
+}
+
 // A search may skip a change that can't gain enough to be wanted.
 pub proof fn skipping_settles(best: Shortlist, groups: (Int, Int), most: Int) {
   require gains_at_most(best.leaders, groups, most), most <= best.bar()
@@ -122,16 +136,32 @@ pub fn Shortlist.wants(self, gain: Int) -> Bool {
 
 pub fn Shortlist.offer(edit self, gain: Int, take plan: Plan) {
   proved require gain == plan.gain_in(@leaders), gains_at_most(@leaders, plan.groups(), gain)
+  proved require not @has(plan.groups())
   claim @follows(old self) and @has_settled(plan.groups())
+  claim @has_added_only(old self, groups => groups == plan.groups())
 
   if not @wants(gain) { return }
-  if @kept.size == @limit { @kept.pop(is_worse) }
-  @kept.push(Candidate { gain, arrival: @arrivals, plan }, is_worse)
+  proof unfold @has(plan.groups())
+  if @kept.size == @limit {
+    spec worst = @kept.items()[0]
+    @kept.pop(is_worse)
+    proof permutation_distinct(
+      @kept.items() + [worst],
+      (old @kept).items(),
+      each => each.plan.groups(),
+    )
+    prove every at, each in @kept.items() { identical((@kept.items() + [worst])[at], each) }
+  }
+
+  candidate = Candidate { gain, arrival: @arrivals, plan }
+  spec all = @kept.items() + [candidate]
+  prove @kept.items().all_distinct(each => each.plan.groups())
+  prove all.all_distinct(each => each.plan.groups())
+  @kept.push(candidate, is_worse)
+  proof permutation_distinct(@kept.items(), all, each => each.plan.groups())
   @arrivals += 1
   prove @bar() >= (old self).bar()
-  prove every candidate in (old @kept).items() {
-    candidate.gain <= @bar() or @has(candidate.plan.groups())
-  }
+  prove every each in (old @kept).items() { each.gain <= @bar() or @has(each.plan.groups()) }
 }
 
 pub fn Shortlist.best_first(self) -> List<Plan> {
@@ -161,9 +191,11 @@ pub spec fn Plan.entry_in(self, leaders: Leaders) -> Entry {
   Entry { groups: @groups(), gain: @gain_in(leaders) }
 }
 
-// Whether a list's changes all help, best first, and are no more than were asked for.
+// Whether a list's changes all help, best first, and are no more than were asked for. No merge is
+// on it twice, and no group has two splits.
 pub spec fn are_ranked(entries: [Entry], limit: Int) -> Bool {
   entries.size <= limit
+    and entries.all_distinct(entry => entry.groups)
     and entries.all(entry => entry.gain > 0)
     and entries.sorted((a, b) => a.gain > b.gain)
 }

@@ -14,12 +14,18 @@ import ./picking {
 import ./shortlist { Shortlist, skipping_settles }
 
 pub fn offer_splits(rows: [Row], edit best: Shortlist) {
-  proved require every row in rows { is_true_row(row, best.leaders) }
-  claim best.follows(old best)
+  proved require rows.all_distinct(row => row.group)
+  proved require every row in rows {
+    is_true_row(row, best.leaders) and not best.has((row.group, row.group))
+  }
+
+  claim best.follows(old best) and best.has_added_only(old best, groups => groups.0 == groups.1)
   claim every row in rows { best.has_settled((row.group, row.group)) }
 
   for at, row in rows {
     invariant best.follows(old best)
+      and best.has_added_only(old best, groups => groups.0 == groups.1)
+    invariant every later in at..rows.size { not best.has((rows[later].group, rows[later].group)) }
     invariant every done in rows[..at] { best.has_settled((done.group, done.group)) }
 
     offer_split(row, edit best)
@@ -29,7 +35,8 @@ pub fn offer_splits(rows: [Row], edit best: Shortlist) {
 fn offer_split(row: Row, edit best: Shortlist) {
   spec whole = makeup_of((old best).leaders, row.group)
 
-  proved require is_true_row(row, best.leaders)
+  proved require is_true_row(row, best.leaders), not best.has((row.group, row.group))
+  claim best.has_added_only(old best, groups => groups == (row.group, row.group))
   claim best.follows(old best) and best.has_settled((row.group, row.group))
 
   proof unfold is_true_row(row, best.leaders)
