@@ -1,7 +1,8 @@
 // Laws about several calls. This file is only here for its proofs, and users can't import it.
 import ./core/labels { Leaders, belong_together, leaders, together, trusted_leaders }
 import ./core/overlaps { are_shared_by, cells_by, overlaps_of_cells_are_shared }
-import ./core/pairs { is_judged_as, pairs_none, pairs_of_kind }
+import ./core/pairs { no_pair_is_of_kind }
+import ./core/progress { empty_list_means_no_error }
 import ./core/promise { promise_is_the_change }
 import ./core/repair { priced }
 import ./core/rivals { is_outdone, rival_is_outdone }
@@ -24,6 +25,7 @@ fn laws_hold_for<P: Key + Copy, T: Key + Copy>(label: P, repair: Repair) {
   _ = fresh_repair_is_accepted(edit proposed, trusted, 0, 0, label)
   _ = repair_keeps_its_promise([], trusted, 0, 0, edit proposed, label)
   _ = no_better_repair_is_left_out(edit proposed, trusted, 1, repair, label)
+  _ = any_error_gets_a_repair(proposed, trusted, 1)
 }
 
 // Renaming the groups gives the very same Comparison. Every score and repair is worked out from
@@ -60,11 +62,8 @@ pub proof fn unassigned_items_match_nothing<P: Key + Copy, T: Key + Copy>(
   claim compare(proposed, trusted).pairs().correct == 0
   claim compare(proposed, trusted).pairs().wrong == 0
 
-  size = proposed.size
-  pairs_none(size, (a, b) => together(proposed, a, b) and is_judged_as(trusted, a, b, true))
-  pairs_none(size, (a, b) => together(proposed, a, b) and is_judged_as(trusted, a, b, false))
-  prove pairs_of_kind(proposed, trusted, true, true) == 0
-  prove pairs_of_kind(proposed, trusted, true, false) == 0
+  no_pair_is_of_kind(proposed, trusted, true, true)
+  no_pair_is_of_kind(proposed, trusted, true, false)
 }
 
 // Each overlap's size is the number of items that its two groups share, and each judged item is in
@@ -149,4 +148,27 @@ pub fn no_better_repair_is_left_out<P: Key + Copy, T: Key + Copy>(
   proof promise_is_the_change(rival, old proposed, proposed, trusted, both.trusted)
   proof if limit > 0 { rival_is_outdone(rival, repairs, limit, both) }
   proof_only(is_outdone(rival, gain, repairs, limit))
+}
+
+// Nobody is told that there's nothing to repair while some judged pair is wrong or missed.
+pub fn any_error_gets_a_repair<P: Key + Copy, T: Key + Copy>(
+  proposed: [P?],
+  trusted: [Verdict<T>],
+  limit: Int,
+) -> Bool {
+  require limit > 0
+  claim if succeeds { result }
+
+  comparison = compare(proposed, trusted)
+  if not comparison.repairs(limit).is_empty() { return true }
+  proof {
+    empty_list_means_no_error(
+      Leaders { proposed: leaders(proposed), trusted: trusted_leaders(trusted) },
+      limit,
+    )
+    no_pair_is_of_kind(proposed, trusted, true, false)
+    no_pair_is_of_kind(proposed, trusted, false, true)
+  }
+
+  comparison.pairs().errors() == 0
 }

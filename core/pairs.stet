@@ -105,3 +105,23 @@ pub proof fn pairs_none(size: Int, test: fn(Int, Int) -> Bool) {
 
   claim pairs_where(size, test) == 0
 }
+
+pub proof fn no_pair_is_of_kind<P: Equal, T: Equal>(
+  proposed: [P?],
+  trusted: [Verdict<T>],
+  in_proposed: Bool,
+  in_trusted: Bool,
+) {
+  require every b in 0..proposed.size {
+    every a in 0..b {
+      together(proposed, a, b) != in_proposed or not is_judged_as(trusted, a, b, in_trusted)
+    }
+  }
+
+  claim pairs_of_kind(proposed, trusted, in_proposed, in_trusted) == 0
+
+  pairs_none(
+    proposed.size,
+    (a, b) => together(proposed, a, b) == in_proposed and is_judged_as(trusted, a, b, in_trusted),
+  )
+}
