@@ -92,18 +92,27 @@ pub fn Comparison.overlaps(self) -> List<Overlap> {
 pub fn Comparison.item_score(self, item: Int) -> ItemScore? {
   require 0 <= item < @size()
 
-  items.score_in(@table, try cell_of(@leaders.proposed[item], @leaders.trusted[item]))
+  cell = try cell_of(@leaders.proposed[item], @leaders.trusted[item])
+  items.score_in(@table.sizes_at(cell))
 }
 
 // The mean over the judged items, or none if there are none.
-pub fn Comparison.mean_item_score(self) -> ItemScore? { items.mean_score(@table) }
+pub fn Comparison.mean_item_score(self) -> ItemScore? {
+  items.mean_score(@table.cell_sizes(), @table.judged)
+}
 
-pub fn Comparison.information(self) -> Information { information_in(@table) }
+pub fn Comparison.information(self) -> Information {
+  information_in(@table.cell_sizes(), @table.judged)
+}
 
 // Mutual information corrected for chance. It's 1, 0 on average or none in the same cases as
 // `PairCounts.adjusted_rand_index`.
 pub fn Comparison.adjusted_mutual_information(self) -> F64? {
-  chance.adjusted_mutual_information(@table)
+  chance.adjusted_mutual_information(
+    @information(),
+    @table.proposed_sizes.values(),
+    @table.trusted_sizes.values(),
+  )
 }
 
 // Up to `limit` merges and splits, with the greatest `gain` first. Each one helps, and is priced as

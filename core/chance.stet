@@ -1,7 +1,6 @@
 // Mutual information, corrected for what groups of the same sizes would share by chance.
 import math
-import ./information { information_in }
-import ./overlaps { Table }
+import ./information { Information }
 import ./ratios { ratio }
 
 // An overlap that's this unlikely, next to the likeliest one, is lost in an F64's rounding.
@@ -9,19 +8,25 @@ const negligible = 1e-30
 
 // The usual formula is (MI - E[MI]) / (mean entropy - E[MI]), by Vinh, Epps and Bailey. This one is
 // equal to it, and doesn't subtract numbers that are nearly the same when most items are alone.
-pub fn adjusted_mutual_information(table: Table) -> F64? {
-  share_of_chance = try ratio(information_in(table).variation(), expected_variation(table))
+pub fn adjusted_mutual_information(
+  information: Information,
+  proposed_sizes: [Int],
+  trusted_sizes: [Int],
+) -> F64? {
+  expected = expected_variation(proposed_sizes, trusted_sizes)
+  share_of_chance = try ratio(information.variation(), expected)
   1.0 - share_of_chance
 }
 
 // The mean variation of information over all shuffles of the items. Groups of one size add the same
 // amount, and n items have fewer than sqrt(2n) different sizes, so there are under 2n terms.
-fn expected_variation(table: Table) -> F64 {
-  trusted_groups = groups_by_size(table.trusted_sizes)
+fn expected_variation(proposed_sizes: [Int], trusted_sizes: [Int]) -> F64 {
+  items = F64(proposed_sizes.sum())
+  trusted_groups = groups_by_size(trusted_sizes)
   var total = math.ExactSum.new()
-  for proposed, proposed_count in groups_by_size(table.proposed_sizes) {
+  for proposed, proposed_count in groups_by_size(proposed_sizes) {
     for trusted, trusted_count in trusted_groups {
-      draw = Draw { items: F64(table.judged), proposed: F64(proposed), trusted: F64(trusted) }
+      draw = Draw { items, proposed: F64(proposed), trusted: F64(trusted) }
       total.add(F64(proposed_count) * F64(trusted_count) * draw.expected_variation())
     }
   }
@@ -29,9 +34,9 @@ fn expected_variation(table: Table) -> F64 {
   total.value()
 }
 
-fn groups_by_size(sizes: Map<Int, Int>) -> Map<Int, Int> {
+fn groups_by_size(sizes: [Int]) -> Map<Int, Int> {
   var counts = Map<Int, Int>()
-  for _, size in sizes { counts.increment(size) }
+  for size in sizes { counts.increment(size) }
   counts
 }
 

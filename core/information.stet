@@ -1,6 +1,6 @@
 // What knowing an item's group on one side says about its group on the other.
 import math
-import ./overlaps { Table }
+import ./overlaps { Sizes }
 import ./ratios { ratio }
 
 // Every amount is in nats for each judged item.
@@ -11,15 +11,13 @@ pub data Information {
   scattering: F64,  // The doubt about its proposed group that's left once its trusted one is known.
 }
 
-pub fn information_in(table: Table) -> Information {
+pub fn information_in(cells: [Sizes], items: Int) -> Information {
   // Each amount has a sum of its own. As a difference of entropies, it wouldn't come to exactly 0
   // where it should.
   var mutual = math.ExactSum.new(), mixing = math.ExactSum.new(), scattering = math.ExactSum.new()
-  judged = F64(table.judged)
-  for cell, size in table.overlaps {
-    overlap = F64(size)
-    proposed = F64(table.proposed_sizes[cell.proposed])
-    trusted = F64(table.trusted_sizes[cell.trusted])
+  judged = F64(items)
+  for cell in cells {
+    (overlap, proposed, trusted) = (F64(cell.overlap), F64(cell.proposed), F64(cell.trusted))
     share = overlap / judged
     mutual.add(share * (judged * overlap / (proposed * trusted)).ln())
     mixing.add(share * (proposed / overlap).ln())

@@ -1,7 +1,7 @@
 // Per-item scores, known as B-cubed (Bagga and Baldwin). Each item weighs the same, so one large
 // group doesn't drown the rest as it does among pairs.
 import math
-import ./overlaps { Cell, Table }
+import ./overlaps { Sizes }
 
 // An item counts as one of its own group, so both scores are above 0.
 pub data ItemScore {
@@ -13,24 +13,20 @@ pub data ItemScore {
 pub fn ItemScore.f1(self) -> F64 { 2.0 * @precision * @recall / (@precision + @recall) }
 
 // The score of each item in one of the table's cells.
-pub fn score_in(table: Table, cell: Cell) -> ItemScore {
-  overlap = F64(table.overlaps[cell])
-  ItemScore {
-    precision: overlap / F64(table.proposed_sizes[cell.proposed]),
-    recall: overlap / F64(table.trusted_sizes[cell.trusted]),
-  }
+pub fn score_in(cell: Sizes) -> ItemScore {
+  overlap = F64(cell.overlap)
+  ItemScore { precision: overlap / F64(cell.proposed), recall: overlap / F64(cell.trusted) }
 }
 
-pub fn mean_score(table: Table) -> ItemScore? {
-  if table.judged == 0 { return none }
+pub fn mean_score(cells: [Sizes], judged: Int) -> ItemScore? {
+  if judged == 0 { return none }
 
   var precision = math.ExactSum.new(), recall = math.ExactSum.new()
-  for cell, size in table.overlaps {
-    score = score_in(table, cell)
-    precision.add(F64(size) * score.precision)
-    recall.add(F64(size) * score.recall)
+  for cell in cells {
+    score = score_in(cell)
+    precision.add(F64(cell.overlap) * score.precision)
+    recall.add(F64(cell.overlap) * score.recall)
   }
 
-  judged = F64(table.judged)
-  ItemScore { precision: precision.value() / judged, recall: recall.value() / judged }
+  ItemScore { precision: precision.value() / F64(judged), recall: recall.value() / F64(judged) }
 }

@@ -82,6 +82,20 @@ fn count_one<K: Key + Plain>(edit counts: Map<K, Int>, key: K) -> Int {
   count - 1
 }
 
+// The judged items in a cell, and in its two groups. The scores are given these and not the table,
+// so they can't depend on where a group's first item is.
+pub data Sizes { overlap: Int, proposed: Int, trusted: Int }
+
+pub fn Table.sizes_at(self, cell: Cell) -> Sizes { @sizes_around(cell, @overlaps[cell]) }
+
+pub fn Table.cell_sizes(self) -> List<Sizes> {
+  @overlaps.map((cell, size) => @sizes_around(cell, size))
+}
+
+fn Table.sizes_around(self, cell: Cell, overlap: Int) -> Sizes {
+  Sizes { overlap, proposed: @proposed_sizes[cell.proposed], trusted: @trusted_sizes[cell.trusted] }
+}
+
 // The judged items that a proposed group shares with a trusted one. Each group is given by its
 // first item, where its label can be looked up.
 pub data Overlap { proposed_item: Int, trusted_item: Int, size: Int } where size > 0
