@@ -2,6 +2,7 @@
 import ./labels { Leaders, Verdict, belong_together, is_judged, together }
 import ./pairs { PairCounts, are_pair_counts, is_judged_as, pairs_of_kind, pairs_same, pairs_where }
 import ./runs { runs_are_groups }
+import ./tally { is_tally }
 
 // A proposed group and a trusted one, each known by its first item.
 pub data Cell { proposed: Int, trusted: Int }
@@ -45,6 +46,7 @@ pub fn cell_of(proposed: Int, trusted: Int?) -> Cell? { Cell { proposed, trusted
 pub fn Table.of(cells: [Cell?]) -> Table {
   claim result.judged == cells.count(cell => cell is not none)
   claim result.has_sizes_of(cells, cells.size)
+  claim result.is_tally_of(judged_cells(cells))
   claim result.has_pairs_of(cells, cells.size)
   claim result.pairs.add_up_to_pairs_among(result.judged)
 
@@ -52,21 +54,26 @@ pub fn Table.of(cells: [Cell?]) -> Table {
   for item, cell in cells {
     invariant table.judged == cells[..item].count(each => each is not none)
     invariant table.has_sizes_of(cells, item)
+    invariant table.is_tally_of(judged_cells(cells[..item]))
     invariant table.has_pairs_of(cells, item)
     invariant table.pairs.add_up_to_pairs_among(table.judged)
 
     proof sort_earlier_items(cells, item, item)
-    if cell is some(judged) { table.add(judged) }
+    if cell is some(judged) { table.add(judged, proof_only(judged_cells(cells[..item]))) }
   }
 
   table
 }
 
 // A new item makes one pair with each earlier one, whose cell decides the kind.
-fn Table.add(edit self, cell: Cell) {
-  in_both = count_one(edit @overlaps, cell)
-  in_proposed = count_one(edit @proposed_sizes, cell.proposed)
-  in_trusted = count_one(edit @trusted_sizes, cell.trusted)
+fn Table.add(edit self, cell: Cell, earlier: ProofOnly<List<Cell>>) {
+  claim if (old self).is_tally_of(earlier) { @is_tally_of(earlier + [cell]) }
+
+  in_both = count_one(edit @overlaps, cell, earlier)
+  in_proposed =
+    count_one(edit @proposed_sizes, cell.proposed, proof_only(earlier.map(each => each.proposed)))
+  in_trusted =
+    count_one(edit @trusted_sizes, cell.trusted, proof_only(earlier.map(each => each.trusted)))
 
   @pairs.correct += in_both
   @pairs.wrong += in_proposed - in_both
@@ -76,7 +83,9 @@ fn Table.add(edit self, cell: Cell) {
 }
 
 // Adds 1 to a key's count, and returns what it was before.
-fn count_one<K: Key + Plain>(edit counts: Map<K, Int>, key: K) -> Int {
+fn count_one<K: Key + Plain>(edit counts: Map<K, Int>, key: K, earlier: ProofOnly<List<K>>) -> Int {
+  claim if is_tally(old counts, earlier) { is_tally(counts, earlier + [key]) }
+
   edit count = counts.get_or_insert(key, 0)
   count += 1
   count - 1
@@ -177,6 +186,15 @@ pub spec fn Table.has_pairs_of(self, cells: [Cell?], size: Int) -> Bool {
     and @pairs.wrong == pairs_where(size, (a, b) => is_kind(cells, a, b, true, false))
     and @pairs.missed == pairs_where(size, (a, b) => is_kind(cells, a, b, false, true))
     and @pairs.apart == pairs_where(size, (a, b) => is_kind(cells, a, b, false, false))
+}
+
+pub spec fn judged_cells(cells: [Cell?]) -> [Cell] { cells.filter_map(cell => cell) }
+
+pub spec fn Table.is_tally_of(self, cells: [Cell]) -> Bool {
+  opaque
+  is_tally(@overlaps, cells)
+    and is_tally(@proposed_sizes, cells.map(cell => cell.proposed))
+    and is_tally(@trusted_sizes, cells.map(cell => cell.trusted))
 }
 
 pub spec fn Table.has_sizes_of(self, cells: [Cell?], size: Int) -> Bool {
