@@ -1,12 +1,19 @@
 // Laws about several calls. This file is only here for its proofs, and users can't import it.
-import ./core/labels { Leaders, belong_together, leaders, together, trusted_leaders }
-import ./core/overlaps { are_shared_by, cells_by, overlaps_of_cells_are_shared }
+import ./core/labels { belong_together, leaders, leaders_of, together, trusted_leaders }
+import ./core/overlaps {
+  Table, are_shared_by, cells_by, cells_of, judged_cells, overlaps_of_cells_are_shared,
+}
 import ./core/pairs { no_pair_is_of_kind }
 import ./core/progress { empty_list_means_no_error }
 import ./core/promise { promise_is_the_change }
 import ./core/repair { priced }
 import ./core/rivals { is_outdone, rival_is_outdone }
-import ./regroup { Overlap, Repair, Verdict, compare }
+import ./core/unjudged {
+  is_part, judged_cells_group_alike, judged_items, pair_counts_are_kept, tables_have_same_sizes,
+}
+import ./regroup {
+  Comparison, Information, ItemScore, Overlap, PairCounts, Repair, Verdict, compare,
+}
 
 // A generic law is proved for all of its inputs, but only at the types that some call gives it.
 // These calls give every law each mix of texts and whole numbers, and their values don't matter.
@@ -21,6 +28,7 @@ fn laws_hold_for<P: Key + Copy, T: Key + Copy>(label: P, repair: Repair) {
   var proposed = List<P?>(), trusted = List<Verdict<T>>()
   proof renaming_changes_nothing<P, T, Int, Int>(proposed, trusted, [], [])
   proof unassigned_items_match_nothing(proposed, trusted)
+  _ = unjudged_items_change_no_score(proposed, trusted, proposed, trusted, 0, 0)
   _ = overlaps_count_the_labels(proposed, trusted)
   _ = fresh_repair_is_accepted(edit proposed, trusted, 0, 0, label)
   _ = repair_keeps_its_promise([], trusted, 0, 0, edit proposed, label)
@@ -66,6 +74,68 @@ pub proof fn unassigned_items_match_nothing<P: Key + Copy, T: Key + Copy>(
   no_pair_is_of_kind(proposed, trusted, true, false)
 }
 
+// Dropping every unjudged item changes no score, even in its last bit. So it can't matter how many
+// there are, where they are, or how they're labeled. `item` is at `kept_item` once they're gone.
+pub fn unjudged_items_change_no_score<P: Key + Copy, T: Key + Copy>(
+  proposed: [P?],
+  trusted: [Verdict<T>],
+  kept_proposed: [P?],
+  kept_trusted: [Verdict<T>],
+  item: Size,
+  kept_item: Size,
+) -> ProofOnly<Bool> {
+  spec kept = judged_items(trusted, trusted.size)
+
+  proved require is_part(kept_proposed, proposed, kept), is_part(kept_trusted, trusted, kept)
+  proved require kept.is_empty() or kept.get(kept_item) == item
+  claim if succeeds { result }
+
+  all = compare(proposed, trusted)
+  judged = compare(kept_proposed, kept_trusted)
+
+  // The comparisons' own cells and tables are private, so these are made again for the proof.
+  cells = cells_of(leaders_of(proposed, trusted))
+  kept_cells = cells_of(leaders_of(kept_proposed, kept_trusted))
+  (table, kept_table) = (Table.of(cells), Table.of(kept_cells))
+  proof {
+    pair_counts_are_kept(all.pairs(), proposed, trusted, kept_proposed, kept_trusted)
+    judged_cells_group_alike(cells, proposed, trusted, kept_cells, kept_proposed, kept_trusted)
+    tables_have_same_sizes(table, judged_cells(cells), kept_table, judged_cells(kept_cells))
+  }
+
+  prove identical(table.sizes_in_order(), kept_table.sizes_in_order())
+    and table.judged == kept_table.judged
+  (before, after) = (scores(all), scores(judged))
+
+  // Taken one score at a time, this is proved in seconds and not in minutes.
+  prove before.judged == after.judged and before.pairs == after.pairs
+  prove identical(before.mean, after.mean)
+  prove identical(before.information, after.information)
+  prove identical(before.adjusted, after.adjusted)
+  if kept_trusted.is_empty() { return proof_only(identical(before, after)) }
+  (item_before, item_after) = (all.item_score(item), judged.item_score(kept_item))
+  proof_only(identical(before, after) and identical(item_before, item_after))
+}
+
+// Every score that isn't one item's is among these, or is worked out from one of them alone.
+data Scores {
+  judged: Int,
+  pairs: PairCounts,
+  mean: ItemScore?,
+  information: Information,
+  adjusted: F64?,
+}
+
+fn scores(comparison: Comparison) -> Scores {
+  Scores {
+    judged: comparison.judged(),
+    pairs: comparison.pairs(),
+    mean: comparison.mean_item_score(),
+    information: comparison.information(),
+    adjusted: comparison.adjusted_mutual_information(),
+  }
+}
+
 // Each overlap's size is the number of items that its two groups share, and each judged item is in
 // just one overlap.
 pub fn overlaps_count_the_labels<P: Key + Copy, T: Key + Copy>(
@@ -75,8 +145,8 @@ pub fn overlaps_count_the_labels<P: Key + Copy, T: Key + Copy>(
   claim if succeeds { are_shared_by(result, proposed, trusted) }
 
   overlaps = compare(proposed, trusted).overlaps()
-  spec cells = cells_by(Leaders { proposed: leaders(proposed), trusted: trusted_leaders(trusted) })
-  proof overlaps_of_cells_are_shared(overlaps, cells, proposed, trusted)
+  both = leaders_of(proposed, trusted)
+  proof overlaps_of_cells_are_shared(overlaps, cells_by(both), proposed, trusted)
   overlaps
 }
 
@@ -136,7 +206,7 @@ pub fn no_better_repair_is_left_out<P: Key + Copy, T: Key + Copy>(
 
   claim if succeeds { result }
 
-  both = Leaders { proposed: leaders(proposed), trusted: trusted_leaders(trusted) }
+  both = leaders_of(proposed, trusted)
   before = compare(proposed, trusted)
   repairs = before.repairs(limit)
 
@@ -162,10 +232,7 @@ pub fn any_error_gets_a_repair<P: Key + Copy, T: Key + Copy>(
   comparison = compare(proposed, trusted)
   if not comparison.repairs(limit).is_empty() { return true }
   proof {
-    empty_list_means_no_error(
-      Leaders { proposed: leaders(proposed), trusted: trusted_leaders(trusted) },
-      limit,
-    )
+    empty_list_means_no_error(leaders_of(proposed, trusted), limit)
     no_pair_is_of_kind(proposed, trusted, true, false)
     no_pair_is_of_kind(proposed, trusted, false, true)
   }

@@ -8,7 +8,7 @@ pub module
 import ./core/chance
 import ./core/information { information_in }
 import ./core/items
-import ./core/labels { Leaders, leaders, trusted_leaders }
+import ./core/labels { Leaders, leaders, leaders_of, trusted_leaders }
 import ./core/overlaps { Table, are_overlaps_of, cell_of, cells_by, cells_of, table_counts_labels }
 import ./core/pairs { are_pair_counts }
 import ./core/ranking { best_repairs, entries_of }
@@ -66,7 +66,7 @@ pub fn compare<P: Key + Copy, T: Key + Copy>(proposed: [P?], trusted: [Verdict<T
     fail SizesDiffer { proposed: proposed.size, trusted: trusted.size }
   }
 
-  both = Leaders { proposed: leaders(proposed), trusted: trusted_leaders(trusted) }
+  both = leaders_of(proposed, trusted)
   cells = cells_of(both)
   table = Table.of(cells)
   proof table_counts_labels(table, cells, proposed, trusted)

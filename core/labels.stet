@@ -91,6 +91,10 @@ pub spec fn leader_at(trusted: [Int?], item: Int) -> Int? {
 // Each item's leader on the two sides, which is all that a comparison keeps of the labels.
 pub data Leaders { proposed: List<Int>, trusted: List<Int?> } where proposed.size == trusted.size
 
+pub fn leaders_of<P: Key + Copy, T: Key + Copy>(proposed: [P?], trusted: [Verdict<T>]) -> Leaders {
+  Leaders { proposed: leaders(proposed), trusted: trusted_leaders(trusted) }
+}
+
 // The items of a proposed group, judged or not, in rising order.
 pub spec fn Leaders.members(self, group: Int) -> [Int] {
   claim is_rising(result)

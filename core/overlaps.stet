@@ -95,10 +95,28 @@ fn count_one<K: Key + Plain>(edit counts: Map<K, Int>, key: K, earlier: ProofOnl
 // so they can't depend on where a group's first item is.
 pub data Sizes { overlap: Int, proposed: Int, trusted: Int }
 
-pub fn Table.sizes_at(self, cell: Cell) -> Sizes { @sizes_around(cell, @overlaps[cell]) }
+pub fn Table.sizes_at(self, cell: Cell) -> Sizes {
+  claim result == @sizes_of(cell)
+
+  @sizes_around(cell, @overlaps[cell])
+}
 
 pub fn Table.cell_sizes(self) -> List<Sizes> {
+  claim result == @sizes_in_order()
+
   @overlaps.map((cell, size) => @sizes_around(cell, size))
+}
+
+pub spec fn Table.sizes_in_order(self) -> [Sizes] {
+  @overlaps.entry_list().map(entry => @sizes_of(entry.key))
+}
+
+pub spec fn Table.sizes_of(self, cell: Cell) -> Sizes {
+  Sizes {
+    overlap: @overlaps.get(cell) else 0,
+    proposed: @proposed_sizes.get(cell.proposed) else 0,
+    trusted: @trusted_sizes.get(cell.trusted) else 0,
+  }
 }
 
 fn Table.sizes_around(self, cell: Cell, overlap: Int) -> Sizes {
