@@ -31,4 +31,5 @@ test "an unassigned item is scored as a group of one" {
 }
 
 expect ItemScore { precision: 1.0, recall: 0.25 }.f1() == 0.4
+expect ItemScore { precision: 0.75, recall: 0.25 }.f1() == 0.375
 expect spelled("aa", "??").mean_item_score() is none

@@ -90,3 +90,46 @@ test "unassigned items are merged one at a time, and never split" {
 test "a merge that makes as many wrong pairs as right ones isn't suggested" {
   expect spelled("aab", "xyx").repairs(9).map(repair => repair.kind) == [:split]
 }
+
+test "a split comes before a merge that gains as much" {
+  repairs = spelled("--aa", "xxyz").repairs(9)
+  expect repairs.map(repair => (repair.kind, repair.gain())) == [(:split, 1), (:merge, 1)]
+  expect spelled("--aa", "xxyz").repairs(1) == repairs[..1]
+}
+
+test "the lesser side moves, and a split moves no unjudged item" (items: List<Item>) {
+  labels = Labels.of(items)
+  judged = labels.judged()
+  for repair in graded(labels).repairs(20) {
+    match repair.kind {
+      :merge => expect repair.moving.size <= repair.staying.size
+      :split => {
+        expect repair.moving.all(item => judged.has(item))
+        expect repair.moving.size <= repair.staying.count(item => judged.has(item))
+      }
+    }
+  }
+}
+
+// The proofs only cover calls that return, so this also looks for a panic among larger groups.
+test "making the best repair again and again ends with no error" (seed: u32) {
+  var rng = random.new(seed)
+  (size, groups, people) = (rng.below(120), 1 + rng.below(12), 1 + rng.below(12))
+  var labels = Labels.of([])
+  for _ in 0..size {
+    person = rng.below(1 + rng.below(people))
+    labels.proposed.push(if rng.chance(0.1) { none } else { rng.below(groups) })
+    labels.trusted.push(
+      if rng.chance(0.1) { :unjudged } else if rng.chance(0.1) { :alone } else { :group(person) }
+    )
+  }
+
+  var errors = labels.pairs().errors(), new_label = 100
+  while graded(labels).repairs(1) is [best] {
+    best.apply(edit labels.proposed, new_label)
+    errors -= best.gain()
+    new_label += 1
+  }
+
+  expect errors == 0 and labels.pairs().errors() == 0
+}
