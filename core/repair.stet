@@ -104,6 +104,11 @@ pub fn Repair.apply<Label: Equal + Copy>(self, edit labels: [Label?], new_label:
   claim if fails { labels == old labels }
   claim if succeeds { @turns(old labels, labels) }
 
+  // Only the moving items get another label, unless the staying one had none.
+  claim every item, label in old labels {
+    labels[item] == label or @moving.has(item) or (@staying.has(item) and label is none)
+  }
+
   // It's refused for these two reasons, and no other.
   claim if not @has_groups_in(old labels) {
     fails :groups_changed
