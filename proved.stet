@@ -26,8 +26,13 @@ pub fn laws_hold_for_texts_and_numbers(repair: Repair) {
 
 fn laws_hold_for<P: Key + Copy, T: Key + Copy>(label: P, repair: Repair) {
   var proposed = List<P?>(), trusted = List<Verdict<T>>()
-  proof renaming_changes_nothing<P, T, Int, Int>(proposed, trusted, [], [])
-  proof unassigned_items_match_nothing(proposed, trusted)
+
+  // No proof needs these two steps, but without them the laws would be proved for numbers alone.
+  proof {
+    renaming_changes_nothing<P, T, Int, Int>(proposed, trusted, [], [])
+    unassigned_items_match_nothing(proposed, trusted)
+  }
+
   _ = unjudged_items_change_no_score(proposed, trusted, proposed, trusted, 0, 0)
   _ = overlaps_count_the_labels(proposed, trusted)
   _ = fresh_repair_is_accepted(edit proposed, trusted, 0, 0, label)

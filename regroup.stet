@@ -13,7 +13,7 @@ import ./core/overlaps { Table, are_overlaps_of, cell_of, cells_by, cells_of, ta
 import ./core/pairs { are_pair_counts }
 import ./core/ranking { best_repairs, entries_of }
 import ./core/repair
-import ./core/shortlist { answer_for_all, are_ranked }
+import ./core/shortlist { answer_for_all }
 
 pub type Cell = overlaps.Cell
 

@@ -22,9 +22,6 @@ pub fn Block.of(rows: [Row]) -> Block {
 
   var smallest_row = rows[0].size, columns = Map<Int, Column>()
   for slot, row in rows {
-    invariant every done in rows[..slot] { smallest_row <= done.size }
-    invariant are_columns_of(columns, rows[..slot])
-
     smallest_row = min(smallest_row, row.size)
     add_row(edit columns, slot, row.overlaps)
   }
@@ -68,14 +65,12 @@ pub fn Block.matches_with(self, row: Row) -> List<Int> {
 
   var matches = List.filled(@size, 0)
   for at, overlap in row.overlaps {
-    invariant matches.size == @size
     invariant every slot, count in matches {
       count == matches_at(@columns, slot, row.overlaps[..at])
     }
 
     column = @columns.get(overlap.trusted_item) else continue
     for done, share in column.shares {
-      invariant matches.size == @size
       invariant every slot, count in matches {
         count
           == matches_at(@columns, slot, row.overlaps[..at])

@@ -21,7 +21,6 @@ pub fn contenders_in(rows: [Row], leaders: ProofOnly<Leaders>) -> List<Contender
   }
 
   var contenders = rows.filter_map(row => contender_of(row, leaders))
-  prove contenders.all_distinct(each => each.row.group)
   contenders.sort_by(each => (each.majority, -each.lead, each.row.size))
   contenders
 }
@@ -36,7 +35,6 @@ fn contender_of(row: Row, leaders: ProofOnly<Leaders>) -> Contender? {
     }
   }
 
-  proof unfold is_true_row(row, leaders)
   majority = try row.overlaps.first_where(overlap => 2 * overlap.size > row.size)
   Contender { row, majority: majority.trusted_item, lead: 2 * majority.size - row.size }
 }
@@ -76,7 +74,6 @@ pub proof fn leads_limit_merge(
   require a.majority == b.majority, a.lead <= lead_a, b.lead <= lead_b
   claim gains_at_most(leaders, a.and_also(b), lead_a * lead_b)
 
-  unfold gains_at_most(leaders, a.and_also(b), lead_a * lead_b)
   leads_limit_gain(makeup_of(leaders, a.row.group), makeup_of(leaders, b.row.group), a.majority)
   join_gain_is_mutual(makeup_of(leaders, a.row.group), makeup_of(leaders, b.row.group))
   prove a.lead * b.lead <= lead_a * b.lead <= lead_a * lead_b
@@ -88,7 +85,6 @@ pub proof fn only_peers_gain(a: Contender, b: Contender, leaders: Leaders) {
   claim gains_at_most(leaders, a.and_also(b), 0)
 
   (left, right) = (makeup_of(leaders, a.row.group), makeup_of(leaders, b.row.group))
-  unfold gains_at_most(leaders, a.and_also(b), 0)
   merge_needs_the_same_majority(left, right, a.majority, b.majority)
   join_gain_is_mutual(left, right)
 }
@@ -97,6 +93,5 @@ pub proof fn only_contenders_gain(a: Int, b: Int, leaders: Leaders) {
   require a != b, has_no_majority(makeup_of(leaders, b))
   claim gains_at_most(leaders, both(a, b), 0)
 
-  unfold gains_at_most(leaders, both(a, b), 0)
   merge_needs_a_majority(makeup_of(leaders, a), makeup_of(leaders, b))
 }

@@ -88,10 +88,6 @@ proof fn pairs_add(
   if size > 0 {
     last = size - 1
     pairs_add(last, whole, part, rest)
-    prove every n in 0..size {
-      range_list(0, n).count(a => whole(a, last))
-        == range_list(0, n).count(a => part(a, last)) + range_list(0, n).count(a => rest(a, last))
-    }
   }
 }
 

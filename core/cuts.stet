@@ -1,7 +1,7 @@
 // Why no cut of a group gains more than the most even one that keeps each overlap whole. It's all
 // proofs.
 import ./gains { join_gain, matches_between }
-import ./makeup { covers, share, sum_by_overlaps, sum_by_shares, tallies }
+import ./makeup { share, sum_by_overlaps, sum_by_shares, tallies }
 import ./overlaps { Overlap }
 import ./picking { can_pick }
 
@@ -19,8 +19,6 @@ pub spec fn cuts_gain_at_most(whole: [Int], most: Int) -> Bool {
 pub proof fn cut_gains_at_most(cut: Cut, whole: [Int], most: Int) {
   require is_permutation(cut.left + cut.right, whole)
   claim if cuts_gain_at_most(whole, most) { -join_gain(cut.left, cut.right) <= most }
-
-  unfold cuts_gain_at_most(whole, most)
 }
 
 // No cut gains more than a clean one that moves `moved` items, if none that's more even is clean.
@@ -49,19 +47,12 @@ pub proof fn one_overlap_has_no_cut(overlaps: [Overlap], whole: [Int]) {
   require tallies(overlaps, whole), overlaps.size == 1
   claim cuts_gain_at_most(whole, 0)
 
-  sum_by_overlaps(overlaps, whole, _ => 1)
-  prove every total in 1..whole.size { not can_pick(overlaps, total) } by {
-    unfold can_pick(overlaps, total) 2
-  }
-
   most_even_cut_is_best(overlaps, whole, 0)
 }
 
 proof fn more_even_is_more(less: Int, more: Int, size: Int) {
   require 0 <= less <= more, 2 * more <= size
   claim less * (size - less) <= more * (size - more)
-
-  prove (more - less) * (size - more - less) >= 0
 }
 
 proof fn rest_can_be_picked(overlaps: [Overlap], total: Int) {
@@ -98,9 +89,6 @@ proof fn cut_by_overlaps(overlaps: [Overlap], whole: [Int], left: [Int], right: 
     share(right, overlap.trusted_item) == overlap.size - share(left, overlap.trusted_item)
   }
 
-  prove every group in left { whole.has(group) }
-  prove covers(overlaps, left)
-
   sum_by_shares(overlaps, left, _ => 1)
   sum_by_shares(overlaps, left, group => share(right, group))
 }
@@ -135,6 +123,7 @@ proof fn whole_gains_as_much(a: Int, b: Int, part: Int, size: Int) {
   claim (a + part) * (b + size - part) - 2 * part * (size - part)
     <= if a <= b { (a + size) * b } else { a * (b + size) }
 
+  // What the cut gives up is the pairs that it parts, and the lead of the heavier side.
   prove part * (size - part) >= 0
   prove if a <= b { (size - part) * (b - a) >= 0 } else { part * (a - b) >= 0 }
 }

@@ -43,14 +43,6 @@ proof fn share_counts_pairs(item: Int, side: [Int], trusted: [Int?]) {
 
 pub proof fn join_gain_is_mutual(left: [Int], right: [Int]) {
   claim join_gain(left, right) == join_gain(right, left)
-
-  sum_by_rows_or_columns(
-    left,
-    right,
-    (a, b) => Int(a == b),
-    a => share(right, a),
-    b => share(left, b),
-  )
 }
 
 pub spec fn leaves(item: Int, leaving: Set<Int>, trusted: [Int?]) -> Bool {
@@ -71,8 +63,6 @@ pub proof fn clean_cut_parts_no_match(items: [Int], leaving: Set<Int>, trusted: 
 
   clean_cut_sizes(items, leaving, trusted)
   prove every group in moving { leaving.has(group) }
-  prove every group in staying { share(moving, group) == 0 }
-  prove matches_between(staying, moving) == 0
 }
 
 proof fn clean_cut_sizes(items: [Int], leaving: Set<Int>, trusted: [Int?]) {
@@ -95,20 +85,8 @@ pub proof fn picked_overlaps_leave(picked: [Overlap], whole: [Int], leaving: Set
   claim whole.count(group => leaving.has(group)) == picked.sum(overlap => overlap.size)
 
   moving = whole.filter(group => leaving.has(group))
-  prove every overlap in picked {
-    share(moving, overlap.trusted_item) == share(whole, overlap.trusted_item)
-  } by {
-    share_of_leavers(whole, leaving, overlap.trusted_item)
-  }
 
   sum_by_overlaps(picked, moving, _ => 1)
-}
-
-proof fn share_of_leavers(whole: [Int], leaving: Set<Int>, one: Int) {
-  require if whole.has(one) { leaving.has(one) }
-  claim share(whole.filter(group => leaving.has(group)), one) == share(whole, one)
-
-  if whole.size > 0 { share_of_leavers(whole[..whole.size - 1], leaving, one) }
 }
 
 // The pairs across two rows that belong together.
@@ -141,11 +119,4 @@ pub proof fn row_gain_is_true(left: Row, right: Row, leaders: Leaders) {
 pub proof fn size_is_share(overlaps: [Overlap], whole: [Int], group: Int) {
   require tallies(overlaps, whole)
   claim size_in(overlaps, group) == share(whole, group)
-
-  sum_by_overlaps(overlaps, whole, each => Int(each == group))
-  sum_same(
-    overlaps,
-    overlap => overlap.size * Int(overlap.trusted_item == group),
-    overlap => if overlap.trusted_item == group { overlap.size } else { 0 },
-  )
 }

@@ -23,15 +23,7 @@ proof fn others_match_only_others(left: [Int], right: [Int], group: Int) {
 
   if left.last() is some(last) {
     others_match_only_others(left[..left.size - 1], right, group)
-    if last != group { two_shares_fit(right, last, group) }
   }
-}
-
-proof fn two_shares_fit(whole: [Int], a: Int, b: Int) {
-  require a != b
-  claim share(whole, a) + share(whole, b) <= whole.size
-
-  counts_overlap(whole, each => each == a, each => each == b)
 }
 
 pub proof fn merge_needs_a_majority(left: [Int], right: [Int]) {
@@ -49,6 +41,5 @@ pub proof fn merge_needs_the_same_majority(left: [Int], right: [Int], mine: Int,
   require mine != theirs, lead_in(left, mine) > 0, lead_in(right, theirs) > 0
   claim join_gain(left, right) <= 0
 
-  two_shares_fit(right, mine, theirs)
   leads_limit_gain(left, right, mine)
 }

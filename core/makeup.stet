@@ -58,12 +58,6 @@ pub proof fn sum_by_shares(overlaps: [Overlap], makeup: [Int], f: fn(Int) -> Int
   claim makeup.sum(f)
     == overlaps.sum(overlap => share(makeup, overlap.trusted_item) * f(overlap.trusted_item))
 
-  prove every group in makeup {
-    f(group) == overlaps.sum(overlap => if overlap.trusted_item == group { f(group) } else { 0 })
-  } by {
-    sum_of_one_overlap(overlaps, group, f(group))
-  }
-
   prove every overlap in overlaps {
     share(makeup, overlap.trusted_item) * f(overlap.trusted_item)
       == makeup.sum(group => if overlap.trusted_item == group { f(group) } else { 0 })
@@ -80,16 +74,6 @@ pub proof fn sum_by_shares(overlaps: [Overlap], makeup: [Int], f: fn(Int) -> Int
   )
 }
 
-proof fn sum_of_one_overlap(overlaps: [Overlap], group: Int, amount: Int) {
-  require overlaps.all_distinct(overlap => overlap.trusted_item)
-  claim overlaps.sum(overlap => if overlap.trusted_item == group { amount } else { 0 })
-    == if overlaps.any(overlap => overlap.trusted_item == group) { amount } else { 0 }
-
-  if overlaps.size > 0 {
-    sum_of_one_overlap(overlaps[..overlaps.size - 1], group, amount)
-  }
-}
-
 proof fn sum_of_one_group(makeup: [Int], one: Int, f: fn(Int) -> Int) {
   claim makeup.sum(group => if one == group { f(group) } else { 0 }) == share(makeup, one) * f(one)
 
@@ -103,8 +87,6 @@ pub proof fn rows_are_true(rows: [Row], list: [Overlap], leaders: Leaders) {
   prove every row in rows { is_true_row(row, leaders) } by { row_is_true(row, list, leaders) }
   prove every group in leaders.proposed {
     makeup_of(leaders, group).size == 0 or any row in rows { row.group == group }
-  } by {
-    makeup_is_listed(list, leaders, group)
   }
 }
 
@@ -133,15 +115,6 @@ proof fn makeup_is_listed(list: [Overlap], leaders: Leaders, group: Int) {
   }
 
   unfold makeup_of(leaders, group)
-  prove every item in leaders.members(group) {
-    if leader_at(leaders.trusted, item) is some(trusted) {
-      any overlap in list {
-        overlap.proposed_item == group and overlap.trusted_item == trusted
-      }
-    }
-  } by {
-    prove cells_by(leaders)[item] is not none
-  }
 }
 
 proof fn share_counts_cell(leaders: Leaders, overlap: Overlap, size: Int) {

@@ -36,8 +36,6 @@ pub fn offer_merges(rows: [Row], edit best: Shortlist) {
   runs = contenders.chunks_by(each => each.majority)
   proof runs_are_peers(contenders, runs, best.leaders)
   for at, peers in runs {
-    invariant best.follows(old best)
-    invariant every done in runs[..at] { are_settled(best, done, 0, done.size) }
     invariant every later in at..runs.size { are_untried(best, runs[later], 0) }
 
     if peers.size > 1 { offer_among(peers, edit best) }
@@ -62,10 +60,9 @@ fn offer_among(peers: [Contender], edit best: Shortlist) {
   width = peers.size.isqrt()
   var start = 0
   while start < peers.size and best.wants(peers[0].lead * peers[start].lead) {
-    invariant 0 <= start <= peers.size
-    invariant best.follows(old best) and are_settled(best, peers, 0, start)
+    // The merges among the peers before `start` are settled, and no other has been tried.
+    invariant are_settled(best, peers, 0, start) and are_untried(best, peers, start)
     invariant best.has_added_only(old best, groups => are_among(groups, peers[..start]))
-    invariant are_untried(best, peers, start)
 
     end = min(start + width, peers.size)
     offer_block(peers[..end], start, edit best)
@@ -84,8 +81,6 @@ fn offer_block(peers: [Contender], start: Int, edit best: Shortlist) {
   members = peers[start..]
   block = Block.of(members.map(member => member.row))
   for at, peer in peers {
-    invariant best.follows(old best)
-    invariant best.has_added_only(old best, groups => are_among(groups, peers))
     invariant every j in start..peers.size {
       every i in at..j { not best.has(peers[i].and_also(peers[j])) }
     }
@@ -103,9 +98,7 @@ fn offer_block(peers: [Contender], start: Int, edit best: Shortlist) {
     most = block.most_gain_with(peer.row)
     if not best.wants(most) {
       prove every j in start + first..peers.size { best.has_settled(peer.and_also(peers[j])) } by {
-        prove block.rows[j - start] == peers[j].row
         merge_is_priced(peer.row, peers[j].row, best.leaders)
-        skipping_settles(best, peer.and_also(peers[j]), row_gain(peer.row, peers[j].row))
       }
 
       continue
@@ -113,9 +106,6 @@ fn offer_block(peers: [Contender], start: Int, edit best: Shortlist) {
 
     matches = block.matches_with(peer.row)
     offer_partners(peer, members[first..], matches[first..], edit best)
-    prove every j in start + first..peers.size { best.has_settled(peer.and_also(peers[j])) } by {
-      prove peers[j] == members[first..][j - start - first]
-    }
   }
 }
 
@@ -137,12 +127,10 @@ fn offer_partners(peer: Contender, partners: [Contender], matches: [Int], edit b
   claim every partner in partners { best.has_settled(peer.and_also(partner)) }
 
   for at, partner in partners {
-    invariant best.follows(old best)
     invariant best.has_added_only(
       old best,
       groups => partners[..at].any(done => groups == peer.and_also(done)),
     )
-    invariant every done in partners[..at] { best.has_settled(peer.and_also(done)) }
 
     proof merge_is_priced(peer.row, partner.row, best.leaders)
     gain = gain_of(matches[at], peer.row.size * partner.row.size)
@@ -173,7 +161,6 @@ proof fn merge_is_priced(a: Row, b: Row, leaders: Leaders) {
   claim Plan.merge(a.group, b.group).gain_in(leaders) == row_gain(a, b)
   claim gains_at_most(leaders, both(a.group, b.group), row_gain(a, b))
 
-  unfold gains_at_most(leaders, both(a.group, b.group), row_gain(a, b))
   row_gain_is_true(a, b, leaders)
   join_gain_is_mutual(makeup_of(leaders, a.group), makeup_of(leaders, b.group))
 }
@@ -186,7 +173,6 @@ proof fn low_leads_settle(best: Shortlist, peers: [Contender], first: Int, secon
     every i in first..j { best.has_settled(peers[i].and_also(peers[j])) }
   } by {
     leads_limit_merge(peers[i], peers[j], peers[first].lead, peers[second].lead, best.leaders)
-    skipping_settles(best, peers[i].and_also(peers[j]), peers[first].lead * peers[second].lead)
   }
 }
 

@@ -352,9 +352,7 @@ pub proof fn overlaps_of_cells_are_shared<P: Equal, T: Equal>(
 
   claim are_shared_by(list, proposed, trusted)
 
-  prove every overlap in list { cells.has(overlap.cell()) } by {
-    count_range(range_list(0, cells.size), item => cell_at(cells, item) == overlap.cell())
-  }
+  prove every overlap in list { cells.has(overlap.cell()) }
 
   prove every overlap in list {
     overlap.size
@@ -376,14 +374,5 @@ pub proof fn overlaps_of_cells_are_shared<P: Equal, T: Equal>(
       overlap => is_in(overlap.cell(), item, proposed, trusted),
       overlap => overlap.cell() == cells[item],
     )
-    cell_is_listed_once(list, cells[item])
   }
-}
-
-proof fn cell_is_listed_once(list: [Overlap], cell: Cell?) {
-  require list.all_distinct(overlap => overlap.cell())
-  claim list.count(overlap => overlap.cell() == cell)
-    == Int(list.any(overlap => overlap.cell() == cell))
-
-  if list.size > 0 { cell_is_listed_once(list[..list.size - 1], cell) }
 }

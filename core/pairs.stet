@@ -119,9 +119,4 @@ pub proof fn no_pair_is_of_kind<P: Equal, T: Equal>(
   }
 
   claim pairs_of_kind(proposed, trusted, in_proposed, in_trusted) == 0
-
-  pairs_none(
-    proposed.size,
-    (a, b) => together(proposed, a, b) == in_proposed and is_judged_as(trusted, a, b, in_trusted),
-  )
 }

@@ -40,10 +40,7 @@ pub proof fn run_adds_one(overlaps: [Overlap], start: Int, end: Int, size: Int, 
   require is_run(overlaps, start, end, size), not can_pick(overlaps[..start], total)
   claim can_pick(overlaps[..end], total) == can_pick(overlaps[..end - 1], total - size)
 
-  if start < end - 1 {
-    run_adds_one(overlaps, start, end - 1, size, total)
-    more_overlaps_pick_more(overlaps, end - 2, end - 1, total - size)
-  }
+  if start < end - 1 { run_adds_one(overlaps, start, end - 1, size, total) }
 }
 
 // This is the step that `shortest_starts` takes for a total that it hasn't yet reached.
@@ -64,12 +61,8 @@ pub proof fn run_reaches(
   }
 
   if before is some(used) and used < end {
-    run_adds_one(overlaps, start, max(used, start) + 1, size, total)
     more_overlaps_pick_more(overlaps, used, max(used, start), total - size)
     if used > start { run_adds_one(overlaps, start, used, size, total) }
-  } else {
-    run_adds_one(overlaps, start, end, size, total)
-    more_overlaps_pick_more(overlaps, end - 1, end, total - size)
   }
 }
 
@@ -79,10 +72,8 @@ pub proof fn order_picks_the_same(overlaps: [Overlap], others: [Overlap], total:
   decreases overlaps.size
 
   if overlaps.last() is some(last) {
-    prove others.has(last)
     at = others.find(last) else 0
     rest = overlaps[..overlaps.size - 1]
-    prove is_permutation(rest, others.without(at))
     order_picks_the_same(rest, others.without(at), total)
     order_picks_the_same(rest, others.without(at), total - last.size)
     pick_or_leave(others, at, total)
@@ -99,6 +90,5 @@ proof fn pick_or_leave(overlaps: [Overlap], at: Int, total: Int) {
   if at < last {
     pick_or_leave(overlaps[..last], at, total)
     pick_or_leave(overlaps[..last], at, total - overlaps[last].size)
-    prove overlaps.without(at) == overlaps[..last].without(at) + [overlaps[last]]
   }
 }

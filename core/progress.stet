@@ -25,10 +25,7 @@ proof fn pair_is_right(leaders: Leaders, a: Int, b: Int, limit: Int) {
   (first, second) = (leaders.proposed[a], leaders.proposed[b])
   (left, right) = (makeup_of(leaders, first), makeup_of(leaders, second))
   group_is_pure(leaders, a, limit)
-  group_is_pure(leaders, b, limit)
   if first != second and leaders.trusted[a] == leaders.trusted[b] {
-    prove gains_at_most(leaders, both(first, second), 0)
-    unfold gains_at_most(leaders, both(first, second), 0)
     join_gain_is_mutual(left, right)
     pure_merge_helps(left, right, left[0])
   }
@@ -44,9 +41,7 @@ proof fn group_is_pure(leaders: Leaders, item: Int, limit: Int) {
 
   (group, mine) = (leaders.proposed[item], leaders.trusted[item] else 0)
   cut = Cut { left: whole.filter(each => each == mine), right: whole.filter(each => each != mine) }
-  unfold makeup_of(leaders, group)
   prove leaders.members(group).has(item) and whole.has(mine)
-  prove gains_at_most(leaders, both(group, group), 0)
   unfold gains_at_most(leaders, both(group, group), 0)
   cut_gains_at_most(cut, whole, 0)
   prove every each in cut.left { share(cut.right, each) == 0 }
@@ -57,7 +52,4 @@ proof fn group_is_pure(leaders: Leaders, item: Int, limit: Int) {
 proof fn pure_merge_helps(left: [Int], right: [Int], group: Int) {
   require left.size > 0, right.size > 0, every each in left + right { each == group }
   claim join_gain(left, right) > 0
-
-  prove every each in left { share(right, each) == right.size }
-  prove matches_between(left, right) == left.size * right.size
 }

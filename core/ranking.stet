@@ -1,5 +1,4 @@
 // Searches the table for the repairs that help most, and then finds the items that they involve.
-import ./cuts { most_even_cut_is_best }
 import ./gains {
   clean_cut_gain, join_gain, clean_cut_parts_no_match, join_gain_counts_pairs, join_gain_is_mutual,
   leaves,
@@ -7,7 +6,7 @@ import ./gains {
 import ./labels { Leaders, is_rising }
 import ./makeup { makeup, makeup_of, rows_are_true }
 import ./merges { offer_merges }
-import ./overlaps { Table, are_overlaps_of, cells_by, rows_of }
+import ./overlaps { Table, cells_by, rows_of }
 import ./repair { Repair, priced }
 import ./shortlist {
   Entry, Plan, Shortlist, answer_for_all, are_ranked, both, gains_at_most, skipping_settles,
@@ -85,15 +84,8 @@ fn repair_for(plan: Plan, members: Map<Int, List<Int>>, leaders: Leaders) -> Rep
   claim entry_of(result, leaders) == plan.entry_in(leaders)
 
   match plan {
-    :merge(a, b) => {
-      proof unfold makeup_of(leaders, a)
-      proof unfold makeup_of(leaders, b)
-      merge = merge_of(members[a], members[b], leaders.trusted)
-      proof merge_has_groups(merge, a, b, leaders)
-      merge
-    }
+    :merge(a, b) => merge_of(members[a], members[b], leaders.trusted)
     :split(group, leaving) => {
-      proof unfold makeup_of(leaders, group)
       split = split_of(members[group], leaving, leaders.trusted)
       proof split_has_group(split, group, leaders)
       split
@@ -153,20 +145,9 @@ pub spec fn groups_of(repair: Repair, leaders: Leaders) -> (Int, Int) {
 proof fn unjudged_groups_gain_nothing(a: Int, b: Int, leaders: Leaders) {
   require makeup_of(leaders, a).size == 0 or makeup_of(leaders, b).size == 0
   claim gains_at_most(leaders, both(a, b), 0)
-
-  unfold gains_at_most(leaders, both(a, b), 0)
-  join_gain_is_mutual(makeup_of(leaders, a), makeup_of(leaders, b))
-  if a == b { most_even_cut_is_best([], makeup_of(leaders, a), 0) }
-}
-
-proof fn merge_has_groups(merge: Repair, a: Int, b: Int, leaders: Leaders) {
-  require merge.is_merge_of(leaders.members(a), leaders.members(b))
-  claim merge.has_groups_in(leaders.as_labels()) and groups_of(merge, leaders) == both(a, b)
 }
 
 proof fn split_has_group(split: Repair, group: Int, leaders: Leaders) {
   require split.is_split_of(leaders.members(group))
   claim split.has_groups_in(leaders.as_labels()) and groups_of(split, leaders) == (group, group)
-
-  prove leaders.members(group).has(split.staying[0]) and leaders.members(group).has(split.moving[0])
 }

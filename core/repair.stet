@@ -155,7 +155,6 @@ fn is_group<Label: Equal>(labels: [Label?], items: [Int]) -> Bool {
 
   proof if is_rising(items) and is_whole_group(labels, items) {
     prove every item in items { members.has(item) }
-    prove every item in members { items.has(item) }
     same_members_sorted(members, items, (a, b) => a < b)
   }
 

@@ -1,9 +1,8 @@
 // Why no merge or split at all, suggested or not, beats a list of repairs. The searches prove that
 // of makeups, and this carries it over to items. It's all proofs.
-import ./cuts { Cut, cut_gains_at_most }
 import ./gains { join_gain_counts_pairs, join_gain_is_mutual }
 import ./labels { Leaders, is_rising }
-import ./makeup { makeup, makeup_of }
+import ./makeup { makeup }
 import ./ranking { entries_of, groups_of }
 import ./repair { Repair }
 import ./shortlist { answer_for, answer_for_all, are_ranked, bar_of, gains_at_most }
@@ -32,8 +31,6 @@ pub proof fn rival_is_outdone(rival: Repair, repairs: [Repair], limit: Int, lead
   claim is_outdone(rival, rival.errors_mended(), repairs, limit)
 
   groups = groups_of(rival, leaders)
-  prove leaders.proposed.has(leaders.proposed[rival.staying[0]])
-    and leaders.proposed.has(leaders.proposed[rival.moving[0]])
   prove answer_for(entries, groups, limit, leaders)
   rival_gains_at_most(rival, leaders, bar_of(entries, limit))
   prove every at, repair in repairs {
@@ -41,7 +38,6 @@ pub proof fn rival_is_outdone(rival: Repair, repairs: [Repair], limit: Int, lead
       repair.errors_mended() >= rival.errors_mended() and are_to_same_groups(repair, rival)
     }
   } by {
-    rival_gains_at_most(rival, leaders, repair.errors_mended())
     groups_say_what_changes(repair, leaders)
     groups_say_what_changes(rival, leaders)
   }
@@ -57,8 +53,6 @@ pub proof fn groups_say_what_changes(repair: Repair, leaders: Leaders) {
   claim every item, group in leaders.proposed {
     (repair.staying + repair.moving).has(item) == (group == groups.0 or group == groups.1)
   }
-
-  prove repair.moving.has(repair.moving[0]) and repair.staying.has(repair.staying[0])
 }
 
 proof fn rival_gains_at_most(rival: Repair, leaders: Leaders, most: Int) {
@@ -67,9 +61,6 @@ proof fn rival_gains_at_most(rival: Repair, leaders: Leaders, most: Int) {
 
   (a, b) = (leaders.proposed[rival.staying[0]], leaders.proposed[rival.moving[0]])
   (left, right) = (makeup(rival.staying, leaders.trusted), makeup(rival.moving, leaders.trusted))
-  unfold gains_at_most(leaders, groups_of(rival, leaders), most)
-  unfold makeup_of(leaders, a)
-  unfold makeup_of(leaders, b)
   groups_say_what_changes(rival, leaders)
   join_gain_counts_pairs(rival.staying, rival.moving, leaders.trusted)
   if rival.kind is :merge {
@@ -78,7 +69,6 @@ proof fn rival_gains_at_most(rival: Repair, leaders: Leaders, most: Int) {
     join_gain_is_mutual(left, right)
   } else {
     sides_make_up_whole(rival.staying, rival.moving, leaders.members(a), leaders.trusted)
-    cut_gains_at_most(Cut { left, right }, makeup_of(leaders, a), most)
   }
 }
 
@@ -88,8 +78,6 @@ proof fn same_items(a: [Int], b: [Int]) {
     every item in a { b.has(item) },
     every item in b { a.has(item) }
   claim a == b
-
-  same_members_sorted(a, b, (x, y) => x < y)
 }
 
 proof fn sides_make_up_whole(left: [Int], right: [Int], whole: [Int], trusted: [Int?]) {

@@ -47,11 +47,6 @@ pub proof fn bound_can_rise(leaders: Leaders, groups: (Int, Int), most: Int, hig
   claim if most <= higher and gains_at_most(leaders, groups, most) {
     gains_at_most(leaders, groups, higher)
   }
-
-  unfold gains_at_most(leaders, groups, most)
-  unfold gains_at_most(leaders, groups, higher)
-  unfold cuts_gain_at_most(makeup_of(leaders, groups.0), most)
-  unfold cuts_gain_at_most(makeup_of(leaders, groups.0), higher)
 }
 
 type Candidate { gain: Int, arrival: Int, plan: Plan } where gain > 0
@@ -122,8 +117,6 @@ pub spec fn Shortlist.has_added_only(
 pub proof fn skipping_settles(best: Shortlist, groups: (Int, Int), most: Int) {
   require gains_at_most(best.leaders, groups, most), most <= best.bar()
   claim best.has_settled(groups)
-
-  unfold best.has_settled(groups)
 }
 
 // Whether a change with this gain would get on the list. Once it's false, it stays false, so a
@@ -150,7 +143,6 @@ pub fn Shortlist.offer(edit self, gain: Int, take plan: Plan) {
       (old @kept).items(),
       each => each.plan.groups(),
     )
-    prove every at, each in @kept.items() { identical((@kept.items() + [worst])[at], each) }
   }
 
   candidate = Candidate { gain, arrival: @arrivals, plan }
@@ -158,7 +150,6 @@ pub fn Shortlist.offer(edit self, gain: Int, take plan: Plan) {
   prove @kept.items().all_distinct(each => each.plan.groups())
   prove all.all_distinct(each => each.plan.groups())
   @kept.push(candidate, is_worse)
-  proof permutation_distinct(@kept.items(), all, each => each.plan.groups())
   @arrivals += 1
   prove @bar() >= (old self).bar()
   prove every each in (old @kept).items() { each.gain <= @bar() or @has(each.plan.groups()) }

@@ -11,7 +11,7 @@ import ./picking {
   can_pick, is_run, is_shortest, more_overlaps_pick_more, order_picks_the_same, run_adds_one,
   run_reaches,
 }
-import ./shortlist { Shortlist, skipping_settles }
+import ./shortlist { Shortlist }
 
 pub fn offer_splits(rows: [Row], edit best: Shortlist) {
   proved require rows.all_distinct(row => row.group)
@@ -22,11 +22,9 @@ pub fn offer_splits(rows: [Row], edit best: Shortlist) {
   claim best.follows(old best) and best.has_added_only(old best, groups => groups.0 == groups.1)
   claim every row in rows { best.has_settled((row.group, row.group)) }
 
-  for at, row in rows {
+  for row in rows {
     invariant best.follows(old best)
       and best.has_added_only(old best, groups => groups.0 == groups.1)
-    invariant every later in at..rows.size { not best.has((rows[later].group, rows[later].group)) }
-    invariant every done in rows[..at] { best.has_settled((done.group, done.group)) }
 
     offer_split(row, edit best)
   }
@@ -39,17 +37,14 @@ fn offer_split(row: Row, edit best: Shortlist) {
   claim best.has_added_only(old best, groups => groups == (row.group, row.group))
   claim best.follows(old best) and best.has_settled((row.group, row.group))
 
-  proof unfold is_true_row(row, best.leaders)
   half = row.size / 2
   if row.overlaps.size == 1 {
     proof one_overlap_has_no_cut(row.overlaps, whole)
-    proof skipping_settles(best, (row.group, row.group), 0)
     return
   }
 
   if not best.wants(half * (row.size - half)) {
     proof most_even_cut_is_best(row.overlaps, whole, half)
-    proof skipping_settles(best, (row.group, row.group), half * (row.size - half))
     return
   }
 
@@ -76,11 +71,9 @@ fn fullest_subset(overlaps: [Overlap], room: Int) -> List<Overlap> {
   needed = shortest_starts(by_size, room)
   fullest = needed.find_last_where(length => length is not none) else panic("0 can be picked")
   prove every total in fullest + 1..=room { not can_pick(overlaps, total) } by {
-    prove needed[total] is none
     order_picks_the_same(by_size, overlaps, total)
   }
 
-  prove by_size.all_distinct(overlap => overlap.trusted_item)
   pick(by_size, needed, fullest)
 }
 
@@ -142,10 +135,8 @@ fn pick(by_size: [Overlap], needed: [Int?], total: Int) -> List<Overlap> {
   var left = total, picked = List<Overlap>()
   spec var end = by_size.size
   while needed[left] is some(length) and length > 0 {
-    invariant 0 <= left <= total and 0 <= end <= by_size.size
     invariant needed[left] is some(used) and used <= end
     invariant picked.sum(overlap => overlap.size) + left == total
-    invariant picked.all_distinct(overlap => overlap.trusted_item)
     invariant every overlap in picked {
       any at in end..by_size.size { by_size[at] == overlap }
     }
@@ -153,11 +144,7 @@ fn pick(by_size: [Overlap], needed: [Int?], total: Int) -> List<Overlap> {
     picked.push(by_size[length - 1])
     left -= by_size[length - 1].size
     spec end = length - 1
-    prove can_pick(by_size[..end], left)
     proof more_overlaps_pick_more(by_size, end, by_size.size, left)
-    proof if needed[left] is some(used) and used > end {
-      more_overlaps_pick_more(by_size, end, used - 1, left)
-    }
   }
 
   picked

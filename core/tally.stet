@@ -40,17 +40,9 @@ pub proof fn alike_keys_tally_alike<K: Key + Plain>(
   claim mine.entry_list().map(entry => entry.value) == theirs.entry_list().map(entry => entry.value)
 
   alike_keys_start_alike(a, b)
-  prove every at in 0..a.size { mine.has(a[at]) and mine.get(a[at]) == theirs.get(b[at]) } by {
-    alike_keys_count_alike(a, b, a[at], b[at])
-    prove a.has(a[at]) and b.has(b[at])
-  }
+  prove every at in 0..a.size { mine.has(a[at]) and mine.get(a[at]) == theirs.get(b[at]) }
 
-  prove every at, entry in mine.entry_list() { entry.value == theirs.entry_list()[at].value } by {
-    place = first_places(a)[at]
-    prove entry.key == a[place] and theirs.entry_list()[at].key == b[place]
-    prove mine.get(a[place]) == entry.value
-      and theirs.get(b[place]) == theirs.entry_list()[at].value
-  }
+  prove every at, entry in mine.entry_list() { entry.value == theirs.entry_list()[at].value }
 }
 
 proof fn alike_keys_start_alike<K: Exact + Equal>(a: [K], b: [K]) {
@@ -60,15 +52,5 @@ proof fn alike_keys_start_alike<K: Exact + Equal>(a: [K], b: [K]) {
   if a.size > 0 {
     last = a.size - 1
     alike_keys_start_alike(a[..last], b[..last])
-    prove a[..last].has(a[last]) == b[..last].has(b[last])
-  }
-}
-
-proof fn alike_keys_count_alike<K: Exact + Equal>(a: [K], b: [K], x: K, y: K) {
-  require a.size == b.size, every at in 0..a.size { (a[at] == x) == (b[at] == y) }
-  claim a.count(each => each == x) == b.count(each => each == y)
-
-  if a.size > 0 {
-    alike_keys_count_alike(a[..a.size - 1], b[..a.size - 1], x, y)
   }
 }

@@ -3,7 +3,7 @@
 import ./labels { Verdict, belong_together, is_judged, together }
 import ./overlaps { Cell, Table, judged_cells, stand_for }
 import ./pairs { PairCounts, are_pair_counts, is_judged_as, pairs_of_kind, pairs_where }
-import ./tally { alike_keys_tally_alike, are_alike, first_places }
+import ./tally { alike_keys_tally_alike }
 
 pub spec fn judged_items<T>(trusted: [Verdict<T>], size: Int) -> [Int] {
   claim every item in result { 0 <= item < size and is_judged(trusted, item) }
@@ -37,9 +37,6 @@ pub proof fn tables_have_same_sizes(mine: Table, a: [Cell], theirs: Table, b: [C
   claim mine.trusted_sizes.entry_list().map(entry => entry.value)
     == theirs.trusted_sizes.entry_list().map(entry => entry.value)
 
-  unfold mine.is_tally_of(a)
-  unfold theirs.is_tally_of(b)
-  prove are_alike(a, b)
   alike_keys_tally_alike(mine.overlaps, a, theirs.overlaps, b)
   alike_keys_tally_alike(
     mine.proposed_sizes,
@@ -53,17 +50,6 @@ pub proof fn tables_have_same_sizes(mine: Table, a: [Cell], theirs: Table, b: [C
     theirs.trusted_sizes,
     b.map(cell => cell.trusted),
   )
-  prove every at in 0..a.size { mine.sizes_of(a[at]) == theirs.sizes_of(b[at]) } by {
-    prove a.map(cell => cell.proposed)[at] == a[at].proposed
-      and b.map(cell => cell.proposed)[at] == b[at].proposed
-    prove a.map(cell => cell.trusted)[at] == a[at].trusted
-      and b.map(cell => cell.trusted)[at] == b[at].trusted
-  }
-
-  prove every at, place in first_places(a) {
-    mine.overlaps.entry_list()[at].key == a[place]
-      and theirs.overlaps.entry_list()[at].key == b[place]
-  }
 }
 
 pub proof fn judged_cells_group_alike<P: Equal, T: Equal>(
