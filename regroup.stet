@@ -15,8 +15,6 @@ import ./core/ranking { best_repairs, entries_of }
 import ./core/repair
 import ./core/shortlist { answer_for_all }
 
-pub type Cell = overlaps.Cell
-
 // What the trusted set says of an item: `:group(label)`, `:alone` or `:unjudged`.
 pub type Verdict<Label> = labels.Verdict<Label>
 

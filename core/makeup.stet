@@ -2,7 +2,7 @@
 // tallies its group's makeup, and a repair's gain depends only on its sides' makeups, so this is
 // what ties the searches to the promises. It's all proofs, and none of it is compiled.
 import ./labels { Leaders, leader_at }
-import ./overlaps { Overlap, Row, are_overlaps_of, are_rows_of, cell_at, cells_by }
+import ./overlaps { Overlap, Row, are_overlaps_of, are_rows_of, cell_at, cell_for, cells_by }
 
 pub spec fn makeup(items: [Int], trusted: [Int?]) -> [Int] {
   items.filter_map(item => leader_at(trusted, item))
@@ -124,7 +124,7 @@ proof fn share_counts_cell(leaders: Leaders, overlap: Overlap, size: Int) {
   require size <= leaders.proposed.size
 
   claim share(makeup(members, leaders.trusted), overlap.trusted_item)
-    == range_list(0, size).count(item => cell_at(cells_by(leaders), item) == overlap.cell())
+    == range_list(0, size).count(item => cell_at(cells_by(leaders), item) == cell_for(overlap))
 
   if size > 0 { share_counts_cell(leaders, overlap, size - 1) }
 }

@@ -127,14 +127,16 @@ fn Table.sizes_around(self, cell: Cell, overlap: Int) -> Sizes {
 // first item, where its label can be looked up.
 pub data Overlap { proposed_item: Int, trusted_item: Int, size: Int } where size > 0
 
-pub spec fn Overlap.cell(self) -> Cell { Cell { proposed: @proposed_item, trusted: @trusted_item } }
+pub spec fn cell_for(overlap: Overlap) -> Cell {
+  Cell { proposed: overlap.proposed_item, trusted: overlap.trusted_item }
+}
 
 pub fn Table.overlap_list(self) -> List<Overlap> {
   claim result.sorted((a, b) => a.proposed_item < b.proposed_item)
-  claim result.all_distinct(overlap => overlap.cell())
-  claim every overlap in result { @overlaps.get(overlap.cell()) == overlap.size }
+  claim result.all_distinct(overlap => cell_for(overlap))
+  claim every overlap in result { @overlaps.get(cell_for(overlap)) == overlap.size }
   claim every cell, _ in @overlaps {
-    any overlap in result { overlap.cell() == cell }
+    any overlap in result { cell_for(overlap) == cell }
   }
 
   var list = @overlaps.map((cell, size) => {
@@ -149,13 +151,13 @@ pub fn Table.overlap_list(self) -> List<Overlap> {
 // proposed group's cells together.
 pub spec fn are_overlaps_of(list: [Overlap], cells: [Cell?]) -> Bool {
   list.sorted((a, b) => a.proposed_item < b.proposed_item)
-    and list.all_distinct(overlap => overlap.cell())
+    and list.all_distinct(overlap => cell_for(overlap))
     and (every overlap in list {
       overlap.size
-        == range_list(0, cells.size).count(item => cell_at(cells, item) == overlap.cell())
+        == range_list(0, cells.size).count(item => cell_at(cells, item) == cell_for(overlap))
     })
     and every cell in cells {
-      cell is none or any overlap in list { overlap.cell() == cell }
+      cell is none or any overlap in list { cell_for(overlap) == cell }
     }
 }
 
@@ -316,11 +318,11 @@ pub spec fn are_shared_by<P: Equal, T: Equal>(
   trusted: [Verdict<T>],
 ) -> Bool {
   (every overlap in list {
-    overlap.size
-      == range_list(0, proposed.size).count(item => is_in(overlap.cell(), item, proposed, trusted))
+    overlap.size == range_list(0, proposed.size)
+      .count(item => is_in(cell_for(overlap), item, proposed, trusted))
   })
     and every item in 0..proposed.size {
-      list.count(overlap => is_in(overlap.cell(), item, proposed, trusted))
+      list.count(overlap => is_in(cell_for(overlap), item, proposed, trusted))
         == Int(is_judged(trusted, item))
     }
 }
@@ -352,27 +354,27 @@ pub proof fn overlaps_of_cells_are_shared<P: Equal, T: Equal>(
 
   claim are_shared_by(list, proposed, trusted)
 
-  prove every overlap in list { cells.has(overlap.cell()) }
+  prove every overlap in list { cells.has(cell_for(overlap)) }
 
   prove every overlap in list {
-    overlap.size
-      == range_list(0, proposed.size).count(item => is_in(overlap.cell(), item, proposed, trusted))
+    overlap.size == range_list(0, proposed.size)
+      .count(item => is_in(cell_for(overlap), item, proposed, trusted))
   } by {
     count_same(
       range_list(0, cells.size),
-      item => cell_at(cells, item) == overlap.cell(),
-      item => is_in(overlap.cell(), item, proposed, trusted),
+      item => cell_at(cells, item) == cell_for(overlap),
+      item => is_in(cell_for(overlap), item, proposed, trusted),
     )
   }
 
   prove every item in 0..proposed.size {
-    list.count(overlap => is_in(overlap.cell(), item, proposed, trusted))
+    list.count(overlap => is_in(cell_for(overlap), item, proposed, trusted))
       == Int(is_judged(trusted, item))
   } by {
     count_same(
       list,
-      overlap => is_in(overlap.cell(), item, proposed, trusted),
-      overlap => overlap.cell() == cells[item],
+      overlap => is_in(cell_for(overlap), item, proposed, trusted),
+      overlap => cell_for(overlap) == cells[item],
     )
   }
 }
