@@ -11,9 +11,10 @@
 3. Unassigned items never count as one shared group.
 4. An item that the trusted set doesn't cover changes no score.
 5. Applying a suggested repair changes the pair counts by exactly the amounts promised.
-6. Every suggested repair helps, and no merge, or group's best split, that was left off the list helps more than one that's on it.
+6. Every suggested repair helps, and no merge, or group's best split, that was left off the list helps more than one that's on it. None that helps is left off a list that has room.
+7. The labels that a repair was suggested for accept it, given a new label that isn't in use.
 
 ## Other rules
 - Ties in gain are broken the same way each time, splits first, so a longer list of repairs begins with the shorter one.
-- In a merge, the group with fewer items moves, and takes the other's label.
+- In a merge, the group with fewer items moves, and takes the other's label. If that other is an unassigned item, it's the moving side's label that's kept.
 - Moving an item from one group to another isn't a single repair. It shows as a split, and then as a merge in the next comparison.

@@ -72,15 +72,32 @@ Each repair is priced as if it were the only one. Repairs to different groups ca
 A million items are scored in about half a second, with up to about 250 MB, and their best 100 repairs usually take less. The slowest shape tried took 2 seconds to rank: 40,000 groups that are each mostly of the same trusted group, with strays from the same few others. On such input, the search for merges can at worst take time in the square of the number of groups. Each `fits` or `apply` reads all the labels.
 
 ## What's proved
-These are proved for labels that are texts or whole numbers, and for calls that return. The laws in proved.stet use texts, and rename them to numbers.
+The laws are in proved.stet. They're proved with texts or whole numbers as each side's labels, in any mix, and for calls that return. Other types of label run the same code.
+
+**Counts**
 - Each of the four pair counts is what you'd get by looking at every pair of judged items, and together they add up to all the pairs judged. `compare` refuses only lists of different sizes.
 - An unassigned item is never counted as together with another item.
+- Each overlap's size is the number of judged items that its two groups share, and each judged item is in just one overlap. They come one proposed group after another.
+
+**Scores.** These say what can't change a score, and not that its formula is right.
 - Renaming groups gives the very same `Comparison`, and so the same scores and repairs.
-- Whenever a suggested repair is applied, the pair counts change by exactly the amounts promised, even after other changes to the labels. A refused repair changes nothing. That a fresh repair is accepted is only tested.
+- Dropping the unjudged items changes no score, even in its last bit.
+
+**Repairs**
+- Every listed repair helps. The list has the greatest gain first, is no longer than the limit, and has no merge twice and at most one split of each group.
+- Nothing better is left out. If any merge, or any way to cut a group in two, would help, then it's on the list, or a split of that group that's at least as good is, or the list is full of repairs that help at least as much.
+- While any judged pair is wrong or missed, the list isn't empty, unless the limit is 0.
+- The labels that a repair was suggested for accept it, given a new label that isn't in use. `fits` is true just when its groups have the items listed. `apply` refuses only if they don't, or if it needs the new label and that's in use.
+- Whenever a suggested repair is applied, the pair counts change by exactly the amounts promised, even after other changes to the labels. Items outside its groups keep their labels, and a refused repair changes nothing.
+
+The release of a program that lists repairs proves again the conditions that the package's modules set for each other, which takes about 15 seconds the first time.
 
 ## What's only tested
-- The scores' formulas, against a plain model, worked examples, and every shuffle of small inputs. So is the rule that unjudged items change none of them.
-- That each repair helps and that none better is left out, against trying every merge and split of small inputs.
-- A million items in seven shapes (test/large.stet).
+- The scores' formulas. The per-item and information scores are compared with a plain model, the pair scores with worked examples, and the two corrections for chance with every shuffle of small inputs.
+- How ties are broken, and so that a longer list of repairs begins with a shorter one.
+- Which side of a repair moves, and that a split leaves unjudged items in place.
+- That repairs to different groups can all be applied.
+- That valid calls end without a panic, and how long they take. The largest test is a million items in seven shapes (test/large.stet).
 
-Indexes and overflow are checked at run time. A negative `limit`, or an `item` that's out of range, panics.
+## What's checked at run time
+Indexes and overflow are checked on every call. So is it that no overlap, and no side of a repair, is empty, that a merge is of two different groups, and that a per-item score is above 0 and at most 1. A negative `limit`, or an `item` that's out of range, panics.
