@@ -54,6 +54,7 @@ fn best_plans(table: Table, leaders: Leaders, limit: Int) -> List<Plan> {
 
 // The items of each proposed group that some plan changes.
 fn members_of(plans: [Plan], leaders: Leaders) -> Map<Int, List<Int>> {
+  claim every plan in plans { result.has(plan.groups().0) and result.has(plan.groups().1) }
   claim every group, items in result { items == leaders.members(group) }
 
   var members = Map<Int, List<Int>>()
