@@ -1,4 +1,5 @@
 // What a list of repairs costs has to follow its input, though each repair names whole groups.
+import random
 import tasks { Limits }
 import ./helpers { graded }
 import ./model { Labels }
@@ -10,4 +11,42 @@ test "a large group's merges with many strays fit in little memory" {
   })
 
   expect sizes.size == 1000 and sizes.all(size => size == (49_000, 1))
+}
+
+type Few = Int where 1 <= it <= 4
+type Percent = Int where 0 <= it <= 100
+
+// A few large groups have shed some of their items, which are left in small pieces.
+data Shape { large_groups: Few, piece_size: Few, shed: Percent, unjudged: Percent, seed: u32 }
+
+fn Shape.labels(self, size: Int) -> Labels {
+  var rng = random.new(@seed), labels = Labels.of([])
+  for item in 0..size {
+    piece = item / @piece_size
+    group = piece % @large_groups
+    labels.proposed.push(if piece % 100 < @shed { @large_groups + piece } else { group })
+    labels.trusted.push(if rng.below(100) < @unjudged { :unjudged } else { :group(group) })
+  }
+
+  labels
+}
+
+test "memory follows the items plus the limit, whatever the groups' sizes" (shape: Shape) {
+  (size, limit) = (4000, 400)
+  labels = shape.labels(size)
+  listed = tasks.isolated(limits: Limits { memory: 1000 * (size + limit) }, () => {
+    graded(labels).repairs(limit).size
+  })
+
+  expect listed <= limit
+}
+
+// Going through the large group for each repair, even with no copy of it, takes 900 million steps.
+test "a large group isn't counted again for each of its merges" {
+  labels = Labels.numbered(100_000, item => min(item, 10_000), _ => 0)
+  gains = tasks.isolated(limits: Limits { cpu: :total(5s), memory: 128 << 20 }, () => {
+    graded(labels).repairs(10_000).map(repair => repair.gain())
+  })
+
+  expect gains.size == 10_000 and gains.all(gain => gain == 90_000)
 }
