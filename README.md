@@ -60,7 +60,8 @@ A score that would be 0/0 is `none`, where other libraries often give 0 or 1. Fo
 | On a `Repair` | What it gives |
 |-|-|
 | `kind` | `:merge` or `:split` |
-| `staying`, `moving` | The items on its two sides, including unjudged ones |
+| `staying`, `moving` | The items on its two sides, including unjudged ones. Each is a `Frozen` list that a group's merges share, so write `.value` to use `==` or `+` |
+| `items()` | Both sides in one list |
 | `change` | What it adds to each pair count. `pairs().plus(change)` previews the pair scores |
 | `gain()` | The drop in `wrong + missed`, by which repairs are ranked |
 | `fits(labels)` | Whether its groups still have just the items listed |
@@ -69,7 +70,7 @@ A score that would be 0/0 is `none`, where other libraries often give 0 or 1. Fo
 Each repair is priced as if it were the only one. Repairs to different groups can all be applied. Once a group has changed, its other repairs are refused, so compare again for new ones.
 
 ## Speed
-A million items are scored in about half a second, with up to about 250 MB, and their best 100 repairs usually take less. The slowest shape tried took 2 seconds to rank: 40,000 groups that are each mostly of the same trusted group, with strays from the same few others. On such input, the search for merges can at worst take time in the square of the number of groups. Each `fits` or `apply` reads all the labels.
+A million items are scored in about half a second, with up to about 250 MB, and their best 100 repairs usually take less time. A large group is listed once, however many merges it's in. The slowest shape tried took 2 seconds to rank: 40,000 groups that are each mostly of the same trusted group, with strays from the same few others. On such input, the search for merges can at worst take time in the square of the number of groups. Each `fits` or `apply` reads all the labels.
 
 ## What's proved
 The laws are in proved.stet. They're proved with texts or whole numbers as each side's labels, in any mix, and for calls that return. Other types of label run the same code.
@@ -97,7 +98,7 @@ The release of a program that lists repairs proves again the conditions that the
 - How ties are broken, and so that a longer list of repairs begins with a shorter one.
 - Which side of a repair moves, and that a split leaves unjudged items in place.
 - That repairs to different groups can all be applied.
-- That valid calls end without a panic, and how long they take. The largest test is a million items in seven shapes (test/large.stet).
+- That valid calls end without a panic, and the time and memory that they take. The largest test is a million items in eight shapes (test/large.stet).
 
 ## What's checked at run time
 Indexes and overflow are checked on every call. So is it that no overlap, and no side of a repair, is empty, that a merge is of two different groups, and that a per-item score is above 0 and at most 1. A negative `limit`, or an `item` that's out of range, panics.

@@ -8,6 +8,7 @@ import ./core/progress { empty_list_means_no_error }
 import ./core/promise { promise_is_the_change }
 import ./core/repair { priced }
 import ./core/rivals { is_outdone, rival_is_outdone }
+import ./core/sides { Side }
 import ./core/unjudged {
   is_part, judged_cells_group_alike, judged_items, pair_counts_are_kept, tables_have_same_sizes,
 }
@@ -216,7 +217,8 @@ pub fn no_better_repair_is_left_out<P: Key + Copy, T: Key + Copy>(
   repairs = before.repairs(limit)
 
   // Its sides may be any that `apply` accepts, and what it promised doesn't matter.
-  rival = priced(any_change.kind, any_change.staying, any_change.moving, both.trusted)
+  staying = Side.of(any_change.staying, both.trusted)
+  rival = priced(any_change.kind, staying, Side.of(any_change.moving, both.trusted), both.trusted)
   rival.apply(edit proposed, new_label)
   gain = before.pairs().errors() - compare(proposed, trusted).pairs().errors()
 

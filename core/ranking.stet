@@ -11,6 +11,7 @@ import ./repair { Repair, priced }
 import ./shortlist {
   Entry, Plan, Shortlist, answer_for_all, are_ranked, both, gains_at_most, skipping_settles,
 }
+import ./sides { Side }
 import ./splits { offer_splits }
 
 // The table was made from these leaders.
@@ -23,8 +24,8 @@ pub fn best_repairs(table: Table, leaders: Leaders, limit: Int) -> List<Repair> 
 
   if limit == 0 { return [] }
   plans = best_plans(table, leaders, limit)
-  members = members_of(plans, leaders)
-  repairs = plans.map(plan => repair_for(plan, members, leaders))
+  sides = sides_of(members_of(plans, leaders), leaders)
+  repairs = plans.map(plan => repair_for(plan, sides, leaders))
   prove entries_of(repairs, leaders) == plans.map(plan => plan.entry_in(leaders))
   repairs
 }
@@ -78,30 +79,49 @@ fn members_of(plans: [Plan], leaders: Leaders) -> Map<Int, List<Int>> {
   members
 }
 
-fn repair_for(plan: Plan, members: Map<Int, List<Int>>, leaders: Leaders) -> Repair {
+fn sides_of(members: Map<Int, List<Int>>, leaders: Leaders) -> Map<Int, Side> {
   proved require every group, items in members { items == leaders.members(group) }
+  claim every group, _ in members { result.has(group) }
+  claim are_groups_in(result, leaders)
+
+  var sides = Map<Int, Side>()
+  for group, items in members { sides[group] = Side.of(items, leaders.trusted) }
+  sides
+}
+
+spec fn are_groups_in(sides: Map<Int, Side>, leaders: Leaders) -> Bool {
+  every group, side in sides {
+    side.items.value == leaders.members(group) and side.is_counted_by(leaders.trusted)
+  }
+}
+
+fn repair_for(plan: Plan, sides: Map<Int, Side>, leaders: Leaders) -> Repair {
+  proved require are_groups_in(sides, leaders)
   claim result.is_priced_by(leaders.trusted)
   claim result.has_groups_in(leaders.as_labels())
   claim entry_of(result, leaders) == plan.entry_in(leaders)
 
   match plan {
-    :merge(a, b) => merge_of(members[a], members[b], leaders.trusted)
+    :merge(a, b) => merge_of(sides[a], sides[b], leaders.trusted)
     :split(group, leaving) => {
-      split = split_of(members[group], leaving, leaders.trusted)
+      split = split_of(sides[group].items, leaving, leaders.trusted)
       proof split_has_group(split, group, leaders)
       split
     }
   }
 }
 
-fn merge_of(a: [Int], b: [Int], trusted: [Int?]) -> Repair {
-  proved require is_rising(a), is_rising(b)
-  claim result.is_merge_of(a, b) and result.is_priced_by(trusted)
-  claim result.errors_mended() == join_gain(makeup(a, trusted), makeup(b, trusted))
+fn merge_of(a: Side, b: Side, trusted: [Int?]) -> Repair {
+  proved require is_rising(a.items), is_rising(b.items)
+  proved require a.is_counted_by(trusted), b.is_counted_by(trusted)
+  claim result.is_merge_of(a.items, b.items) and result.is_priced_by(trusted)
+  claim result.errors_mended() == join_gain(makeup(a.items, trusted), makeup(b.items, trusted))
 
-  (larger, smaller) = if a.size >= b.size { (a, b) } else { (b, a) }
-  proof join_gain_is_mutual(makeup(a, trusted), makeup(b, trusted))
-  proof join_gain_counts_pairs(larger, smaller, trusted)
+  a_stays = a.items.size >= b.items.size
+  larger = if a_stays { a } else { b }
+  smaller = if a_stays { b } else { a }
+  proof join_gain_is_mutual(makeup(a.items, trusted), makeup(b.items, trusted))
+  proof join_gain_counts_pairs(larger.items, smaller.items, trusted)
   priced(:merge, larger, smaller, trusted)
 }
 
@@ -124,7 +144,7 @@ fn split_of(items: [Int], leaving: Set<Int>, trusted: [Int?]) -> Repair {
 
   proof clean_cut_parts_no_match(items, leaving, trusted)
   proof join_gain_counts_pairs(staying, moving, trusted)
-  priced(:split, staying, moving, trusted)
+  priced(:split, Side.of(staying, trusted), Side.of(moving, trusted), trusted)
 }
 
 pub spec fn entries_of(repairs: [Repair], leaders: Leaders) -> [Entry] {

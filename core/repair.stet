@@ -1,16 +1,17 @@
 // One merge or split: the items involved, what it promises, and how it's applied.
 import ./crossing { are_items, are_sides, joins, pairs_across }
-import ./labels { is_rising, leader_at, leaders_say, together }
+import ./labels { is_rising, leaders_say, together }
 import ./pairs { PairCounts }
+import ./sides { Side }
 
 pub type RepairKind = merge | split
 
 // A merge joins two whole groups, and a split cuts one group in two. The two sides list every item
-// of those groups, judged or not, in rising order.
+// of those groups, judged or not, in rising order. A group's merges all share one list of it.
 pub type Repair {
   pub readonly kind: RepairKind,
-  pub readonly staying: List<Int>,
-  pub readonly moving: List<Int>,   // These join the staying items, or leave them.
+  pub readonly staying: Frozen<List<Int>>,
+  pub readonly moving: Frozen<List<Int>>,  // These join the staying items, or leave them.
   pub readonly change: PairCounts,  // What applying it adds to each count, which may be negative.
 } where staying.size > 0 and moving.size > 0 and staying[0] != moving[0]
   claim is_rising(@staying) and is_rising(@moving)
@@ -30,6 +31,9 @@ pub RepairRefused is Shown {
   }
 }
 
+// The items on both sides, with the staying ones first.
+pub fn Repair.items(self) -> List<Int> { @staying.value + @moving.value }
+
 // How many fewer pairs the proposal gets wrong after this repair.
 pub fn Repair.gain(self) -> Int {
   claim result == @errors_mended()
@@ -40,56 +44,19 @@ pub fn Repair.gain(self) -> Int {
 pub spec fn Repair.errors_mended(self) -> Int { -@change.wrong - @change.missed }
 
 // Makes a repair, and works out its promise from its own items, whatever search picked them.
-// `trusted` has each item's trusted leader.
-pub fn priced(
-  kind: RepairKind,
-  take staying: List<Int>,
-  take moving: List<Int>,
-  trusted: [Int?],
-) -> Repair {
-  proved require is_rising(staying), is_rising(moving)
-  claim result.kind == kind and result.staying == staying and result.moving == moving
+// `trusted` has each item's trusted leader. The time doesn't depend on the staying side's size.
+pub fn priced(kind: RepairKind, staying: Side, moving: Side, trusted: [Int?]) -> Repair {
+  proved require is_rising(staying.items), is_rising(moving.items), staying.is_counted_by(trusted)
+  claim result.kind == kind and result.staying == staying.items and result.moving == moving.items
   claim result.is_priced_by(trusted)
 
-  (matches, others) = pairs_between(staying, moving, trusted)
+  (matches, others) = staying.pairs_with(moving.items, trusted)
   change = match kind {
     :merge => PairCounts { correct: matches, missed: -matches, wrong: others, apart: -others }
     :split => PairCounts { correct: -matches, missed: matches, wrong: -others, apart: others }
   }
 
-  Repair { kind, staying, moving, change }
-}
-
-// Counts the judged pairs that have an item on each side: those that belong together, and the rest.
-fn pairs_between(left: [Int], right: [Int], trusted: [Int?]) -> (Int, Int) {
-  claim result.0 == pairs_across(left, right, (a, b) => leaders_say(trusted, a, b, true))
-  claim result.1 == pairs_across(left, right, (a, b) => leaders_say(trusted, a, b, false))
-
-  var sizes = Map<Int, Int>(), judged = 0
-  for at, item in right {
-    invariant judged == right[..at].count(b => leader_at(trusted, b) is not none)
-    invariant every leader: Int {
-      (sizes.get(leader) else 0) == right[..at].count(b => leader_at(trusted, b) == leader)
-    }
-
-    group = trusted[item] else continue
-    sizes.increment(group)
-    judged += 1
-  }
-
-  var matches = 0, others = 0
-  for at, item in left {
-    invariant matches == pairs_across(left[..at], right, (a, b) => leaders_say(trusted, a, b, true))
-    invariant others == pairs_across(left[..at], right, (a, b) => leaders_say(trusted, a, b, false))
-
-    proof sort_other_side(item, right, trusted)
-    group = trusted[item] else continue
-    alike = sizes.get(group) else 0
-    matches += alike
-    others += judged - alike
-  }
-
-  (matches, others)
+  Repair { kind, staying: staying.items, moving: moving.items, change }
 }
 
 // Makes the repair in the proposed labels. Other repairs may have been applied since this one was
@@ -122,7 +89,7 @@ pub fn Repair.apply<Label: Equal + Copy>(self, edit labels: [Label?], new_label:
   match @kind {
     :merge => {
       label = copy labels[@staying[0]] else labels[@moving[0]] else unused(new_label, labels)
-      relabel(edit labels, @staying + @moving, label)
+      relabel(edit labels, @items(), label)
     }
     :split => relabel(edit labels, @moving, unused(new_label, labels))
   }
@@ -134,7 +101,7 @@ pub fn Repair.fits<Label: Equal>(self, labels: [Label?]) -> Bool {
 
   match @kind {
     :merge => is_group(labels, @staying) and is_group(labels, @moving)
-    :split => is_group(labels, (@staying + @moving).sorted())
+    :split => is_group(labels, @items().sorted())
   }
 }
 
@@ -198,7 +165,9 @@ spec fn Repair.needs_label_in<Label>(self, labels: [Label?]) -> Bool {
 }
 
 pub spec fn Repair.is_merge_of(self, a: [Int], b: [Int]) -> Bool {
-  @kind is :merge and ((@staying == a and @moving == b) or (@staying == b and @moving == a))
+  @kind is :merge
+    and ((@staying.value == a and @moving.value == b)
+      or (@staying.value == b and @moving.value == a))
 }
 
 // Whether each of these items is on just one side, and no other item is on either.
@@ -226,19 +195,4 @@ pub spec fn Repair.is_priced_by(self, trusted: [Int?]) -> Bool {
     and @change.missed == -sign * matches
     and @change.wrong == sign * others
     and @change.apart == -sign * others
-}
-
-// The sizes that `pairs_between` reads say how many of the other side match an item, and don't.
-proof fn sort_other_side(item: Int, side: [Int], trusted: [Int?]) {
-  spec matches = side.count(b => leaders_say(trusted, item, b, true))
-  spec others = side.count(b => leaders_say(trusted, item, b, false))
-
-  claim if leader_at(trusted, item) is some(leader) {
-    matches == side.count(b => leader_at(trusted, b) == leader)
-      and matches + others == side.count(b => leader_at(trusted, b) is not none)
-  } else {
-    matches == 0 and others == 0
-  }
-
-  if side.size > 0 { sort_other_side(item, side[..side.size - 1], trusted) }
 }

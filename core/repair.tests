@@ -1,8 +1,12 @@
 // Items 0, 1 and 3 belong together, 2 is alone, and 4 wasn't judged.
 const trusted: List<Int?> = [0, 0, 2, 0, none]
 
+fn repair_of(kind: RepairKind, staying: [Int], moving: [Int]) -> Repair {
+  priced(kind, Side.of(staying, trusted), Side.of(moving, trusted), trusted)
+}
+
 test "a merge promises the pairs between its sides, and keeps the staying side's label" {
-  merge = priced(:merge, [0, 1, 2], [3, 4], trusted)
+  merge = repair_of(:merge, [0, 1, 2], [3, 4])
   expect merge.change == PairCounts { correct: 2, missed: -2, wrong: 1, apart: -1 }
   expect merge.gain() == 1
 
@@ -12,7 +16,7 @@ test "a merge promises the pairs between its sides, and keeps the staying side's
 }
 
 test "a split gives the moving side the new label" {
-  split = priced(:split, [0, 1, 4], [2], trusted)
+  split = repair_of(:split, [0, 1, 4], [2])
   expect split.change == PairCounts { wrong: -2, apart: 2 }
 
   var labels: List<Int?> = [1, 1, 1, none, 1]
@@ -21,7 +25,7 @@ test "a split gives the moving side the new label" {
 }
 
 test "a merge needs the new label only if both sides are unassigned" {
-  merge = priced(:merge, [0], [1], trusted)
+  merge = repair_of(:merge, [0], [1])
   var labels: List<Int?> = [none, 1, none, none, none]
   merge.apply(edit labels, 9)
   expect labels == [1, 1, none, none, none]
@@ -34,7 +38,7 @@ test "a merge needs the new label only if both sides are unassigned" {
 
 test "a split is refused if its new label is in use" {
   var labels: List<Int?> = [1, 1, 1, 2, 2]
-  expect priced(:split, [0, 1], [2], trusted).apply(edit labels, each(1, 2)) fails :label_in_use
+  expect repair_of(:split, [0, 1], [2]).apply(edit labels, each(1, 2)) fails :label_in_use
   expect labels == [1, 1, 1, 2, 2]
 }
 
@@ -48,13 +52,13 @@ test "a repair is refused if its groups have grown, shrunk or gone" {
   ]
   before = changed[each(0..5)]
   var labels = copy before
-  repair = priced(each(RepairKind.all), [0, 1], [2], trusted)
+  repair = repair_of(each(RepairKind.all), [0, 1], [2])
   expect repair.apply(edit labels, 9) fails :groups_changed
   expect labels == before
 }
 
 test "borrowed labels can be repaired too" {
   var labels: List<Str?> = ["a", "a", "a"]
-  priced(:split, [0, 1], [2], trusted).apply(edit labels, "b")
+  repair_of(:split, [0, 1], [2]).apply(edit labels, "b")
   expect labels == ["a", "a", "b"]
 }

@@ -17,9 +17,11 @@ pub spec fn is_outdone(rival: Repair, gain: Int, repairs: [Repair], limit: Int) 
 
 pub spec fn are_to_same_groups(a: Repair, b: Repair) -> Bool {
   a.kind == b.kind
-    and (every item in a.staying + a.moving { (b.staying + b.moving).has(item) })
-    and every item in b.staying + b.moving { (a.staying + a.moving).has(item) }
+    and (every item in items_of(a) { items_of(b).has(item) })
+    and every item in items_of(b) { items_of(a).has(item) }
 }
+
+spec fn items_of(repair: Repair) -> [Int] { repair.staying.value + repair.moving.value }
 
 pub proof fn rival_is_outdone(rival: Repair, repairs: [Repair], limit: Int, leaders: Leaders) {
   spec entries = entries_of(repairs, leaders)
@@ -49,9 +51,9 @@ pub proof fn groups_say_what_changes(repair: Repair, leaders: Leaders) {
   require repair.has_groups_in(leaders.as_labels())
 
   claim (repair.kind is :split) == (groups.0 == groups.1)
-  claim every item in repair.staying + repair.moving { 0 <= item < leaders.proposed.size }
+  claim every item in items_of(repair) { 0 <= item < leaders.proposed.size }
   claim every item, group in leaders.proposed {
-    (repair.staying + repair.moving).has(item) == (group == groups.0 or group == groups.1)
+    items_of(repair).has(item) == (group == groups.0 or group == groups.1)
   }
 }
 

@@ -51,6 +51,7 @@ fn main() {
     item => item / 4,
   )
   grade("nothing assigned", size, _ => no_group, _ => 0)
+  grade("one large group and its strays", size, item => min(item, size / 100), _ => 0)
   grade("everything lumped", size, _ => 0, _ => no_group)
   grade("every size lumped", size, _ => 0, item => (2 * item).isqrt())
   grade("every size on both sides", size, item => item.isqrt(), _ => rng.below(size).isqrt())

@@ -21,7 +21,7 @@ test "repairs that are applied in turn keep their promises, or change nothing" (
   var labels = Labels.of(items), touched = Set<Int>()
   for at, repair in graded(labels).repairs(20) {
     before = copy labels
-    involved = repair.staying + repair.moving
+    involved = repair.items()
     if involved.any(item => touched.has(item)) {
       expect repair.apply(edit labels.proposed, 99 + at) fails :groups_changed
       expect labels == before
@@ -47,7 +47,7 @@ test "a shorter list is the start of a longer one" (items: List<Item>) {
 
 test "a split moves the strays, and leaves unjudged items where they are" {
   [split] = spelled("aaaaa", "?yxx?").repairs(9) else panic("there's one repair")
-  expect split.kind == :split and split.staying == [0, 2, 3, 4] and split.moving == [1]
+  expect split.kind == :split and split.staying.value == [0, 2, 3, 4] and split.moving.value == [1]
   expect split.change == PairCounts { wrong: -2, apart: 2 }
 }
 
@@ -77,13 +77,13 @@ test "a crowd of mixed groups loses no merge, whatever the limit" {
 
 test "a merge moves the smaller group, with its unjudged items" {
   [merge] = spelled("aabbb", "x?xxx").repairs(9) else panic("there's one repair")
-  expect merge.kind == :merge and merge.staying == [2, 3, 4] and merge.moving == [0, 1]
+  expect merge.kind == :merge and merge.staying.value == [2, 3, 4] and merge.moving.value == [0, 1]
   expect merge.change == PairCounts { correct: 3, missed: -3 }
 }
 
 test "unassigned items are merged one at a time, and never split" {
   repairs = spelled("----", "xxyx").repairs(9)
-  expect repairs.map(repair => repair.staying + repair.moving) == [[0, 1], [0, 3], [1, 3]]
+  expect repairs.map(repair => repair.items()) == [[0, 1], [0, 3], [1, 3]]
   expect repairs.all(repair => repair.kind == :merge)
 }
 
