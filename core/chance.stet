@@ -21,13 +21,14 @@ pub fn adjusted_mutual_information(
 // The mean variation of information over all shuffles of the items. Groups of one size add the same
 // amount, and n items have fewer than sqrt(2n) different sizes, so there are under 2n terms.
 fn expected_variation(proposed_sizes: [Int], trusted_sizes: [Int]) -> F64 {
-  items = F64(proposed_sizes.sum())
+  items = proposed_sizes.sum()
   trusted_groups = groups_by_size(trusted_sizes)
   var total = math.ExactSum.new()
   for proposed, proposed_count in groups_by_size(proposed_sizes) {
     for trusted, trusted_count in trusted_groups {
-      draw = Draw { items, proposed: F64(proposed), trusted: F64(trusted) }
-      total.add(F64(proposed_count) * F64(trusted_count) * draw.expected_variation())
+      draw = Draw { items: F64(items), proposed: F64(proposed), trusted: F64(trusted) }
+      variation = draw.expected_variation(F64(likeliest_overlap(items, proposed, trusted)))
+      total.add(F64(proposed_count) * F64(trusted_count) * variation)
     }
   }
 
@@ -40,13 +41,22 @@ fn groups_by_size(sizes: [Int]) -> Map<Int, Int> {
   counts
 }
 
+fn likeliest_overlap(items: Int, proposed: Int, trusted: Int) -> Int {
+  require 0 < proposed <= items, 0 < trusted <= items
+
+  // It's an overlap that the two groups could have. A walk from any other may never end.
+  claim max(0, proposed + trusted - items) <= result <= min(proposed, trusted)
+
+  mode = (F64(proposed) + 1.0) * (F64(trusted) + 1.0) / (F64(items) + 2.0)
+  mode.floor().to_int() else panic("it's about the size of a group")
+}
+
 // The sizes of two groups that are drawn at random from the items. Their overlap is hypergeometric.
 type Draw { items: F64, proposed: F64, trusted: F64 }
 
 // Walks both ways from the likeliest overlap, and gets each weight from its neighbor's, so no
 // factorial is needed. The weight is 0 just past the possible overlaps, which ends each walk.
-fn Draw.expected_variation(self) -> F64 {
-  likeliest = ((@proposed + 1.0) * (@trusted + 1.0) / (@items + 2.0)).floor()
+fn Draw.expected_variation(self, likeliest: F64) -> F64 {
   var weights = 1.0, total = @variation(likeliest)
   for step in [1.0, -1.0] {
     var overlap = likeliest, weight = 1.0
