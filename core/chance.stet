@@ -47,8 +47,7 @@ fn likeliest_overlap(items: Int, proposed: Int, trusted: Int) -> Int {
   // It's an overlap that the two groups could have. A walk from any other may never end.
   claim max(0, proposed + trusted - items) <= result <= min(proposed, trusted)
 
-  mode = (F64(proposed) + 1.0) * (F64(trusted) + 1.0) / (F64(items) + 2.0)
-  mode.floor().to_int() else panic("it's about the size of a group")
+  (proposed + 1).mul_div(trusted + 1, items + 2, :floor) else panic("it's at most a group's size")
 }
 
 // The sizes of two groups that are drawn at random from the items. Their overlap is hypergeometric.
