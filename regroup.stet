@@ -44,6 +44,7 @@ pub type Comparison { leaders: Leaders, table: Table }
 pub fn compare<P: Key + Copy, T: Key + Copy>(proposed: [P?], trusted: [Verdict<T>]) -> Comparison
     fails SizesDiffer {
   claim fails == (proposed.size != trusted.size)
+  claim if succeeds { result.size() == proposed.size }
   claim if succeeds {
     result.judged() == trusted.count(verdict => verdict is not :unjudged)
   }
@@ -52,6 +53,9 @@ pub fn compare<P: Key + Copy, T: Key + Copy>(proposed: [P?], trusted: [Verdict<T
 
   // The four kinds add up to all the pairs judged.
   claim if succeeds { result.pairs().add_up_to_pairs_among(result.judged()) }
+  claim if succeeds {
+    2 * result.pairs().total() == result.judged() * (result.judged() - 1)
+  }
 
   // Nothing is kept of the labels but each item's leaders.
   claim if succeeds {
