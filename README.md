@@ -70,13 +70,18 @@ A score that would be 0/0 is `none`, where other libraries often give 0 or 1. Fo
 Each repair is priced as if it were the only one. Repairs to different groups can all be applied. Once a group has changed, its other repairs are refused, so compare again for new ones.
 
 ## Speed
-A million items are scored in about half a second, with up to about 250 MB, and their best 100 repairs usually take less time. A large group is listed once, however many merges it's in. The slowest shape tried took 2 seconds to rank: 40,000 groups that are each mostly of the same trusted group, with strays from the same few others. On such input, the search for merges can at worst take time in the square of the number of groups. Each `fits` or `apply` reads all the labels.
+A million items are scored in about half a second, with up to about 250 MB, and their best 100 repairs usually take less time. A large group is listed once, however many merges it's in.
+
+Three things can cost much more:
+- **Many groups that are each mostly of the same trusted group,** with strays from the same few hundred others. The search for merges can then take time in the square of the number of groups. It took 3 seconds for 40,000 groups, and 40 for 160,000.
+- **Applying a long list.** Each `fits` or `apply` reads all the labels, so 45,000 repairs to a million items took over a minute.
+- **A huge `limit`.** Every two pieces of a trusted group can be a merge, so 3,000 unassigned items that belong together have 4.5 million repairs, which take 1 GB.
 
 ## What's proved
 The laws are in proved.stet. They're proved with texts or whole numbers as each side's labels, in any mix, and for calls that return. Other types of label run the same code.
 
 **Counts**
-- Each of the four pair counts is what you'd get by looking at every pair of judged items, and together they add up to all the pairs judged. `compare` refuses only lists of different sizes.
+- Each of the four pair counts is what you'd get by looking at every pair of judged items, and their `total()` is all the pairs judged. `compare` refuses only lists of different sizes.
 - An unassigned item is never counted as together with another item.
 - Each overlap's size is the number of judged items that its two groups share, and each judged item is in just one overlap. They come one proposed group after another.
 
