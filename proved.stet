@@ -110,7 +110,11 @@ pub fn unjudged_items_change_no_score<P: Key + Copy, T: Key + Copy>(
   }
 
   prove identical(table.sizes_in_order(), kept_table.sizes_in_order())
-    and table.judged == kept_table.judged
+  prove table.judged == kept_table.judged by {
+    prove table.judged == judged_cells(cells).size
+    prove kept_table.judged == judged_cells(kept_cells).size
+  }
+
   (before, after) = (scores(all), scores(judged))
 
   // Taken one score at a time, this is proved in seconds and not in minutes.

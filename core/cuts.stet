@@ -123,7 +123,9 @@ proof fn whole_gains_as_much(a: Int, b: Int, part: Int, size: Int) {
   claim (a + part) * (b + size - part) - 2 * part * (size - part)
     <= if a <= b { (a + size) * b } else { a * (b + size) }
 
-  // What the cut gives up is the pairs that it parts, and the lead of the heavier side.
+  // What the cut gives up is the pairs that it parts.
   prove part * (size - part) >= 0
+
+  // It also gives up the lead of the heavier side.
   prove if a <= b { (size - part) * (b - a) >= 0 } else { part * (a - b) >= 0 }
 }

@@ -113,8 +113,6 @@ proof fn makeup_is_listed(list: [Overlap], leaders: Leaders, group: Int) {
       overlap.proposed_item == group and overlap.trusted_item == trusted
     }
   }
-
-  unfold makeup_of(leaders, group)
 }
 
 proof fn share_counts_cell(leaders: Leaders, overlap: Overlap, size: Int) {

@@ -62,7 +62,6 @@ fn offer_among(peers: [Contender], edit best: Shortlist) {
   while start < peers.size and best.wants(peers[0].lead * peers[start].lead) {
     // The merges among the peers before `start` are settled, and no other has been tried.
     invariant are_settled(best, peers, 0, start) and are_untried(best, peers, start)
-    invariant best.has_added_only(old best, groups => are_among(groups, peers[..start]))
 
     end = min(start + width, peers.size)
     offer_block(peers[..end], start, edit best)

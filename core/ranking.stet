@@ -60,8 +60,6 @@ fn members_of(plans: [Plan], leaders: Leaders) -> Map<Int, List<Int>> {
 
   var members = Map<Int, List<Int>>()
   for plan in plans {
-    invariant every _, items in members { items.is_empty() }
-
     match plan {
       :merge(a, b) => for group in [a, b] { members[group] = [] }
       :split(group, _) => members[group] = []

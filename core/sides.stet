@@ -15,7 +15,6 @@ pub fn Side.of(take items: List<Int>, trusted: [Int?]) -> Side {
 
   var sizes = Map<Int, Int>(), judged = 0
   for at, item in items {
-    invariant judged == items[..at].count(a => leader_at(trusted, a) is not none)
     invariant every leader: Int {
       (sizes.get(leader) else 0) == items[..at].count(a => leader_at(trusted, a) == leader)
     }

@@ -22,12 +22,7 @@ pub fn offer_splits(rows: [Row], edit best: Shortlist) {
   claim best.follows(old best) and best.has_added_only(old best, groups => groups.0 == groups.1)
   claim every row in rows { best.has_settled((row.group, row.group)) }
 
-  for row in rows {
-    invariant best.follows(old best)
-      and best.has_added_only(old best, groups => groups.0 == groups.1)
-
-    offer_split(row, edit best)
-  }
+  for row in rows { offer_split(row, edit best) }
 }
 
 fn offer_split(row: Row, edit best: Shortlist) {
