@@ -1,11 +1,7 @@
 # Notes
 
 ## Open questions
-- **What is a "single" split?** Taken to be one group cut in two, the opposite of a merge. A group that mixes three trusted groups needs two splits, and one side of the first is still mixed.
-- **What does "help most" measure?** Taken to be the drop in the number of pairs that the proposal gets wrong. A wrong match and a missed one weigh the same. Another score may fall: for proposed `abbabb` and trusted `xxxxyx`, the best repair takes the V-measure from 0.14 to 0.
-- **Where do unjudged items go in a split?** Nothing says where they belong, so they stay, with the side that has at least half of the judged items. That needn't be the side of the largest trusted group: of `xxxxyyyzz`, it's the four `x` that move. In a merge they go with their group, however few of it were judged.
-- **Should one call apply a whole list of repairs?** There's none, and each `apply` reads all the labels, so a long list is slow (README.md, Speed). Such a call could read them once, but would need a supply of new labels.
-- **Does ranking have to be fast for 100,000 groups that are mostly of one trusted group?** Taken to be rare, so the list stays exact, and can take most of a minute there. A search with a budget would be quicker, but would give up rule 6.
+None.
 
 ## Rules that must always hold
 1. Renaming groups changes no score.
@@ -15,8 +11,22 @@
 5. Applying a suggested repair changes the pair counts by exactly the amounts promised.
 6. Every suggested repair helps, and no merge, or group's best split, that was left off the list helps more than one that's on it. None that helps is left off a list that has room.
 7. The labels that a repair was suggested for accept it, given a new label that isn't in use.
+8. Applying a list gives the very labels that applying, one by one, each repair that fits would give.
+9. A call that fails changes no label.
+10. For a list of repairs suggested against one trusted set, the pair counts change by exactly the total reported.
 
 ## Other rules
+- A split cuts one group in two, and a side may still be mixed. A group that mixes three trusted groups needs two splits.
+- In a split, the side that holds the largest part stays, with the label and all the unjudged items. A part is the group's items from one trusted group. An item that's `:alone` is in no part, though a trusted group of one is a part.
+- If the two sides' largest parts are equal, the side with more judged items stays. If those are equal too, the search picks the same side each time.
+- Repairs are ranked by the drop in wrong plus missed pairs, which weigh the same. Another score may fall.
+- The ranking is exact, with no budget, even where that's slow.
+- In a merge, unjudged items go with their group, however few of it were judged.
+- A score of 0/0 is `none`.
+- A repair's sides are `Frozen` lists, which a group's merges share.
+- A list of repairs is applied in the order given, wherever they came from. One that doesn't fit when its turn comes is skipped, which is no failure.
+- New labels are taken in order, and only by a repair that's made and needs one. A label that an earlier merge emptied is free again. If none is left, or the next is in use at that moment, the whole call fails and says which.
+- On a million items, a list of 45,000 repairs is applied in about a second, and so are 1,000 merges that all involve one huge group.
 - The memory for a list of repairs grows with the items plus the repairs listed, and not with their product.
 - Ties in gain are broken the same way each time, splits first, so a longer list of repairs begins with the shorter one.
 - In a merge, the group with fewer items moves, and takes the other's label. If that other is an unassigned item, it's the moving side's label that's kept.
