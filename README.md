@@ -57,6 +57,10 @@ A score that would be 0/0 is `none`, where other libraries often give 0 or 1. Fo
 ## Repairs
 `repairs(limit)` lists single changes, best first. A merge joins two groups, and a split cuts one in two, in the best way that there is. Only changes that help are listed.
 
+A change helps if it lowers the number of wrong plus missed pairs. Another score may fall: for proposed `abbabb` and trusted `xxxxyx`, the best repair takes the V-measure from 0.14 to 0.
+
+Nothing can say where an unjudged item belongs, so **where a split leaves it is a guess.** The side that holds the largest part stays, with the group's label and all its unjudged items. A part is the group's items from one trusted group, and an item that's `:alone` is in no part. If the sides' largest parts are equal, the one that stays has at least half of the judged items. In a merge, unjudged items go with their group.
+
 | On a `Repair` | What it gives |
 |-|-|
 | `kind` | `:merge` or `:split` |
@@ -86,7 +90,7 @@ The laws are in proved.stet. They're proved with texts or whole numbers as each 
 - Each overlap's size is the number of judged items that its two groups share, and each judged item is in just one overlap. They come one proposed group after another.
 
 **Scores.** These say what can't change a score, and not that its formula is right.
-- Renaming groups gives the very same `Comparison`, and so the same scores and repairs.
+- Renaming groups gives the very same `Comparison`, and so the same scores and repairs. Turning `:alone` into a trusted group of one isn't a renaming, since it can change which side of a split stays, but it changes no score.
 - Dropping the unjudged items changes no score, even in its last bit.
 
 **Repairs**

@@ -43,7 +43,8 @@ fn laws_hold_for<P: Key + Copy, T: Key + Copy>(label: P, repair: Repair) {
 }
 
 // Renaming the groups gives the very same Comparison. Every score and repair is worked out from
-// that alone. An unassigned item may even be given a label of its own.
+// that alone. An unassigned item may even be given a label of its own. If an item that's `:alone`
+// is given one, a split's other side may stay, but the scores are still the same.
 pub proof fn renaming_changes_nothing<P: Key + Copy, T: Key + Copy, NewP: Key + Copy, NewT: Key + Copy>(
   proposed: [P?],
   trusted: [Verdict<T>],
@@ -60,7 +61,16 @@ pub proof fn renaming_changes_nothing<P: Key + Copy, T: Key + Copy, NewP: Key + 
     }
   }
 
-  claim identical(compare(proposed, trusted), compare(new_proposed, new_trusted))
+  claim if compare(proposed, trusted) returns before {
+    if compare(new_proposed, new_trusted) returns after {
+      identical(scores(before), scores(after))
+        and every item in 0..size { identical(before.item_score(item), after.item_score(item)) }
+    }
+  }
+
+  claim if every item in 0..size { (trusted[item] is :alone) == (new_trusted[item] is :alone) } {
+    identical(compare(proposed, trusted), compare(new_proposed, new_trusted))
+  }
 
   prove leaders(proposed) == leaders(new_proposed)
   prove trusted_leaders(trusted) == trusted_leaders(new_trusted)

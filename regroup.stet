@@ -57,10 +57,11 @@ pub fn compare<P: Key + Copy, T: Key + Copy>(proposed: [P?], trusted: [Verdict<T
     2 * result.pairs().total() == result.judged() * (result.judged() - 1)
   }
 
-  // Nothing is kept of the labels but each item's leaders.
+  // Nothing is kept of the labels but each item's leaders, and whether it's alone.
   claim if succeeds {
     result.leaders.proposed == leaders(proposed)
       and result.leaders.trusted == trusted_leaders(trusted)
+      and result.leaders.alone == trusted.map(verdict => verdict is :alone)
       and identical(result.table, Table.of(cells_of(result.leaders)))
   }
 

@@ -88,11 +88,18 @@ pub spec fn leader_at(trusted: [Int?], item: Int) -> Int? {
   if 0 <= item < trusted.size { trusted[item] } else { none }
 }
 
-// Each item's leader on the two sides, which is all that a comparison keeps of the labels.
-pub data Leaders { proposed: List<Int>, trusted: List<Int?> } where proposed.size == trusted.size
+// All that a comparison keeps of the labels: each item's leader on the two sides, and whether it's
+// `:alone`. Such an item leads itself, as a trusted group of one does, but a split tells them
+// apart.
+pub data Leaders { proposed: List<Int>, trusted: List<Int?>, alone: List<Bool> }
+  where proposed.size == trusted.size and alone.size == trusted.size
 
 pub fn leaders_of<P: Key + Copy, T: Key + Copy>(proposed: [P?], trusted: [Verdict<T>]) -> Leaders {
-  Leaders { proposed: leaders(proposed), trusted: trusted_leaders(trusted) }
+  Leaders {
+    proposed: leaders(proposed),
+    trusted: trusted_leaders(trusted),
+    alone: trusted.map(verdict => verdict is :alone),
+  }
 }
 
 // The items of a proposed group, judged or not, in rising order.

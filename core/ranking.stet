@@ -101,7 +101,8 @@ fn repair_for(plan: Plan, sides: Map<Int, Side>, leaders: Leaders) -> Repair {
 
   match plan {
     :merge(a, b) => merge_of(sides[a], sides[b], leaders.trusted)
-    :split(group, leaving) => {
+    :split(group, cut) => {
+      leaving = sides[group].groups_leaving(cut, leaders.alone)
       split = split_of(sides[group].items, leaving, leaders.trusted)
       proof split_has_group(split, group, leaders)
       split

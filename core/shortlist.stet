@@ -7,7 +7,7 @@ import ./makeup { makeup_of }
 // Each group is known by its first item.
 pub type Plan =
   | merge(Int, Int)       // Two proposed groups.
-  | split(Int, Set<Int>)  // A proposed group, and the trusted groups whose items leave it.
+  | split(Int, Set<Int>)  // A proposed group, and the trusted groups on one side of its cut.
 
 // What the repair that's made from a plan will gain.
 pub spec fn Plan.gain_in(self, leaders: Leaders) -> Int {

@@ -56,6 +56,23 @@ pub fn Side.pairs_with(self, other: [Int], trusted: [Int?]) -> (Int, Int) {
   (matches, others)
 }
 
+// The trusted groups that move out when this whole group is cut between those in `cut` and the
+// rest. The side with the largest part stays, and on a tie it's the rest.
+pub fn Side.groups_leaving(self, cut: Set<Int>, alone: [Bool]) -> Set<Int> {
+  var largest_in_cut = 0, largest_in_rest = 0
+  for leader, size in @sizes {
+    if alone[leader] { continue }
+    if cut.has(leader) {
+      largest_in_cut = max(largest_in_cut, size)
+    } else {
+      largest_in_rest = max(largest_in_rest, size)
+    }
+  }
+
+  if largest_in_cut <= largest_in_rest { return cut }
+  Set.of(@sizes.keys().filter(leader => not cut.has(leader)))
+}
+
 pub spec fn Side.is_counted_by(self, trusted: [Int?]) -> Bool {
   @judged == @items.count(a => leader_at(trusted, a) is not none) and every leader: Int {
     (@sizes.get(leader) else 0) == @items.count(a => leader_at(trusted, a) == leader)

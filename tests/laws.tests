@@ -41,6 +41,18 @@ test "an unassigned item scores as if it had a label of its own" (items: List<It
   expect scores(compare(named, labels.trusted)) == scores(graded(labels))
 }
 
+test "an item that's alone scores as if it had a trusted group of its own" (items: List<Item>) {
+  labels = Labels.of(items)
+  var named = copy labels
+  for item, verdict in labels.trusted {
+    if verdict is :alone { named.trusted[item] = :group(100 + item) }
+  }
+
+  expect scores(graded(named)) == scores(graded(labels))
+  expect graded(named).repairs(20).map(repair => (repair.items().sorted(), repair.change))
+    == graded(labels).repairs(20).map(repair => (repair.items().sorted(), repair.change))
+}
+
 test "unjudged items change no score" (items: List<Item>) {
   judged = items.filter(item => item.trusted is not :unjudged)
   expect scores(graded(Labels.of(items))) == scores(graded(Labels.of(judged)))

@@ -134,6 +134,12 @@ pub fn Labels.groups(self) -> List<List<Int>> {
   groups
 }
 
+// The most of these items that are from one trusted group.
+pub fn Labels.largest_part(self, items: [Int]) -> Int {
+  grouped = items.filter(item => @trusted[item] is :group(_))
+  grouped.map(item => grouped.count(other => @trusts(item, other))).max() else 0
+}
+
 // How many fewer pairs are wrong if these items are made a group of their own.
 pub fn Labels.gain_by_grouping(self, items: [Int]) -> Int {
   var changed = copy self

@@ -51,6 +51,38 @@ test "a split moves the strays, and leaves unjudged items where they are" {
   expect split.change == PairCounts { wrong: -2, apart: 2 }
 }
 
+// The staying and moving items of the split of one group that has all the items.
+fn sides_of_split(trusted: Str) -> (List<Int>, List<Int>) {
+  [split] = spelled("a".repeat(trusted.size), trusted).repairs(9) else panic("there's one repair")
+  (split.staying.value, split.moving.value)
+}
+
+test "a split's largest part keeps the label and the unjudged items" {
+  var labels = Labels.spelled("aaaaaaaaaaa", "xxxxyyyzz??")
+  [split] = graded(labels).repairs(9) else panic("there's one repair")
+  expect split.staying.value == [0, 1, 2, 3, 9, 10] and split.moving.value == [4, 5, 6, 7, 8]
+  expect split.gain() == 20
+  split.apply(edit labels.proposed, Int('n'))
+  expect labels == Labels.spelled("aaaannnnnaa", "xxxxyyyzz??")
+}
+
+test "an item that's alone is in no part" {
+  expect sides_of_split("x-?") == ([0, 2], [1])
+  expect sides_of_split("-x?") == ([1, 2], [0])
+  expect sides_of_split("x--?") == ([0, 3], [1, 2])
+}
+
+test "between equal largest parts, the side with more judged items stays, or else the later one" {
+  expect sides_of_split("xxyyz?") == ([2, 3, 4, 5], [0, 1])
+  expect sides_of_split("xy?") == ([1, 2], [0])
+  expect sides_of_split("--?") == ([1, 2], [0])
+}
+
+test "a part counts only the items in the group that's split" {
+  [split] = spelled("aaaaabbb", "xxyzwyyy").repairs(9) else panic("there's one repair")
+  expect split.staying.value == [0, 1, 4] and split.moving.value == [2, 3]
+}
+
 test "a split is even where taking the largest part first wouldn't be" {
   [split] = spelled("aaaaaaaaaaaa", "vvvwwwxxyyzz").repairs(9) else panic("there's one repair")
   expect split.gain() == 36
@@ -105,7 +137,11 @@ test "the lesser side moves, and a split moves no unjudged item" (items: List<It
       :merge => expect repair.moving.size <= repair.staying.size
       :split => {
         expect repair.moving.all(item => judged.has(item))
-        expect repair.moving.size <= repair.staying.count(item => judged.has(item))
+        (stays, moves) = (labels.largest_part(repair.staying), labels.largest_part(repair.moving))
+        expect moves <= stays
+        if moves == stays {
+          expect repair.moving.size <= repair.staying.count(item => judged.has(item))
+        }
       }
     }
   }
