@@ -5,7 +5,7 @@ A Stet package that grades a proposed grouping, such as a deduplicator's, agains
 Add it to a program with `stet add PATH/TO/THIS/FOLDER local/regroup`.
 
 ```stet
-import local/regroup { Verdict, compare }
+import local/regroup { Verdict, apply_all, compare }
 
 fn main() {
   var proposed: List<Int?> = [1, 1, 1, none, none, 1]
@@ -15,11 +15,13 @@ fn main() {
   comparison = compare(proposed, trusted)
   if comparison.pairs().f1() is some(score) { Console.print("F1 {score}") }
 
-  for rank, repair in comparison.repairs(10) {
+  repairs = comparison.repairs(10)
+  for repair in repairs {
     Console.print("{repair.kind.name} {repair.staying} and {repair.moving}: gain {repair.gain()}")
-    if repair.fits(proposed) { repair.apply(edit proposed, 100 + rank) }
   }
 
+  applied = apply_all(repairs, edit proposed, [100, 101])
+  Console.print("{applied.outcomes.count(outcome => outcome is :made)} repairs made")
   Console.print("{compare(proposed, trusted).pairs().errors()} errors left")
 }
 ```
@@ -27,6 +29,7 @@ fn main() {
 F1 0.4
 split [0, 1, 5] and [2]: gain 2
 merge [3] and [4]: gain 1
+2 repairs made
 0 errors left
 ```
 demo/main.stet is a longer example, which `stet build demo/main.stet -o tmp/demo` builds.
@@ -72,6 +75,16 @@ Nothing can say where an unjudged item belongs, so **where a split leaves it is 
 | `apply(edit labels, new_label)` | Makes the change in your proposed labels. A split needs the new label, and so does a merge of two unassigned items. It fails with `:groups_changed` or `:label_in_use` |
 
 Each repair is priced as if it were the only one. Repairs to different groups can all be applied. Once a group has changed, its other repairs are refused, so compare again for new ones.
+
+### Applying a list
+`apply_all(repairs, edit labels, new_labels)` goes through the repairs in the order given. One that fits when its turn comes is made, just as `apply` makes it, and any other is skipped. They may be filtered, reordered, repeated, from several comparisons, or suggested for labels that have since changed.
+
+| On the `Applied` that it returns | What it gives |
+|-|-|
+| `outcomes` | `:made` or `:skipped`, for each repair |
+| `change` | The total that those made had promised. If they were all suggested against one trusted set, that's just how its pair counts change |
+
+New labels are taken in order, and only by a repair that's made and needs one, so one for each repair is always enough. Those left over are ignored. A label that an earlier merge emptied is no longer in use. If a repair needs one, the call fails with `:out_of_labels` if none is left, or with `:label_in_use` if the next is in use at that moment. Either is a `ListRefused`, and leaves your labels as they were before the call.
 
 ## Speed
 A million items are scored in about half a second, with up to about 250 MB, and their best 100 repairs usually take less time. A large group is listed once, however many merges it's in.

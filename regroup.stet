@@ -5,6 +5,7 @@
 
 pub module
 
+import ./core/batch
 import ./core/chance
 import ./core/information { information_in }
 import ./core/items
@@ -25,6 +26,9 @@ pub type Overlap = overlaps.Overlap
 pub type Repair = repair.Repair
 pub type RepairKind = repair.RepairKind
 pub type RepairRefused = repair.RepairRefused
+pub type Applied = batch.Applied
+pub type Outcome = batch.Outcome
+pub type ListRefused = batch.ListRefused
 
 // The two lists have to describe the same items, or their positions wouldn't line up.
 pub data SizesDiffer { proposed: Int, trusted: Int }
@@ -136,4 +140,17 @@ pub fn Comparison.repairs(self, limit: Int) -> List<Repair> {
   }
 
   best_repairs(@table, @leaders, limit)
+}
+
+// Goes through the repairs in order. One that fits when its turn comes is made, just as `apply`
+// makes it, and any other is skipped. Each one that's made and needs a new label takes the next of
+// `new_labels`. If it fails, it changes nothing.
+pub fn apply_all<Label: Key + Copy>(
+  repairs: [Repair],
+  edit labels: [Label?],
+  new_labels: [Label],
+) -> Applied fails ListRefused {
+  from new_labels
+
+  batch.apply_all(repairs, edit labels, new_labels)
 }

@@ -1,0 +1,70 @@
+// A copy of the proposed labels that repairs are made in. It counts each label's items, so checking
+// a repair only has to look at the items that the repair lists.
+import ./repair { Repair }
+
+pub type Draft<Label: Key + Copy> { pub readonly labels: List<Label?>, sizes: Map<Label, Int> }
+
+pub fn Draft.of(labels: [Label?]) -> Draft<Label> {
+  var sizes = Map<Label, Int>()
+  for label in labels {
+    if label is some(name) { sizes.increment(name) }
+  }
+
+  Draft { labels, sizes }
+}
+
+// How many items have this label.
+pub fn Draft.size_of(self, label: Label) -> Int { @sizes.get(label) else 0 }
+
+// Gives the same answer as `Repair.fits`.
+pub fn Draft.fits(self, repair: Repair) -> Bool {
+  @has_sizes_for(repair) and @are_together(repair.moving) and @are_together(repair.staying)
+}
+
+// Whether the groups of the two sides' first items are as large as the repair says.
+fn Draft.has_sizes_for(self, repair: Repair) -> Bool {
+  (stays, moves) = (repair.staying[0], repair.moving[0])
+  match repair.kind {
+    :merge => @group_size(stays) == repair.staying.size and @group_size(moves) == repair.moving.size
+    :split =>
+      @is_with(stays, moves) and @group_size(stays) == repair.staying.size + repair.moving.size
+  }
+}
+
+// The size of an item's group, or 0 if there's no such item.
+fn Draft.group_size(self, item: Int) -> Int {
+  label = @labels.get(item) else return 0
+  if label is some(name) { @size_of(name) } else { 1 }
+}
+
+fn Draft.are_together(self, items: [Int]) -> Bool { items.all(item => @is_with(items[0], item)) }
+
+fn Draft.is_with(self, a: Int, b: Int) -> Bool {
+  0 <= a < @labels.size
+    and 0 <= b < @labels.size
+    and (a == b or (@labels[a] is not none and @labels[a] == @labels[b]))
+}
+
+// The label that a repair which fits gives its moving items, or none if it needs a new one.
+pub fn Draft.label_kept_by(self, repair: Repair) -> Label? {
+  match repair.kind {
+    :merge => @labels[repair.staying[0]] else @labels[repair.moving[0]]
+    :split => none
+  }
+}
+
+// Makes a repair that fits. A staying side with no label is one unassigned item, which gets it too.
+pub fn Draft.make(edit self, repair: Repair, label: Label) {
+  from label
+
+  if @labels[repair.staying[0]] is none { @relabel(repair.staying[0], label) }
+  for item in repair.moving { @relabel(item, label) }
+}
+
+fn Draft.relabel(edit self, item: Int, label: Label) {
+  from label
+
+  if @labels[item] is some(before) { @sizes[before] -= 1 }
+  @sizes.increment(label)
+  @labels[item] = label
+}
