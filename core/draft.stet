@@ -2,7 +2,19 @@
 // a repair only has to look at the items that the repair lists.
 import ./repair { Repair }
 
-pub type Draft<Label: Key + Copy> { pub readonly labels: List<Label?>, sizes: Map<Label, Int> }
+pub type Draft<Label: Key + Copy> {
+  pub readonly labels: List<Label?>,
+  sizes: Map<Label, Int>,
+
+  // The places where sides were found to have a stray, which is an item that isn't with the side's
+  // first. They only say where to look first, so they needn't be right.
+  stray_places: Map<SideKey, List<Int>> = Map(),
+}
+
+// Sides from different comparisons may have the same key, and different items.
+data SideKey { first: Int, size: Int }
+
+fn SideKey.of(side: [Int]) -> SideKey { SideKey { first: side[0], size: side.size } }
 
 pub fn Draft.of(labels: [Label?]) -> Draft<Label> {
   var sizes = Map<Label, Int>()
@@ -16,9 +28,14 @@ pub fn Draft.of(labels: [Label?]) -> Draft<Label> {
 // How many items have this label.
 pub fn Draft.size_of(self, label: Label) -> Int { @sizes.get(label) else 0 }
 
-// Gives the same answer as `Repair.fits`.
-pub fn Draft.fits(self, repair: Repair) -> Bool {
-  @has_sizes_for(repair) and @are_together(repair.moving) and @are_together(repair.staying)
+// Gives the same answer as `Repair.fits`. Many repairs may share one huge side that no longer fits,
+// so neither side is read through until all the quick checks have passed.
+pub fn Draft.fits(edit self, repair: Repair) -> Bool {
+  @has_sizes_for(repair)
+    and not @has_known_stray(repair.moving)
+    and not @has_known_stray(repair.staying)
+    and not @finds_stray(repair.moving)
+    and not @finds_stray(repair.staying)
 }
 
 // Whether the groups of the two sides' first items are as large as the repair says.
@@ -37,7 +54,17 @@ fn Draft.group_size(self, item: Int) -> Int {
   if label is some(name) { @size_of(name) } else { 1 }
 }
 
-fn Draft.are_together(self, items: [Int]) -> Bool { items.all(item => @is_with(items[0], item)) }
+fn Draft.has_known_stray(self, side: [Int]) -> Bool {
+  places = @stray_places.get(SideKey.of(side)) else return false
+  places.any(at => not @is_with(side[0], side[at]))
+}
+
+// Looks through a whole side for a stray, and notes where it was.
+fn Draft.finds_stray(edit self, side: [Int]) -> Bool {
+  at = side.find_where(item => not @is_with(side[0], item)) else return false
+  @stray_places.get_or_insert(SideKey.of(side), []).push(at)
+  true
+}
 
 fn Draft.is_with(self, a: Int, b: Int) -> Bool {
   0 <= a < @labels.size

@@ -1,5 +1,6 @@
 // What a list of repairs costs has to follow its input, though each repair names whole groups.
 import random
+import regroup { apply_all }
 import tasks { Limits }
 import ./helpers { graded }
 import ./model { Labels }
@@ -49,4 +50,39 @@ test "a large group isn't counted again for each of its merges" {
   })
 
   expect gains.size == 10_000 and gains.all(gain => gain == 90_000)
+}
+
+// Swapping two labels leaves every group's size as it was, and only a group's last item gives it
+// away. Going through the large group for each merge would take 1.8 billion steps.
+test "a large group that has changed isn't read again for each of its merges" {
+  var labels = Labels.numbered(110_000, item => min(item, 20_000), _ => 0)
+  merges = graded(labels).repairs(20_000)
+  labels.proposed.swap(0, 109_999)
+  applied = tasks.isolated(limits: Limits { cpu: :total(2s), memory: 32 << 20 }, () => {
+    var proposed = copy labels.proposed
+    apply_all(merges, edit proposed, [])
+  })
+
+  expect applied.outcomes.size == 20_000 and not applied.outcomes.has(:made)
+}
+
+// One side of each merge is still whole, and the other differs at a place of its own.
+test "stale merges of large groups are skipped quickly, though they take turns" {
+  var labels = Labels.numbered(120_000, item => item % 2, _ => 0)
+  labels.proposed += [none, none, none]
+  labels.trusted += [:alone, :alone, :alone]
+  changed = each(0, 1)
+  stale = [1, 2, 3].flat_map(swaps => {
+    var earlier = copy labels
+    for at in 0..swaps { earlier.proposed.swap(1000 + 2 * at + changed, 120_000 + at) }
+    graded(earlier).repairs(1)
+  })
+
+  merges = List.filled_by(20_000, at => stale[at % 3])
+  applied = tasks.isolated(limits: Limits { cpu: :total(2s), memory: 32 << 20 }, () => {
+    var proposed = copy labels.proposed
+    apply_all(merges, edit proposed, [])
+  })
+
+  expect applied.outcomes.size == 20_000 and not applied.outcomes.has(:made)
 }

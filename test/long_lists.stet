@@ -1,0 +1,72 @@
+// Applies long lists of repairs to a million items with texts as labels, and checks what each list
+// did and that it took about a second.
+import random
+import regroup { Applied, PairCounts, Repair, Verdict, apply_all, compare }
+
+const size = 1_000_000
+
+// This leaves room for a slow machine. One by one, these lists take many times as long.
+const time_limit = 5s
+
+data Labels { proposed: List<Text?>, trusted: List<Verdict<Int>> }
+
+fn Labels.of(proposed_of: fn(Int) -> Int?, trusted_of: fn(Int) -> Int) -> Labels {
+  Labels {
+    proposed: List.filled_by(size, item => proposed_of(item).map(group => "customer {group}")),
+    trusted: List.filled_by(size, item => Verdict.group(trusted_of(item))),
+  }
+}
+
+fn Labels.best(self, count: Int) -> List<Repair> {
+  repairs = compare(@proposed, @trusted).repairs(count)
+  if repairs.size != count { panic("there are too few repairs") }
+  repairs
+}
+
+fn follow(shape: Str, repairs: [Repair], labels: Labels, new_labels: [Text]) -> Applied {
+  var proposed = copy labels.proposed
+  start = Clock.monotonic()
+  applied = apply_all(repairs, edit proposed, new_labels)
+  time = Clock.monotonic() - start
+  Console.print("{shape}: {made(applied)} of {repairs.size} made in {time.ms()} ms")
+  if time > time_limit { panic("the list took too long") }
+
+  before = compare(labels.proposed, labels.trusted).pairs()
+  if compare(proposed, labels.trusted).pairs() != before.plus(applied.change) {
+    panic("the list broke its promise")
+  }
+
+  applied
+}
+
+fn made(applied: Applied) -> Int { applied.outcomes.count(outcome => outcome is :made) }
+
+fn many_small_repairs() {
+  var rng = random.new(1)
+  labels = Labels.of(
+    item => if rng.chance(0.05) { rng.below(size) / 4 } else { item / 4 },
+    item => item / 4,
+  )
+  new_labels = List.filled_by(45_000, at => "new {at}")
+  applied = follow("small groups with slips", labels.best(45_000), labels, new_labels)
+  if made(applied) == 0 { panic("no repair was made") }
+}
+
+fn merges_of_one_huge_group() {
+  var labels = Labels.of(item => if item < 1000 { none } else { 0 }, _ => 0)
+  merges = labels.best(1000)
+  applied = follow("one huge group and its strays", merges, labels, [])
+  if applied.outcomes[0] is :skipped or made(applied) != 1 { panic("just the first merge fits") }
+  if applied.change != (PairCounts { correct: 999_000, missed: -999_000 }) {
+    panic("the total is wrong")
+  }
+
+  labels.proposed.swap(0, size - 1)
+  stale = follow("a huge group whose last item was swapped", merges, labels, [])
+  if made(stale) != 0 { panic("no merge fits") }
+}
+
+fn main() {
+  many_small_repairs()
+  merges_of_one_huge_group()
+}
