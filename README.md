@@ -89,9 +89,12 @@ New labels are taken in order, and only by a repair that's made and needs one, s
 ## Speed
 A million items are scored in about half a second, with up to about 250 MB, and their best 100 repairs usually take less time. A large group is listed once, however many merges it's in.
 
-Three things can cost much more:
+`apply_all` makes 45,000 repairs to a million items in about a tenth of a second, and goes through 1,000 merges of one huge group in less. It works on a copy of the labels.
+
+These can cost much more:
 - **Many groups that are each mostly of the same trusted group,** with strays from the same few hundred others. The search for merges can then take time in the square of the number of groups. It took 3 seconds for 40,000 groups, and 40 for 160,000.
-- **Applying a long list.** Each `fits` or `apply` reads all the labels, so 45,000 repairs to a million items took over a minute.
+- **Applying a long list one by one.** Each `fits` or `apply` reads all the labels, so 45,000 repairs to a million items took over a minute. Use `apply_all`.
+- **A list that merges and splits one huge group over and over,** as repairs against trusted sets that disagree can. Each repair that's made takes time in proportion to its items, so adding an item to a group of a million and taking it out again, 1,000 times, takes a second.
 - **A huge `limit`.** Every two pieces of a trusted group can be a merge, so 3,000 unassigned items that belong together have 4.5 million repairs, which take 1 GB.
 
 ## What's proved

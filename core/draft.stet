@@ -9,6 +9,9 @@ pub type Draft<Label: Key + Copy> {
   // The places where sides were found to have a stray, which is an item that isn't with the side's
   // first. They only say where to look first, so they needn't be right.
   stray_places: Map<SideKey, List<Int>> = Map(),
+
+  // The items that kept each label in its group's last repair, and so all still have it.
+  stayed: Map<Label, Frozen<List<Int>>> = Map(),
 }
 
 // Sides from different comparisons may have the same key, and different items.
@@ -35,7 +38,7 @@ pub fn Draft.fits(edit self, repair: Repair) -> Bool {
     and not @has_known_stray(repair.moving)
     and not @has_known_stray(repair.staying)
     and not @finds_stray(repair.moving)
-    and not @finds_stray(repair.staying)
+    and (@has_just_stayed(repair.staying) or not @finds_stray(repair.staying))
 }
 
 // Whether the groups of the two sides' first items are as large as the repair says.
@@ -57,6 +60,11 @@ fn Draft.group_size(self, item: Int) -> Int {
 fn Draft.has_known_stray(self, side: [Int]) -> Bool {
   places = @stray_places.get(SideKey.of(side)) else return false
   places.any(at => not @is_with(side[0], side[at]))
+}
+
+// Comparing two lists of items is much quicker than comparing the items' labels.
+fn Draft.has_just_stayed(self, side: Frozen<List<Int>>) -> Bool {
+  @labels[side[0]] is some(label) and @stayed.get(label) is some(items) and items == side
 }
 
 // Looks through a whole side for a stray, and notes where it was.
@@ -84,7 +92,13 @@ pub fn Draft.label_kept_by(self, repair: Repair) -> Label? {
 pub fn Draft.make(edit self, repair: Repair, label: Label) {
   from label
 
-  if @labels[repair.staying[0]] is none { @relabel(repair.staying[0], label) }
+  if @labels[repair.moving[0]] is some(left) { @stayed.swap_remove(left) }
+  if @labels[repair.staying[0]] is some(kept) {
+    @stayed[kept] = repair.staying
+  } else {
+    @relabel(repair.staying[0], label)
+  }
+
   for item in repair.moving { @relabel(item, label) }
 }
 

@@ -23,14 +23,18 @@ fn Labels.best(self, count: Int) -> List<Repair> {
   repairs
 }
 
-fn follow(shape: Str, repairs: [Repair], labels: Labels, new_labels: [Text]) -> Applied {
-  var proposed = copy labels.proposed
+fn timed(shape: Str, repairs: [Repair], edit proposed: [Text?], new_labels: [Text]) -> Applied {
   start = Clock.monotonic()
   applied = apply_all(repairs, edit proposed, new_labels)
   time = Clock.monotonic() - start
   Console.print("{shape}: {made(applied)} of {repairs.size} made in {time.ms()} ms")
   if time > time_limit { panic("the list took too long") }
+  applied
+}
 
+fn follow(shape: Str, repairs: [Repair], labels: Labels, new_labels: [Text]) -> Applied {
+  var proposed = copy labels.proposed
+  applied = timed(shape, repairs, edit proposed, new_labels)
   before = compare(labels.proposed, labels.trusted).pairs()
   if compare(proposed, labels.trusted).pairs() != before.plus(applied.change) {
     panic("the list broke its promise")
@@ -66,7 +70,19 @@ fn merges_of_one_huge_group() {
   if made(stale) != 0 { panic("no merge fits") }
 }
 
+// Two trusted sets disagree about item 0, so each merge is made, and then undone by a split.
+fn merges_that_are_undone() {
+  var labels = Labels.of(item => min(item, 1), _ => 0)
+  both = labels.best(1) + Labels.of(_ => 0, item => min(item, 1)).best(1)
+  repairs = List.filled_by(1000, at => both[at % 2])
+  new_labels: List<Text> = List.filled(500, "stray")
+  applied =
+    timed("a huge group that's merged and split in turn", repairs, edit labels.proposed, new_labels)
+  if made(applied) != 1000 { panic("every repair fits") }
+}
+
 fn main() {
   many_small_repairs()
   merges_of_one_huge_group()
+  merges_that_are_undone()
 }

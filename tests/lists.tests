@@ -72,6 +72,13 @@ test "a repair that was skipped is made once its groups are back" {
   expect applied.outcomes == [:skipped, :made, :skipped, :made, :made] and labels == proposal("aaa")
 }
 
+test "a group that was just repaired isn't taken for another of the same size" {
+  repairs = spelled("aaab", "xxyz").repairs(1) + spelled("acab", "xyxx").repairs(1)
+  var labels = proposal("aaab")
+  expect apply_all(repairs, edit labels, names("n")).outcomes == [:made, :skipped]
+  expect labels == proposal("aanb")
+}
+
 test "texts and borrowed labels can be repaired too" {
   var texts: List<Text?> = ["a", "a", "a", none, none, "a"]
   _ = apply_all(split_then_merge(), edit texts, ["n", "m"])
