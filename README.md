@@ -112,6 +112,7 @@ The laws are in proved.stet. They're proved with texts or whole numbers as each 
 **Repairs**
 - Every listed repair helps. The list has the greatest gain first, is no longer than the limit, and has no merge twice and at most one split of each group.
 - Nothing better is left out. If any merge, or any way to cut a group in two, would help, then it's on the list, or a split of that group that's at least as good is, or the list is full of repairs that help at least as much.
+- A split never moves an unjudged item, or a part that's larger than every part that stays.
 - While any judged pair is wrong or missed, the list isn't empty, unless the limit is 0.
 - The labels that a repair was suggested for accept it, given a new label that isn't in use. `fits` is true just when its groups have the items listed. `apply` refuses only if they don't, or if it needs the new label and that's in use.
 - Whenever a suggested repair is applied, the pair counts change by exactly the amounts promised, even after other changes to the labels. Items outside its groups keep their labels, and a refused repair changes nothing.
@@ -121,7 +122,7 @@ The release of a program that lists repairs proves again the conditions that the
 ## What's only tested
 - The scores' formulas. The per-item and information scores are compared with a plain model, the pair scores with worked examples, and the two corrections for chance with every shuffle of small inputs.
 - How ties are broken, and so that a longer list of repairs begins with a shorter one.
-- Which side of a repair moves, and that a split leaves unjudged items in place.
+- Which side of a merge moves, and which side of a split does if their largest parts are equal.
 - That repairs to different groups can all be applied.
 - That valid calls end without a panic, and the time and memory that they take. The largest test is a million items in eight shapes (test/large.stet).
 

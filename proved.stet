@@ -4,6 +4,7 @@ import ./core/overlaps {
   Table, are_shared_by, cells_by, cells_of, judged_cells, overlaps_of_cells_are_shared,
 }
 import ./core/pairs { no_pair_is_of_kind }
+import ./core/parts { keeps_largest_part, parts_are_the_labels }
 import ./core/progress { empty_list_means_no_error }
 import ./core/promise { promise_is_the_change }
 import ./core/repair { priced }
@@ -39,6 +40,7 @@ fn laws_hold_for<P: Key + Copy, T: Key + Copy>(label: P, repair: Repair) {
   _ = fresh_repair_is_accepted(edit proposed, trusted, 0, 0, label)
   _ = repair_keeps_its_promise([], trusted, 0, 0, edit proposed, label)
   _ = no_better_repair_is_left_out(edit proposed, trusted, 1, repair, label)
+  _ = split_keeps_its_largest_part(proposed, trusted, 0, 0)
   _ = any_error_gets_a_repair(proposed, trusted, 1)
 }
 
@@ -239,6 +241,22 @@ pub fn no_better_repair_is_left_out<P: Key + Copy, T: Key + Copy>(
   proof promise_is_the_change(rival, old proposed, proposed, trusted, both.trusted)
   proof if limit > 0 { rival_is_outdone(rival, repairs, limit, both) }
   proof_only(is_outdone(rival, gain, repairs, limit))
+}
+
+// A split never moves an unjudged item, or a part that's larger than every part that stays.
+pub fn split_keeps_its_largest_part<P: Key + Copy, T: Key + Copy>(
+  proposed: [P?],
+  trusted: [Verdict<T>],
+  limit: Size,
+  rank: Size,
+) -> ProofOnly<Bool> {
+  claim if succeeds { result }
+
+  repair = compare(proposed, trusted).repairs(limit).get(rank) else return proof_only(true)
+  if repair.kind is :merge { return proof_only(true) }
+  both = leaders_of(proposed, trusted)
+  proof parts_are_the_labels(repair, both, proposed, trusted)
+  proof_only(keeps_largest_part(repair, proposed, trusted))
 }
 
 // Nobody is told that there's nothing to repair while some judged pair is wrong or missed.

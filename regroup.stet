@@ -12,6 +12,7 @@ import ./core/items
 import ./core/labels { Leaders, leaders, leaders_of, trusted_leaders }
 import ./core/overlaps { Table, are_overlaps_of, cell_of, cells_by, cells_of, table_counts_labels }
 import ./core/pairs { are_pair_counts }
+import ./core/parts { keeps_largest_part_by }
 import ./core/ranking { best_repairs, entries_of }
 import ./core/repair
 import ./core/shortlist { answer_for_all }
@@ -128,6 +129,7 @@ pub fn Comparison.repairs(self, limit: Int) -> List<Repair> {
   require limit >= 0
   claim every each in result { each.is_priced_by(@leaders.trusted) }
   claim every each in result { each.has_groups_in(@leaders.as_labels()) }
+  claim every each in result { each.kind is :merge or keeps_largest_part_by(each, @leaders) }
   claim result.size <= limit
   claim every each in result { each.gain() > 0 }
   claim every later in 0..result.size {

@@ -55,6 +55,17 @@ pub spec fn clean_cut_gain(whole: [Int], leaving: Set<Int>) -> Int {
   moved * (whole.size - moved)
 }
 
+// It gains as much whichever side leaves.
+pub proof fn either_side_can_leave(whole: [Int], cut: Set<Int>, leaving: Set<Int>) {
+  require identical(leaving, cut) or every group in whole { leaving.has(group) != cut.has(group) }
+  claim clean_cut_gain(whole, leaving) == clean_cut_gain(whole, cut)
+
+  if not identical(leaving, cut) {
+    prove whole.count(group => leaving.has(group))
+      == whole.size - whole.count(group => cut.has(group))
+  }
+}
+
 pub proof fn clean_cut_parts_no_match(items: [Int], leaving: Set<Int>, trusted: [Int?]) {
   spec staying = makeup(items.filter(item => not leaves(item, leaving, trusted)), trusted)
   spec moving = makeup(items.filter(item => leaves(item, leaving, trusted)), trusted)

@@ -1,17 +1,18 @@
 // Searches the table for the repairs that help most, and then finds the items that they involve.
 import ./gains {
   clean_cut_gain, join_gain, clean_cut_parts_no_match, join_gain_counts_pairs, join_gain_is_mutual,
-  leaves,
+  either_side_can_leave, leaves,
 }
 import ./labels { Leaders, is_rising }
 import ./makeup { makeup, makeup_of, rows_are_true }
 import ./merges { offer_merges }
 import ./overlaps { Table, cells_by, rows_of }
+import ./parts { keeps_largest_part_by }
 import ./repair { Repair, priced }
 import ./shortlist {
   Entry, Plan, Shortlist, answer_for_all, are_ranked, both, gains_at_most, skipping_settles,
 }
-import ./sides { Side }
+import ./sides { Side, part_among }
 import ./splits { offer_splits }
 
 // The table was made from these leaders.
@@ -19,6 +20,10 @@ pub fn best_repairs(table: Table, leaders: Leaders, limit: Int) -> List<Repair> 
   proved require table.has_sizes_of(cells_by(leaders), leaders.proposed.size)
   claim every repair in result { repair.is_priced_by(leaders.trusted) }
   claim every repair in result { repair.has_groups_in(leaders.as_labels()) }
+  claim every repair in result {
+    repair.kind is :merge or keeps_largest_part_by(repair, leaders)
+  }
+
   claim are_ranked(entries_of(result, leaders), limit)
   claim if limit > 0 { answer_for_all(entries_of(result, leaders), limit, leaders) }
 
@@ -97,13 +102,13 @@ fn repair_for(plan: Plan, sides: Map<Int, Side>, leaders: Leaders) -> Repair {
   proved require are_groups_in(sides, leaders)
   claim result.is_priced_by(leaders.trusted)
   claim result.has_groups_in(leaders.as_labels())
+  claim result.kind is :merge or keeps_largest_part_by(result, leaders)
   claim entry_of(result, leaders) == plan.entry_in(leaders)
 
   match plan {
     :merge(a, b) => merge_of(sides[a], sides[b], leaders.trusted)
     :split(group, cut) => {
-      leaving = sides[group].groups_leaving(cut, leaders.alone)
-      split = split_of(sides[group].items, leaving, leaders.trusted)
+      split = split_along(cut, sides[group], leaders)
       proof split_has_group(split, group, leaders)
       split
     }
@@ -124,10 +129,37 @@ fn merge_of(a: Side, b: Side, trusted: [Int?]) -> Repair {
   priced(:merge, larger, smaller, trusted)
 }
 
+fn split_along(cut: Set<Int>, group: Side, leaders: Leaders) -> Repair {
+  spec whole = makeup(group.items, leaders.trusted)
+
+  proved require is_rising(group.items), group.is_counted_by(leaders.trusted)
+  proved require every item in group.items {
+    group.items.value == leaders.members(leaders.proposed.get(item) else -1)
+  }
+
+  claim result.is_split_of(group.items) and result.is_priced_by(leaders.trusted)
+  claim result.errors_mended() == clean_cut_gain(whole, cut)
+  claim keeps_largest_part_by(result, leaders)
+
+  leaving = group.groups_leaving(cut, leaders)
+  proof either_side_can_leave(whole, cut, leaving)
+  split = split_of(group.items, leaving, leaders.trusted)
+  prove group.items.has(split.staying[0])
+    and part_among(group.items, split.staying[0], leaders) >= 0
+  prove every item in split.moving {
+    any other in split.staying {
+      part_among(group.items, other, leaders) >= part_among(group.items, item, leaders)
+    }
+  }
+
+  split
+}
+
 fn split_of(items: [Int], leaving: Set<Int>, trusted: [Int?]) -> Repair {
   proved require is_rising(items)
   claim result.is_split_of(items) and result.is_priced_by(trusted)
   claim result.errors_mended() == clean_cut_gain(makeup(items, trusted), leaving)
+  claim every item in items { result.moving.has(item) == leaves(item, leaving, trusted) }
 
   var staying = List<Int>(), moving = List<Int>()
   for at, item in items {

@@ -1,7 +1,8 @@
 // The items on one side of a repair. A group may be in many merges, so its items are listed and
 // counted once, and those merges share the list.
 import ./crossing { pairs_across }
-import ./labels { leader_at, leaders_say }
+import ./gains { leaves }
+import ./labels { Leaders, leader_at, leaders_say }
 
 pub type Side {
   pub readonly items: Frozen<List<Int>>,
@@ -58,19 +59,64 @@ pub fn Side.pairs_with(self, other: [Int], trusted: [Int?]) -> (Int, Int) {
 
 // The trusted groups that move out when this whole group is cut between those in `cut` and the
 // rest. The side with the largest part stays, and on a tie it's the rest.
-pub fn Side.groups_leaving(self, cut: Set<Int>, alone: [Bool]) -> Set<Int> {
-  var largest_in_cut = 0, largest_in_rest = 0
-  for leader, size in @sizes {
-    if alone[leader] { continue }
-    if cut.has(leader) {
-      largest_in_cut = max(largest_in_cut, size)
-    } else {
-      largest_in_rest = max(largest_in_rest, size)
+pub fn Side.groups_leaving(self, cut: Set<Int>, leaders: Leaders) -> Set<Int> {
+  proved require @is_counted_by(leaders.trusted)
+  claim identical(result, cut)
+    or every leader, _ in @sizes { result.has(leader) != cut.has(leader) }
+  claim every item in @items {
+    part_among(@items, item, leaders) == 0 or any other in @items {
+      not leaves(other, result, leaders.trusted)
+        and part_among(@items, other, leaders) >= part_among(@items, item, leaders)
     }
   }
 
-  if largest_in_cut <= largest_in_rest { return cut }
+  in_cut = @largest_part(leaders, cut, is_in_cut: true)
+  if in_cut <= @largest_part(leaders, cut, is_in_cut: false) { return cut }
   Set.of(@sizes.keys().filter(leader => not cut.has(leader)))
+}
+
+// The size of the largest part on one side of a cut, or 0 if it has none.
+fn Side.largest_part(self, leaders: Leaders, cut: Set<Int>, is_in_cut: Bool) -> Int {
+  proved require @is_counted_by(leaders.trusted)
+  claim result >= 0
+  claim every item in @items {
+    if leaves(item, cut, leaders.trusted) == is_in_cut {
+      part_among(@items, item, leaders) <= result
+    }
+  }
+
+  claim result == 0 or any item in @items {
+    leaves(item, cut, leaders.trusted) == is_in_cut and part_among(@items, item, leaders) == result
+  }
+
+  var largest = 0
+  for leader, size in @sizes {
+    invariant every done, done_size in @sizes {
+      _rest.has(done)
+        or cut.has(done) != is_in_cut
+        or leaders.alone.get(done) == true
+        or done_size <= largest
+    }
+
+    invariant largest == 0 or any item in @items {
+      leaves(item, cut, leaders.trusted) == is_in_cut
+        and part_among(@items, item, leaders) == largest
+    }
+
+    proof count_range(@items, item => leader_at(leaders.trusted, item) == leader)
+    if size > largest and not leaders.alone[leader] and cut.has(leader) == is_in_cut {
+      largest = size
+    }
+  }
+
+  largest
+}
+
+// How many of these items are in one item's part. That's 0 if it's alone or unjudged.
+pub spec fn part_among(items: [Int], item: Int, leaders: Leaders) -> Int {
+  leader = leader_at(leaders.trusted, item) else return 0
+  if leaders.alone.get(leader) == true { return 0 }
+  items.count(a => leader_at(leaders.trusted, a) == leader)
 }
 
 pub spec fn Side.is_counted_by(self, trusted: [Int?]) -> Bool {
