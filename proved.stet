@@ -10,11 +10,13 @@ import ./core/promise { promise_is_the_change }
 import ./core/repair { priced }
 import ./core/rivals { is_outdone, rival_is_outdone }
 import ./core/sides { Side }
+import ./core/turns { after_turns, refusal_is_final, reports }
 import ./core/unjudged {
   is_part, judged_cells_group_alike, judged_items, pair_counts_are_kept, tables_have_same_sizes,
 }
 import ./regroup {
-  Comparison, Information, ItemScore, Overlap, PairCounts, Repair, Verdict, compare,
+  Applied, Comparison, Information, ItemScore, ListRefused, Overlap, PairCounts, Repair, Verdict,
+  apply_all, compare,
 }
 
 // A generic law is proved for all of its inputs, but only at the types that some call gives it.
@@ -39,6 +41,7 @@ fn laws_hold_for<P: Key + Copy, T: Key + Copy>(label: P, repair: Repair) {
   _ = overlaps_count_the_labels(proposed, trusted)
   _ = fresh_repair_is_accepted(edit proposed, trusted, 0, 0, label)
   _ = repair_keeps_its_promise([], trusted, 0, 0, edit proposed, label)
+  _ = list_is_applied_one_by_one([repair], edit proposed, [label], label)
   _ = no_better_repair_is_left_out(edit proposed, trusted, 1, repair, label)
   _ = split_keeps_its_largest_part(proposed, trusted, 0, 0)
   _ = any_error_gets_a_repair(proposed, trusted, 1)
@@ -213,6 +216,71 @@ pub fn repair_keeps_its_promise<P: Key + Copy, T: Key + Copy>(
 
   proof promise_is_the_change(repair, old labels, labels, trusted, trusted_leaders(trusted))
   after == before.plus(repair.change)
+}
+
+// Any list at all gives the very labels and report that `fits` and `apply` give one by one. If
+// those fail for want of a new label, it fails in the same way, and changes nothing.
+pub fn list_is_applied_one_by_one<P: Key + Copy>(
+  repairs: [Repair],
+  edit labels: [P?],
+  new_labels: [P],
+  any_label: P,
+) -> Bool {
+  from new_labels
+
+  claim result
+
+  before = copy labels
+  var expected = copy labels
+  report = one_by_one(repairs, edit expected, new_labels, any_label) catch reason {
+    _ = apply_all(repairs, edit labels, new_labels) catch e {
+      return e == reason and labels == before
+    }
+
+    return false
+  }
+
+  applied = apply_all(repairs, edit labels, new_labels) catch _ { return false }
+  applied == report and labels == expected
+}
+
+// `apply` is given `any_label` where it doesn't need a new one.
+fn one_by_one<P: Key + Copy>(
+  repairs: [Repair],
+  edit labels: [P?],
+  new_labels: [P],
+  any_label: P,
+) -> Applied fails ListRefused {
+  from new_labels, any_label
+
+  spec end = after_turns(repairs, old labels, new_labels)
+
+  claim match end.refusal {
+    some(:out_of_labels) => fails :out_of_labels
+    some(:label_in_use) => fails :label_in_use
+    none => succeeds and labels == end.labels and reports(result, end)
+  }
+
+  var applied = Applied { outcomes: [], change: PairCounts {} }, taken = 0
+  for at, repair in repairs {
+    invariant after_turns(repairs[..at], old labels, new_labels).is_at(labels, taken, applied)
+
+    proof refusal_is_final(repairs, at + 1, old labels, new_labels)
+    if not repair.fits(labels) {
+      applied.outcomes.push(:skipped)
+      continue
+    }
+
+    needs_label = repair.kind is :split
+      or (labels[repair.staying[0]] is none and labels[repair.moving[0]] is none)
+    label = if needs_label { new_labels.get(taken) else fail :out_of_labels } else { any_label }
+    repair.apply(edit labels, label) catch _ { fail :label_in_use }
+    taken += Int(needs_label)
+    applied.outcomes.push(:made)
+    applied.change = applied.change.plus(repair.change)
+  }
+
+  applied
 }
 
 // Make any merge or split at all, and count the errors before and after. If it helped, it's on the

@@ -16,6 +16,7 @@ import ./core/parts { keeps_largest_part_by }
 import ./core/ranking { best_repairs, entries_of }
 import ./core/repair
 import ./core/shortlist { answer_for_all }
+import ./core/turns { after_turns, reports }
 
 // What the trusted set says of an item: `:group(label)`, `:alone` or `:unjudged`.
 pub type Verdict<Label> = labels.Verdict<Label>
@@ -153,6 +154,15 @@ pub fn apply_all<Label: Key + Copy>(
   new_labels: [Label],
 ) -> Applied fails ListRefused {
   from new_labels
+
+  spec end = after_turns(repairs, old labels, new_labels)
+
+  claim if fails { labels == old labels }
+  claim match end.refusal {
+    some(:out_of_labels) => fails :out_of_labels
+    some(:label_in_use) => fails :label_in_use
+    none => succeeds and labels == end.labels and reports(result, end)
+  }
 
   batch.apply_all(repairs, edit labels, new_labels)
 }

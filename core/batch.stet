@@ -2,6 +2,7 @@
 import ./draft { Draft }
 import ./pairs { PairCounts }
 import ./repair { Repair }
+import ./turns { after_turns, refusal_is_final, reports }
 
 pub type Outcome = made | skipped
 
@@ -31,9 +32,21 @@ pub fn apply_all<Label: Key + Copy>(
 ) -> Applied fails ListRefused {
   from new_labels
 
+  spec end = after_turns(repairs, old labels, new_labels)
+
+  claim if fails { labels == old labels }
+  claim match end.refusal {
+    some(:out_of_labels) => fails :out_of_labels
+    some(:label_in_use) => fails :label_in_use
+    none => succeeds and labels == end.labels and reports(result, end)
+  }
+
   var draft = Draft.of(labels), taken = 0
   var applied = Applied { outcomes: [], change: PairCounts {} }
-  for repair in repairs {
+  for at, repair in repairs {
+    invariant after_turns(repairs[..at], labels, new_labels).is_at(draft.labels, taken, applied)
+
+    proof refusal_is_final(repairs, at + 1, labels, new_labels)
     if not draft.fits(repair) {
       applied.outcomes.push(:skipped)
       continue

@@ -1,6 +1,8 @@
 // A copy of the proposed labels that repairs are made in. It counts each label's items, so checking
 // a repair only has to look at the items that the repair lists.
-import ./repair { Repair }
+import ./crossing { are_items }
+import ./labels { together }
+import ./repair { Repair, is_whole_group }
 
 pub type Draft<Label: Key + Copy> {
   pub readonly labels: List<Label?>,
@@ -13,6 +15,16 @@ pub type Draft<Label: Key + Copy> {
   // The items that kept each label in its group's last repair, and so all still have it.
   stayed: Map<Label, Frozen<List<Int>>> = Map(),
 }
+  claim are_sizes_in(@sizes, @labels)
+  claim every label, items in @stayed {
+    every item in items { 0 <= item < @labels.size and @labels[item] == label }
+  }
+
+spec fn are_sizes_in<Label: Key>(sizes: Map<Label, Int>, labels: [Label?]) -> Bool {
+  every name: Label {
+    (sizes.get(name) else 0) == labels.count(label => label == name)
+  }
+}
 
 // Sides from different comparisons may have the same key, and different items.
 data SideKey { first: Int, size: Int }
@@ -20,20 +32,30 @@ data SideKey { first: Int, size: Int }
 fn SideKey.of(side: [Int]) -> SideKey { SideKey { first: side[0], size: side.size } }
 
 pub fn Draft.of(labels: [Label?]) -> Draft<Label> {
+  claim result.labels == labels
+
   var sizes = Map<Label, Int>()
-  for label in labels {
+  for item, label in labels {
+    invariant are_sizes_in(sizes, labels[..item])
+
     if label is some(name) { sizes.increment(name) }
   }
 
   Draft { labels, sizes }
 }
 
-// How many items have this label.
-pub fn Draft.size_of(self, label: Label) -> Int { @sizes.get(label) else 0 }
+pub fn Draft.size_of(self, label: Label) -> Int {
+  claim result == @labels.count(other => other == label)
+
+  @sizes.get(label) else 0
+}
 
 // Gives the same answer as `Repair.fits`. Many repairs may share one huge side that no longer fits,
 // so neither side is read through until all the quick checks have passed.
 pub fn Draft.fits(edit self, repair: Repair) -> Bool {
+  claim result == repair.has_groups_in(@labels) and @labels == old @labels
+
+  proof sizes_and_strays_decide(repair, @labels)
   @has_sizes_for(repair)
     and not @has_known_stray(repair.moving)
     and not @has_known_stray(repair.staying)
@@ -53,22 +75,31 @@ fn Draft.has_sizes_for(self, repair: Repair) -> Bool {
 
 // The size of an item's group, or 0 if there's no such item.
 fn Draft.group_size(self, item: Int) -> Int {
+  claim result == company(@labels, item)
+
+  proof company_by_label(@labels, item)
   label = @labels.get(item) else return 0
   if label is some(name) { @size_of(name) } else { 1 }
 }
 
 fn Draft.has_known_stray(self, side: [Int]) -> Bool {
+  claim if result { not are_together(@labels, side) }
+
   places = @stray_places.get(SideKey.of(side)) else return false
   places.any(at => not @is_with(side[0], side[at]))
 }
 
 // Comparing two lists of items is much quicker than comparing the items' labels.
 fn Draft.has_just_stayed(self, side: Frozen<List<Int>>) -> Bool {
+  claim if result { are_together(@labels, side) }
+
   @labels[side[0]] is some(label) and @stayed.get(label) is some(items) and items == side
 }
 
 // Looks through a whole side for a stray, and notes where it was.
 fn Draft.finds_stray(edit self, side: [Int]) -> Bool {
+  claim result == not are_together(@labels, side)
+
   at = side.find_where(item => not @is_with(side[0], item)) else return false
   @stray_places.get_or_insert(SideKey.of(side), []).push(at)
   true
@@ -82,6 +113,8 @@ fn Draft.is_with(self, a: Int, b: Int) -> Bool {
 
 // The label that a repair which fits gives its moving items, or none if it needs a new one.
 pub fn Draft.label_kept_by(self, repair: Repair) -> Label? {
+  claim result == repair.label_kept_in(@labels)
+
   match repair.kind {
     :merge => @labels[repair.staying[0]] else @labels[repair.moving[0]]
     :split => none
@@ -92,20 +125,101 @@ pub fn Draft.label_kept_by(self, repair: Repair) -> Label? {
 pub fn Draft.make(edit self, repair: Repair, label: Label) {
   from label
 
+  proved require repair.has_groups_in(@labels)
+  proved require if repair.label_kept_in(@labels) is some(kept) { label == kept }
+  claim @labels == repair.made_in(old @labels, label)
+
   if @labels[repair.moving[0]] is some(left) { @stayed.swap_remove(left) }
   if @labels[repair.staying[0]] is some(kept) {
     @stayed[kept] = repair.staying
   } else {
-    @relabel(repair.staying[0], label)
+    relabel(edit @labels, edit @sizes, repair.staying, label)
   }
 
-  for item in repair.moving { @relabel(item, label) }
+  relabel(edit @labels, edit @sizes, repair.moving, label)
 }
 
-fn Draft.relabel(edit self, item: Int, label: Label) {
+fn relabel<Label: Key + Copy>(
+  edit labels: [Label?],
+  edit sizes: Map<Label, Int>,
+  items: [Int],
+  label: Label,
+) {
   from label
 
-  if @labels[item] is some(before) { @sizes[before] -= 1 }
-  @sizes.increment(label)
-  @labels[item] = label
+  proved require are_sizes_in(sizes, labels)
+  claim are_sizes_in(sizes, labels)
+  claim every item, now in labels {
+    now == if items.has(item) { some(label) } else { (old labels)[item] }
+  }
+
+  for item in items {
+    invariant are_sizes_in(sizes, labels)
+
+    if labels[item] is some(before) { sizes[before] -= 1 }
+    sizes.increment(label)
+    labels[item] = label
+  }
+}
+
+spec fn are_together<Label: Exact + Equal>(labels: [Label?], items: [Int]) -> Bool {
+  every item in items { together(labels, items[0], item) }
+}
+
+// How many items are in this one's group.
+spec fn company<Label: Exact + Equal>(labels: [Label?], item: Int) -> Int {
+  range_list(0, labels.size).count(other => together(labels, item, other))
+}
+
+proof fn company_by_label<Label: Exact + Equal>(labels: [Label?], item: Int) {
+  claim company(labels, item) == match labels.get(item) {
+    some(some(name)) => labels.count(label => label == name)
+    some(none) => 1
+    none => 0
+  }
+
+  if labels.get(item) is some(some(name)) {
+    prove every n in 0..=labels.size {
+      range_list(0, n).count(other => together(labels, item, other))
+        == labels[..n].count(label => label == name)
+    }
+  } else {
+    prove every n in 0..=labels.size {
+      range_list(0, n).count(other => together(labels, item, other)) == Int(0 <= item < n)
+    }
+  }
+}
+
+// Items that are together are a whole group just if it has no more items than those.
+proof fn size_decides<Label: Exact + Equal>(labels: [Label?], items: [Int]) {
+  require items.size > 0, are_items(items, labels.size), are_together(labels, items)
+  claim is_whole_group(labels, items) == (company(labels, items[0]) == items.size)
+
+  group = range_list(0, labels.size).filter(other => together(labels, items[0], other))
+  prove items.all_distinct(item => item)
+  prove every item in items { range_list(0, labels.size)[item] == item }
+  prove every item in items { group.has(item) }
+  pigeonhole(items, item => item, group)
+  if is_whole_group(labels, items) { pigeonhole(group, item => item, items) }
+}
+
+proof fn sizes_and_strays_decide<Label: Exact + Equal>(repair: Repair, labels: [Label?]) {
+  spec stays = repair.staying[0]
+  spec moves = repair.moving[0]
+  spec has_no_stray = are_together(labels, repair.staying) and are_together(labels, repair.moving)
+
+  claim repair.has_groups_in(labels)
+    == (has_no_stray and match repair.kind {
+      :merge => company(labels, stays) == repair.staying.size
+        and company(labels, moves) == repair.moving.size
+      :split => together(labels, stays, moves)
+        and company(labels, stays) == repair.staying.size + repair.moving.size
+    })
+
+  if has_no_stray and repair.kind is :merge {
+    size_decides(labels, repair.staying)
+    size_decides(labels, repair.moving)
+  } else if has_no_stray and together(labels, stays, moves) {
+    size_decides(labels, repair.staying.value + repair.moving.value)
+  }
 }

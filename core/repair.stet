@@ -15,6 +15,7 @@ pub type Repair {
   pub readonly change: PairCounts,  // What applying it adds to each count, which may be negative.
 } where staying.size > 0 and moving.size > 0 and staying[0] != moving[0]
   claim is_rising(@staying) and is_rising(@moving)
+  claim @kind is :merge or every item in @staying { not @moving.has(item) }
 
 pub Repair is Equal
 
@@ -47,6 +48,7 @@ pub spec fn Repair.errors_mended(self) -> Int { -@change.wrong - @change.missed 
 // `trusted` has each item's trusted leader. The time doesn't depend on the staying side's size.
 pub fn priced(kind: RepairKind, staying: Side, moving: Side, trusted: [Int?]) -> Repair {
   proved require is_rising(staying.items), is_rising(moving.items), staying.is_counted_by(trusted)
+  proved require kind is :merge or every item in staying.items { not moving.items.has(item) }
   claim result.kind == kind and result.staying == staying.items and result.moving == moving.items
   claim result.is_priced_by(trusted)
 
@@ -70,6 +72,9 @@ pub fn Repair.apply<Label: Equal + Copy>(self, edit labels: [Label?], new_label:
 
   claim if fails { labels == old labels }
   claim if succeeds { @turns(old labels, labels) }
+  claim if succeeds {
+    labels == @made_in(old labels, @label_kept_in(old labels) else new_label)
+  }
 
   // Only the moving items get another label, unless the staying one had none.
   claim every item, label in old labels {
@@ -153,7 +158,7 @@ pub spec fn Repair.has_groups_in<Label: Exact + Equal>(self, labels: [Label?]) -
   }
 }
 
-spec fn is_whole_group<Label: Exact + Equal>(labels: [Label?], items: [Int]) -> Bool {
+pub spec fn is_whole_group<Label: Exact + Equal>(labels: [Label?], items: [Int]) -> Bool {
   items.size > 0
     and are_items(items, labels.size)
     and every item in 0..labels.size { items.has(item) == together(labels, items[0], item) }
@@ -162,6 +167,30 @@ spec fn is_whole_group<Label: Exact + Equal>(labels: [Label?], items: [Int]) -> 
 spec fn Repair.needs_label_in<Label>(self, labels: [Label?]) -> Bool {
   @kind is :split
     or (labels.get(@staying[0]) is some(none) and labels.get(@moving[0]) is some(none))
+}
+
+// The label that the moving items get, or none if they need a new one.
+pub spec fn Repair.label_kept_in<Label: Exact>(self, labels: [Label?]) -> Label? {
+  if @kind is :split { return none }
+  if labels.get(@staying[0]) is some(some(label)) { return label }
+  if labels.get(@moving[0]) is some(some(label)) { label } else { none }
+}
+
+// The labels once a split's moving items, or all of a merge's, have been given this one.
+pub spec fn Repair.made_in<Label: Exact + Equal>(self, labels: [Label?], label: Label) -> [Label?] {
+  moved = relabeled(labels, @moving, label)
+  if @kind is :merge { relabeled(moved, @staying, label) } else { moved }
+}
+
+spec fn relabeled<Label: Exact + Equal>(labels: [Label?], items: [Int], label: Label) -> [Label?] {
+  claim result.size == labels.size
+  claim every item, now in result {
+    now == if items.has(item) { some(label) } else { labels[item] }
+  }
+
+  last = labels.last() else return []
+  rest = labels[..labels.size - 1]
+  relabeled(rest, items, label) + [if items.has(rest.size) { some(label) } else { last }]
 }
 
 pub spec fn Repair.is_merge_of(self, a: [Int], b: [Int]) -> Bool {
