@@ -117,6 +117,11 @@ The laws are in proved.stet. They're proved with texts or whole numbers as each 
 - The labels that a repair was suggested for accept it, given a new label that isn't in use. `fits` is true just when its groups have the items listed. `apply` refuses only if they don't, or if it needs the new label and that's in use.
 - Whenever a suggested repair is applied, the pair counts change by exactly the amounts promised, even after other changes to the labels. Items outside its groups keep their labels, and a refused repair changes nothing.
 
+**Lists of repairs**
+- `apply_all` gives the very labels that applying, one by one, each repair that fits would give, whatever the list. It reports just those repairs as made, and the sum of their promises.
+- It fails just when a repair that fits needs a new label, and none is left or the next is in use, and it says which. A call that fails changes no label.
+- For repairs suggested against one trusted set, the pair counts change by exactly the total reported.
+
 The release of a program that lists repairs proves again the conditions that the package's modules set for each other, which takes about 15 seconds the first time.
 
 ## What's only tested
@@ -124,7 +129,7 @@ The release of a program that lists repairs proves again the conditions that the
 - How ties are broken, and so that a longer list of repairs begins with a shorter one.
 - Which side of a merge moves, and which side of a split does if their largest parts are equal.
 - That repairs to different groups can all be applied.
-- That valid calls end without a panic, and the time and memory that they take. The largest test is a million items in eight shapes (test/large.stet).
+- That valid calls end without a panic, and the time and memory that they take. The largest tests have a million items: test/large.stet grades eight shapes, and test/long_lists.stet applies four lists.
 
 ## What's checked at run time
 Indexes and overflow are checked on every call. So is it that no overlap, and no side of a repair, is empty, that a merge is of two different groups, and that a per-item score is above 0 and at most 1. A negative `limit`, or an `item` that's out of range, panics.

@@ -6,7 +6,7 @@ import ./core/overlaps {
 import ./core/pairs { no_pair_is_of_kind }
 import ./core/parts { keeps_largest_part, parts_are_the_labels }
 import ./core/progress { empty_list_means_no_error }
-import ./core/promise { promise_is_the_change }
+import ./core/promise { promise_is_the_change, promises_add_up }
 import ./core/repair { priced }
 import ./core/rivals { is_outdone, rival_is_outdone }
 import ./core/sides { Side }
@@ -42,6 +42,7 @@ fn laws_hold_for<P: Key + Copy, T: Key + Copy>(label: P, repair: Repair) {
   _ = fresh_repair_is_accepted(edit proposed, trusted, 0, 0, label)
   _ = repair_keeps_its_promise([], trusted, 0, 0, edit proposed, label)
   _ = list_is_applied_one_by_one([repair], edit proposed, [label], label)
+  _ = list_keeps_its_promise([], trusted, [], edit proposed, [label])
   _ = no_better_repair_is_left_out(edit proposed, trusted, 1, repair, label)
   _ = split_keeps_its_largest_part(proposed, trusted, 0, 0)
   _ = any_error_gets_a_repair(proposed, trusted, 1)
@@ -281,6 +282,37 @@ fn one_by_one<P: Key + Copy>(
   }
 
   applied
+}
+
+// One of the repairs that were suggested for one of several proposals.
+pub data Pick { proposal: Size, limit: Size, rank: Size }
+
+// For any repairs that were suggested against one trusted set, in any order and for any labels, the
+// pair counts change by exactly the total reported.
+pub fn list_keeps_its_promise<P: Key + Copy, T: Key + Copy>(
+  proposals: [List<P?>],
+  trusted: [Verdict<T>],
+  picks: [Pick],
+  edit labels: [P?],
+  new_labels: [P],
+) -> Bool {
+  from new_labels
+
+  claim if succeeds { result }
+
+  var repairs = List<Repair>()
+  for pick in picks {
+    invariant every repair in repairs { repair.is_priced_by(trusted_leaders(trusted)) }
+
+    repairs.push(compare(proposals[pick.proposal], trusted).repairs(pick.limit)[pick.rank])
+  }
+
+  before = compare(labels, trusted).pairs()
+  applied = apply_all(repairs, edit labels, new_labels)
+  after = compare(labels, trusted).pairs()
+
+  proof promises_add_up(repairs, old labels, new_labels, trusted, trusted_leaders(trusted))
+  after == before.plus(applied.change)
 }
 
 // Make any merge or split at all, and count the errors before and after. If it helped, it's on the

@@ -3,6 +3,7 @@ import ./crossing { join_moves_pairs, joins, pairs_across }
 import ./labels { Verdict, leaders_say }
 import ./pairs { is_judged_as, pairs_of_kind }
 import ./repair { Repair }
+import ./turns { after_turns, turn_makes_all_or_nothing }
 
 pub proof fn promise_is_the_change<P: Equal, T: Equal>(
   repair: Repair,
@@ -25,6 +26,40 @@ pub proof fn promise_is_the_change<P: Equal, T: Equal>(
   (fine, coarse) = if repair.kind is :merge { (before, after) } else { (after, before) }
   join_moves_kind(fine, coarse, repair.staying, repair.moving, trusted, by_trust, true)
   join_moves_kind(fine, coarse, repair.staying, repair.moving, trusted, by_trust, false)
+}
+
+// The promises of the repairs that a list makes add up in the same way.
+pub proof fn promises_add_up<P: Equal, T: Equal>(
+  repairs: [Repair],
+  before: [P?],
+  new_labels: [P],
+  trusted: [Verdict<T>],
+  by_trust: [Int?],
+) {
+  spec end = after_turns(repairs, before, new_labels)
+
+  require before.size == trusted.size, agree(by_trust, trusted)
+  require every repair in repairs { repair.is_priced_by(by_trust) }
+
+  claim end.made.sum(repair => repair.change.correct)
+    == pairs_of_kind(end.labels, trusted, true, true) - pairs_of_kind(before, trusted, true, true)
+  claim end.made.sum(repair => repair.change.wrong)
+    == pairs_of_kind(end.labels, trusted, true, false) - pairs_of_kind(before, trusted, true, false)
+  claim end.made.sum(repair => repair.change.missed)
+    == pairs_of_kind(end.labels, trusted, false, true) - pairs_of_kind(before, trusted, false, true)
+  claim end.made.sum(repair => repair.change.apart)
+    == pairs_of_kind(end.labels, trusted, false, false)
+      - pairs_of_kind(before, trusted, false, false)
+
+  if repairs.last() is some(last) {
+    rest = repairs[..repairs.size - 1]
+    promises_add_up(rest, before, new_labels, trusted, by_trust)
+    earlier = after_turns(rest, before, new_labels)
+    turn_makes_all_or_nothing(earlier, last, new_labels)
+    if end.made.size > earlier.made.size {
+      promise_is_the_change(last, earlier.labels, end.labels, trusted, by_trust)
+    }
+  }
 }
 
 // Whether some leaders say of each pair what the verdicts do.

@@ -3,7 +3,7 @@ import ./batch { Applied, ListRefused, Outcome }
 import ./repair { Repair }
 
 // How things stand after some of the repairs have had their turns.
-pub spec data Progress<Label: Exact + Equal> {
+pub spec data Progress<Label: Equal> {
   labels: List<Label?>,
   taken: Int,  // How many of the new labels have been used.
   outcomes: List<Outcome>,
@@ -11,7 +11,7 @@ pub spec data Progress<Label: Exact + Equal> {
   refusal: ListRefused?,
 }
 
-pub spec fn after_turns<Label: Exact + Equal>(
+pub spec fn after_turns<Label: Equal>(
   repairs: [Repair],
   labels: [Label?],
   new_labels: [Label],
@@ -23,7 +23,7 @@ pub spec fn after_turns<Label: Exact + Equal>(
   after_turn(after_turns(repairs[..repairs.size - 1], labels, new_labels), last, new_labels)
 }
 
-spec fn after_turn<Label: Exact + Equal>(
+spec fn after_turn<Label: Equal>(
   before: Progress<Label>,
   repair: Repair,
   new_labels: [Label],
@@ -50,7 +50,7 @@ spec fn after_turn<Label: Exact + Equal>(
 }
 
 // Whether it has each repair's outcome, and the total that those made had promised.
-pub spec fn reports<Label: Exact + Equal>(applied: Applied, progress: Progress<Label>) -> Bool {
+pub spec fn reports<Label: Equal>(applied: Applied, progress: Progress<Label>) -> Bool {
   applied.outcomes == progress.outcomes
     and applied.change.correct == progress.made.sum(repair => repair.change.correct)
     and applied.change.wrong == progress.made.sum(repair => repair.change.wrong)
@@ -63,7 +63,7 @@ pub spec fn Progress.is_at(self, labels: [Label?], taken: Int, applied: Applied)
   @refusal is none and @labels == labels and @taken == taken and reports(applied, self)
 }
 
-pub proof fn refusal_is_final<Label: Exact + Equal>(
+pub proof fn refusal_is_final<Label: Equal>(
   repairs: [Repair],
   turns: Int,
   labels: [Label?],
@@ -77,5 +77,19 @@ pub proof fn refusal_is_final<Label: Exact + Equal>(
 
   if turns < repairs.size {
     refusal_is_final(repairs[..repairs.size - 1], turns, labels, new_labels)
+  }
+}
+
+pub proof fn turn_makes_all_or_nothing<Label: Equal>(
+  before: Progress<Label>,
+  repair: Repair,
+  new_labels: [Label],
+) {
+  spec after = after_turn(before, repair, new_labels)
+
+  claim if after.made.size > before.made.size {
+    identical(after.made, before.made + [repair]) and repair.turns(before.labels, after.labels)
+  } else {
+    identical(after.made, before.made) and after.labels == before.labels
   }
 }
