@@ -302,8 +302,6 @@ pub fn list_keeps_its_promise<P: Key + Copy, T: Key + Copy>(
 
   var repairs = List<Repair>()
   for pick in picks {
-    invariant every repair in repairs { repair.is_priced_by(trusted_leaders(trusted)) }
-
     repairs.push(compare(proposals[pick.proposal], trusted).repairs(pick.limit)[pick.rank])
   }
 

@@ -178,12 +178,7 @@ proof fn company_by_label<Label: Exact + Equal>(labels: [Label?], item: Int) {
     none => 0
   }
 
-  if labels.get(item) is some(some(name)) {
-    prove every n in 0..=labels.size {
-      range_list(0, n).count(other => together(labels, item, other))
-        == labels[..n].count(label => label == name)
-    }
-  } else {
+  if labels.get(item) is not some(some(_)) {
     prove every n in 0..=labels.size {
       range_list(0, n).count(other => together(labels, item, other)) == Int(0 <= item < n)
     }
@@ -196,9 +191,7 @@ proof fn size_decides<Label: Exact + Equal>(labels: [Label?], items: [Int]) {
   claim is_whole_group(labels, items) == (company(labels, items[0]) == items.size)
 
   group = range_list(0, labels.size).filter(other => together(labels, items[0], other))
-  prove items.all_distinct(item => item)
   prove every item in items { range_list(0, labels.size)[item] == item }
-  prove every item in items { group.has(item) }
   pigeonhole(items, item => item, group)
   if is_whole_group(labels, items) { pigeonhole(group, item => item, items) }
 }
@@ -216,6 +209,7 @@ proof fn sizes_and_strays_decide<Label: Exact + Equal>(repair: Repair, labels: [
         and company(labels, stays) == repair.staying.size + repair.moving.size
     })
 
+  // A merge's sides are each a whole group, and a split's make up one.
   if has_no_stray and repair.kind is :merge {
     size_decides(labels, repair.staying)
     size_decides(labels, repair.moving)

@@ -67,7 +67,6 @@ pub proof fn parts_are_the_labels<P: Equal, T: Equal>(
   require are_leaders_of(leaders, proposed, trusted), keeps_largest_part_by(split, leaders)
   claim keeps_largest_part(split, proposed, trusted)
 
-  unfold keeps_largest_part_by(split, leaders)
   prove every item: Int {
     part_size_by(leaders, item) == part_size(proposed, trusted, item)
   } by {

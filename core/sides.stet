@@ -103,7 +103,6 @@ fn Side.largest_part(self, leaders: Leaders, cut: Set<Int>, is_in_cut: Bool) -> 
         and part_among(@items, item, leaders) == largest
     }
 
-    proof count_range(@items, item => leader_at(leaders.trusted, item) == leader)
     if size > largest and not leaders.alone[leader] and cut.has(leader) == is_in_cut {
       largest = size
     }
