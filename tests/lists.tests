@@ -79,6 +79,16 @@ test "a group that was just repaired isn't taken for another of the same size" {
   expect labels == proposal("aanb")
 }
 
+test "a label that's used again isn't taken for the group that had it before" {
+  repairs = spelled("aaabbbc", "???xxy?").repairs(1)
+    + spelled("aaabbnc", "xxxxx??").repairs(1)
+    + spelled("aaaaanc", "xxyyx??").repairs(1)
+    + spelled("aaabbnc", "???xx?x").repairs(1)
+  var labels = proposal("aaabbbc")
+  expect apply_all(repairs, edit labels, names("nb")).outcomes == [:made, :made, :made, :skipped]
+  expect labels == proposal("aabbanc")
+}
+
 test "texts and borrowed labels can be repaired too" {
   var texts: List<Text?> = ["a", "a", "a", none, none, "a"]
   _ = apply_all(split_then_merge(), edit texts, ["n", "m"])
