@@ -14,6 +14,9 @@ None.
 8. Applying a list gives the very labels that applying, one by one, each repair that fits would give.
 9. A call that fails changes no label.
 10. For a list of repairs suggested against one trusted set, the pair counts change by exactly the total reported.
+11. The changes between two runs account exactly for their pair counts: correct rises by found less lost, and wrong rises by introduced less cleared.
+12. A trusted group's four counts are exactly what the totals would drop by if its items were unjudged. For a group that isn't listed, that's nothing.
+13. Renaming groups in either run or in the trusted set, or dropping the unjudged items, changes no count, margin or conclusion.
 
 ## Other rules
 - A split cuts one group in two, and a side may still be mixed. A group that mixes three trusted groups needs two splits.
@@ -31,3 +34,6 @@ None.
 - Ties in gain are broken the same way each time, splits first, so a longer list of repairs begins with the shorter one.
 - In a merge, the group with fewer items moves, and takes the other's label. If that other is an unassigned item, it's the moving side's label that's kept.
 - Moving an item from one group to another isn't a single repair. It shows as a split, and then as a merge in the next comparison.
+- Two runs of a million items are compared in about two seconds, with memory in proportion to the items, whatever the groups' shapes.
+- A tuning's conclusion is worked out in whole numbers. The margin that's reported is a float, and doesn't decide it.
+- A group's example of a kind of change includes the group's first item that's in such a pair. The other item is the same each time, but needn't be the lowest.
