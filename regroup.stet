@@ -7,6 +7,7 @@ pub module
 
 import ./core/batch
 import ./core/chance
+import ./core/changes { runs_of }
 import ./core/information { information_in }
 import ./core/items
 import ./core/labels { Leaders, leaders, leaders_of, trusted_leaders }
@@ -16,6 +17,7 @@ import ./core/parts { keeps_largest_part_by }
 import ./core/ranking { best_repairs, entries_of }
 import ./core/repair
 import ./core/shortlist { answer_for_all }
+import ./core/tuning { tuning_of }
 import ./core/turns { after_turns, reports }
 
 // What the trusted set says of an item: `:group(label)`, `:alone` or `:unjudged`.
@@ -31,6 +33,8 @@ pub type RepairRefused = repair.RepairRefused
 pub type Applied = batch.Applied
 pub type Outcome = batch.Outcome
 pub type ListRefused = batch.ListRefused
+pub type Tuning = tuning.Tuning
+pub type PairChanges = changes.PairChanges
 
 // The two lists have to describe the same items, or their positions wouldn't line up.
 pub data SizesDiffer { proposed: Int, trusted: Int }
@@ -165,4 +169,27 @@ pub fn apply_all<Label: Key + Copy>(
   }
 
   batch.apply_all(repairs, edit labels, new_labels)
+}
+
+// The three lists have to describe the same items.
+pub data RunSizesDiffer { before: Int, after: Int, trusted: Int }
+
+RunSizesDiffer is Shown {
+  fn text(self) -> Text {
+    "there are {@before} labels from before, {@after} from after and {@trusted} trusted ones"
+  }
+}
+
+// Compares the labels that were proposed before a tuning with those from after it. A label in one
+// run says nothing about the other. It takes memory in proportion to the number of items.
+pub fn compare_runs<B: Key + Copy, A: Key + Copy, T: Key + Copy>(
+  before: [B?],
+  after: [A?],
+  trusted: [Verdict<T>],
+) -> Tuning fails RunSizesDiffer {
+  if before.size != trusted.size or after.size != trusted.size {
+    fail RunSizesDiffer { before: before.size, after: after.size, trusted: trusted.size }
+  }
+
+  tuning_of(runs_of(before, after, trusted))
 }

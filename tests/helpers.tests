@@ -1,10 +1,19 @@
-import regroup { Comparison, compare }
+import regroup { Comparison, Tuning, compare, compare_runs }
 import ./model { Labels }
+import ./tuning_model { Trial }
 
 pub fn graded(labels: Labels) -> Comparison { compare(labels.proposed, labels.trusted) }
 
 pub fn spelled(proposed: Str, trusted: Str) -> Comparison {
   graded(Labels.spelled(proposed, trusted))
+}
+
+pub fn tuned(trial: Trial) -> Tuning {
+  compare_runs(trial.before.proposed, trial.after.proposed, trial.before.trusted)
+}
+
+pub fn spelled_tuning(before: Str, after: Str, trusted: Str) -> Tuning {
+  tuned(Trial.spelled(before, after, trusted))
 }
 
 // Whether two scores are both none, or differ only by rounding.
