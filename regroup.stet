@@ -17,6 +17,7 @@ import ./core/parts { keeps_largest_part_by }
 import ./core/ranking { best_repairs, entries_of }
 import ./core/repair
 import ./core/shortlist { answer_for_all }
+import ./core/touched
 import ./core/tuning { tuning_of }
 import ./core/turns { after_turns, reports }
 
@@ -35,6 +36,7 @@ pub type Outcome = batch.Outcome
 pub type ListRefused = batch.ListRefused
 pub type Tuning = tuning.Tuning
 pub type PairChanges = changes.PairChanges
+pub type TouchedGroup = touched.TouchedGroup
 
 // The two lists have to describe the same items, or their positions wouldn't line up.
 pub data SizesDiffer { proposed: Int, trusted: Int }

@@ -54,3 +54,40 @@ pub fn Trial.changes_where(self, is_counted: fn(Int, Int) -> Bool) -> PairChange
 }
 
 pub fn Trial.changes(self) -> PairChanges { @changes_where((_, _) => true) }
+
+// What's said of a trusted group, apart from its examples. `exact` is for before and after.
+pub data Entry { items: List<Int>, changes: PairChanges, exact: (Bool, Bool) }
+
+pub fn gain_of(changes: PairChanges) -> Int {
+  (changes.found + changes.cleared) - (changes.lost + changes.introduced)
+}
+
+pub fn Trial.trusted_groups(self) -> List<List<Int>> {
+  var groups = List<List<Int>>()
+  judged = @before.judged()
+  for item in judged {
+    groups.push_unique(judged.filter(other => @before.trusts(item, other)))
+  }
+
+  groups
+}
+
+fn is_exact_in(labels: Labels, items: [Int]) -> Bool {
+  judged = labels.judged()
+  labels.groups().any(group => group.filter(item => judged.has(item)) == items)
+}
+
+pub fn Trial.entry(self, items: [Int]) -> Entry {
+  Entry {
+    items,
+    changes: @changes_where((a, b) => items.has(a) or items.has(b)),
+    exact: (is_exact_in(@before, items), is_exact_in(@after, items)),
+  }
+}
+
+pub fn Trial.touched(self) -> List<Entry> {
+  @trusted_groups()
+    .map(items => @entry(items))
+    .filter(entry => entry.changes != counts(0, 0, 0, 0))
+    .sorted_by(entry => (gain_of(entry.changes), entry.items[0]))
+}
