@@ -8,6 +8,7 @@ pub module
 import ./core/batch
 import ./core/chance
 import ./core/changes { runs_of }
+import ./core/examples
 import ./core/information { information_in }
 import ./core/items
 import ./core/labels { Leaders, leaders, leaders_of, trusted_leaders }
@@ -37,6 +38,7 @@ pub type ListRefused = batch.ListRefused
 pub type Tuning = tuning.Tuning
 pub type PairChanges = changes.PairChanges
 pub type TouchedGroup = touched.TouchedGroup
+pub type ExamplePairs = examples.ExamplePairs
 
 // The two lists have to describe the same items, or their positions wouldn't line up.
 pub data SizesDiffer { proposed: Int, trusted: Int }

@@ -1,10 +1,13 @@
 // The trusted groups that have an item in a changed pair.
 import ./changes { PairChanges, Runs }
+import ./examples { ExamplePairs, examples_around }
 import ./partners { Companies, Company }
+import ./samples { samples_of }
 
 pub data TouchedGroup {
   items: List<Int>,
   changes: PairChanges,  // The changed pairs that have at least one item in it.
+  examples: ExamplePairs,
   was_exact: Bool,
   is_exact: Bool,
 }
@@ -17,6 +20,7 @@ pub fn TouchedGroup.is_mended(self) -> Bool { @is_exact and not @was_exact }
 
 // They come in the order of their first items.
 pub fn touched_groups(runs: Runs, companies: [Companies]) -> List<TouchedGroup> {
+  samples = samples_of(runs)
   var touched = List<TouchedGroup>()
   for items in items_by_leader(runs.trusted) {
     changes = changes_around(items, companies)
@@ -25,6 +29,7 @@ pub fn touched_groups(runs: Runs, companies: [Companies]) -> List<TouchedGroup> 
     touched.push(TouchedGroup {
       items,
       changes,
+      examples: examples_around(items, runs, companies, samples),
       was_exact: is_whole_group(first.before, items.size),
       is_exact: is_whole_group(first.after, items.size),
     })
