@@ -12,6 +12,7 @@ import ./core/examples
 import ./core/information { information_in }
 import ./core/items
 import ./core/labels { Leaders, leaders, leaders_of, trusted_leaders }
+import ./core/margin
 import ./core/overlaps { Table, are_overlaps_of, cell_of, cells_by, cells_of, table_counts_labels }
 import ./core/pairs { are_pair_counts }
 import ./core/parts { keeps_largest_part_by }
@@ -39,6 +40,7 @@ pub type Tuning = tuning.Tuning
 pub type PairChanges = changes.PairChanges
 pub type TouchedGroup = touched.TouchedGroup
 pub type ExamplePairs = examples.ExamplePairs
+pub type Conclusion = margin.Conclusion
 
 // The two lists have to describe the same items, or their positions wouldn't line up.
 pub data SizesDiffer { proposed: Int, trusted: Int }

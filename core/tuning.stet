@@ -1,5 +1,6 @@
-// What a tuning fixed and broke.
+// What a tuning fixed and broke, and whether that's more than luck.
 import ./changes { PairChanges, Runs }
+import ./margin { Conclusion, conclusion_for, margin_for }
 import ./partners { all_changes, companies_of }
 import ./touched { TouchedGroup, touched_groups }
 
@@ -8,6 +9,8 @@ pub data Tuning {
   groups: List<TouchedGroup>,  // The lowest gain is first, and then the lowest first item.
   broken: Int,
   mended: Int,
+  margin: F64,             // Twice the root of the sum of the squares of the groups' gains.
+  conclusion: Conclusion,  // It's `:unclear` unless the gain is beyond the margin.
 }
 
 pub fn Tuning.gain(self) -> Int { @changes.gain() }
@@ -18,5 +21,10 @@ pub fn tuning_of(runs: Runs) -> Tuning {
   groups.sort_by_int(group => group.gain())
   broken = groups.count(group => group.is_broken())
   mended = groups.count(group => group.is_mended())
-  Tuning { changes: all_changes(companies), groups, broken, mended }
+  var squares: i128 = 0
+  for group in groups { squares += i128(group.gain()) * group.gain() }
+
+  changes = all_changes(companies)
+  conclusion = conclusion_for(changes.gain(), squares)
+  Tuning { changes, groups, broken, mended, margin: margin_for(squares), conclusion }
 }
