@@ -7,7 +7,7 @@ pub module
 
 import ./core/batch
 import ./core/chance
-import ./core/changes { runs_of }
+import ./core/changes { ChangeKind, count_for, pairs_changed, runs_of, totals_count_labels }
 import ./core/examples
 import ./core/information { information_in }
 import ./core/items
@@ -193,9 +193,23 @@ pub fn compare_runs<B: Key + Copy, A: Key + Copy, T: Key + Copy>(
   after: [A?],
   trusted: [Verdict<T>],
 ) -> Tuning fails RunSizesDiffer {
+  claim fails == (before.size != after.size or after.size != trusted.size)
+  claim if succeeds {
+    every kind: ChangeKind {
+      count_for(result.changes, kind) == pairs_changed(before, after, trusted, kind)
+    }
+  }
+
+  // Nothing but the items' leaders decides the result.
+  claim if succeeds {
+    identical(result, tuning_of(runs_of(before, after, trusted)))
+  }
+
   if before.size != trusted.size or after.size != trusted.size {
     fail RunSizesDiffer { before: before.size, after: after.size, trusted: trusted.size }
   }
 
-  tuning_of(runs_of(before, after, trusted))
+  runs = runs_of(before, after, trusted)
+  proof totals_count_labels(runs, before, after, trusted)
+  tuning_of(runs)
 }

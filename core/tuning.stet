@@ -1,7 +1,7 @@
 // What a tuning fixed and broke, and whether that's more than luck.
-import ./changes { PairChanges, Runs }
+import ./changes { ChangeKind, PairChanges, Runs, count_for }
 import ./margin { Conclusion, conclusion_for, margin_for }
-import ./partners { all_changes, companies_of }
+import ./partners { all_changes, companies_of, partners_add_up }
 import ./touched { TouchedGroup, touched_groups }
 
 pub data Tuning {
@@ -16,6 +16,8 @@ pub data Tuning {
 pub fn Tuning.gain(self) -> Int { @changes.gain() }
 
 pub fn tuning_of(runs: Runs) -> Tuning {
+  claim every kind: ChangeKind { count_for(result.changes, kind) == runs.total(kind) }
+
   companies = companies_of(runs)
   var groups = touched_groups(runs, companies)
   groups.sort_by_int(group => group.gain())
@@ -25,6 +27,10 @@ pub fn tuning_of(runs: Runs) -> Tuning {
   for group in groups { squares += i128(group.gain()) * group.gain() }
 
   changes = all_changes(companies)
+  prove every kind: ChangeKind { count_for(changes, kind) == runs.total(kind) } by {
+    partners_add_up(companies, runs, kind)
+  }
+
   conclusion = conclusion_for(changes.gain(), squares)
   Tuning { changes, groups, broken, mended, margin: margin_for(squares), conclusion }
 }
