@@ -1,4 +1,6 @@
 // Laws about several calls. This file is only here for its proofs, and users can't import it.
+import ./core/accounts { rise_is_joined_less_parted }
+import ./core/changes { count_for, pairs_changed }
 import ./core/labels { belong_together, leaders, leaders_of, together, trusted_leaders }
 import ./core/overlaps {
   Table, are_shared_by, cells_by, cells_of, judged_cells, overlaps_of_cells_are_shared,
@@ -16,7 +18,7 @@ import ./core/unjudged {
 }
 import ./regroup {
   Applied, Comparison, Information, ItemScore, ListRefused, Overlap, PairCounts, Repair, Verdict,
-  apply_all, compare,
+  apply_all, compare, compare_runs,
 }
 
 // A generic law is proved for all of its inputs, but only at the types that some call gives it.
@@ -46,6 +48,17 @@ fn laws_hold_for<P: Key + Copy, T: Key + Copy>(label: P, repair: Repair) {
   _ = no_better_repair_is_left_out(edit proposed, trusted, 1, repair, label)
   _ = split_keeps_its_largest_part(proposed, trusted, 0, 0)
   _ = any_error_gets_a_repair(proposed, trusted, 1)
+  tuning_laws_hold_for<P, Text, T>()
+  tuning_laws_hold_for<P, Int, T>()
+}
+
+fn tuning_laws_hold_for<B: Key + Copy, A: Key + Copy, T: Key + Copy>() {
+  (before, after, trusted) = (List<B?>(), List<A?>(), List<Verdict<T>>())
+
+  // As above, this step is only here to give the law its types.
+  proof renaming_changes_no_tuning(before, after, trusted, [], [], [])
+
+  _ = changes_account_for_the_pair_counts(before, after, trusted)
 }
 
 // Renaming the groups gives the very same Comparison. Every score and repair is worked out from
@@ -375,4 +388,63 @@ pub fn any_error_gets_a_repair<P: Key + Copy, T: Key + Copy>(
   }
 
   comparison.pairs().errors() == 0
+}
+
+// Correct rises by found less lost, and wrong rises by introduced less cleared.
+pub fn changes_account_for_the_pair_counts<B: Key + Copy, A: Key + Copy, T: Key + Copy>(
+  before: [B?],
+  after: [A?],
+  trusted: [Verdict<T>],
+) -> Bool {
+  require before.size == trusted.size, after.size == trusted.size
+  claim succeeds and result
+
+  (earlier, later) = (compare(before, trusted).pairs(), compare(after, trusted).pairs())
+  tuning = compare_runs(before, after, trusted)
+  proof {
+    rise_is_joined_less_parted(before, after, trusted, true, :found, :lost)
+    rise_is_joined_less_parted(before, after, trusted, false, :introduced, :cleared)
+    prove count_for(tuning.changes, :found) == pairs_changed(before, after, trusted, :found)
+    prove count_for(tuning.changes, :lost) == pairs_changed(before, after, trusted, :lost)
+    prove count_for(tuning.changes, :cleared) == pairs_changed(before, after, trusted, :cleared)
+    prove count_for(tuning.changes, :introduced)
+      == pairs_changed(before, after, trusted, :introduced)
+  }
+
+  later.correct - earlier.correct == tuning.changes.found - tuning.changes.lost
+    and later.wrong - earlier.wrong == tuning.changes.introduced - tuning.changes.cleared
+}
+
+// Renaming the groups in any of the three lists gives the very same Tuning. An item that's
+// unassigned or alone may even be given a label of its own. The new names are numbers, which covers
+// any two namings, since both can be renamed to the same numbers.
+pub proof fn renaming_changes_no_tuning<B: Key + Copy, A: Key + Copy, T: Key + Copy>(
+  before: [B?],
+  after: [A?],
+  trusted: [Verdict<T>],
+  new_before: [Int?],
+  new_after: [Int?],
+  new_trusted: [Verdict<Int>],
+) {
+  spec size = trusted.size
+
+  require before.size == size, after.size == size
+  require new_before.size == size, new_after.size == size, new_trusted.size == size
+  require every a in 0..size {
+    every b in 0..size {
+      together(before, a, b) == together(new_before, a, b)
+        and together(after, a, b) == together(new_after, a, b)
+        and belong_together(trusted, a, b) == belong_together(new_trusted, a, b)
+    }
+  }
+
+  claim if compare_runs(before, after, trusted) returns tuning {
+    if compare_runs(new_before, new_after, new_trusted) returns renamed {
+      identical(tuning, renamed)
+    }
+  }
+
+  prove leaders(before) == leaders(new_before)
+  prove leaders(after) == leaders(new_after)
+  prove trusted_leaders(trusted) == trusted_leaders(new_trusted)
 }

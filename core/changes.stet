@@ -33,6 +33,7 @@ pub spec fn is_changed<B: Equal, A: Equal, T: Equal>(
   a: Int,
   b: Int,
 ) -> Bool {
+  opaque
   is_joined = not together(before, a, b) and together(after, a, b)
   is_parted = together(before, a, b) and not together(after, a, b)
   match kind {
