@@ -54,8 +54,14 @@ pub spec fn pairs_changed<B: Equal, A: Equal, T: Equal>(
 }
 
 // All that's kept of the three lists of labels: each item's leader in each.
-pub data Runs { before: List<Int>, after: List<Int>, trusted: List<Int?> }
-  where before.size == trusted.size and after.size == trusted.size
+pub type Runs {
+  pub readonly before: List<Int>,
+  pub readonly after: List<Int>,
+  pub readonly trusted: List<Int?>,
+} where before.size == trusted.size and after.size == trusted.size
+  claim every item, leader in @trusted {
+    if leader is some(first) { 0 <= first <= item and @trusted[first] == first }
+  }
 
 pub fn runs_of<B: Key + Copy, A: Key + Copy, T: Key + Copy>(
   before: [B?],
