@@ -1,7 +1,8 @@
 // Laws about several calls. This file is only here for its proofs, and users can't import it.
 import ./core/accounts { rise_is_joined_less_parted }
-import ./core/changes { count_for, pairs_changed }
+import ./core/changes { ChangeKind, count_for, pairs_changed, runs_of }
 import ./core/labels { belong_together, leaders, leaders_of, together, trusted_leaders }
+import ./core/listed { are_right_about, leaves_out, list_is_true_of_labels, totals_drop_by_group }
 import ./core/overlaps {
   Table, are_shared_by, cells_by, cells_of, judged_cells, overlaps_of_cells_are_shared,
 }
@@ -17,8 +18,8 @@ import ./core/unjudged {
   is_part, judged_cells_group_alike, judged_items, pair_counts_are_kept, tables_have_same_sizes,
 }
 import ./regroup {
-  Applied, Comparison, Information, ItemScore, ListRefused, Overlap, PairCounts, Repair, Verdict,
-  apply_all, compare, compare_runs,
+  Applied, Comparison, Information, ItemScore, ListRefused, Overlap, PairCounts, Repair, Tuning,
+  Verdict, apply_all, compare, compare_runs,
 }
 
 // A generic law is proved for all of its inputs, but only at the types that some call gives it.
@@ -59,6 +60,8 @@ fn tuning_laws_hold_for<B: Key + Copy, A: Key + Copy, T: Key + Copy>() {
   proof renaming_changes_no_tuning(before, after, trusted, [], [], [])
 
   _ = changes_account_for_the_pair_counts(before, after, trusted)
+  _ = touched_groups_are_listed(before, after, trusted, 0)
+  _ = group_counts_are_the_drop(before, after, trusted, trusted, 0, :found)
 }
 
 // Renaming the groups gives the very same Comparison. Every score and repair is worked out from
@@ -447,4 +450,46 @@ pub proof fn renaming_changes_no_tuning<B: Key + Copy, A: Key + Copy, T: Key + C
   prove leaders(before) == leaders(new_before)
   prove leaders(after) == leaders(new_after)
   prove trusted_leaders(trusted) == trusted_leaders(new_trusted)
+}
+
+// An item's trusted group is listed just if it has an item in a changed pair. Its entry has
+// its items, its counts, and whether it was and is exact.
+pub fn touched_groups_are_listed<B: Key + Copy, A: Key + Copy, T: Key + Copy>(
+  before: [B?],
+  after: [A?],
+  trusted: [Verdict<T>],
+  item: Int,
+) -> Tuning {
+  claim if succeeds { are_right_about(result.groups, before, after, trusted, item) }
+
+  tuning = compare_runs(before, after, trusted)
+  runs = runs_of(before, after, trusted)
+  proof list_is_true_of_labels(tuning.groups, runs, before, after, trusted, item)
+  tuning
+}
+
+// A trusted group's counts are what the totals drop by if its items are unjudged, as this item's
+// group is in `fewer`. For a group that isn't listed, that's nothing.
+pub fn group_counts_are_the_drop<B: Key + Copy, A: Key + Copy, T: Key + Copy>(
+  before: [B?],
+  after: [A?],
+  trusted: [Verdict<T>],
+  fewer: [Verdict<T>],
+  item: Size,
+  kind: ChangeKind,
+) -> Bool {
+  claim if succeeds and leaves_out(fewer, trusted, item) { result }
+
+  (all, rest) = (compare_runs(before, after, trusted), compare_runs(before, after, fewer))
+  runs = runs_of(before, after, trusted)
+  proof {
+    list_is_true_of_labels(all.groups, runs, before, after, trusted, item)
+    if leaves_out(fewer, trusted, item) {
+      totals_drop_by_group(before, after, trusted, fewer, item)
+    }
+  }
+
+  drop = count_for(all.changes, kind) - count_for(rest.changes, kind)
+  group = all.groups.first_where(each => each.items.has(item)) else return drop == 0
+  drop == count_for(group.changes, kind)
 }

@@ -20,7 +20,7 @@ import ./core/ranking { best_repairs, entries_of }
 import ./core/repair
 import ./core/shortlist { answer_for_all }
 import ./core/touched
-import ./core/tuning { tuning_of }
+import ./core/tuning { are_worst_first, tuning_of }
 import ./core/turns { after_turns, reports }
 
 // What the trusted set says of an item: `:group(label)`, `:alone` or `:unjudged`.
@@ -199,6 +199,8 @@ pub fn compare_runs<B: Key + Copy, A: Key + Copy, T: Key + Copy>(
       count_for(result.changes, kind) == pairs_changed(before, after, trusted, kind)
     }
   }
+
+  claim if succeeds { are_worst_first(result.groups) }
 
   // Nothing but the items' leaders decides the result.
   claim if succeeds {

@@ -13,6 +13,11 @@ pub data PairChanges {
 // The drop in wrong plus missed pairs.
 pub fn PairChanges.gain(self) -> Int { @found + @cleared - @lost - @introduced }
 
+// `gain`, in exact arithmetic.
+pub spec fn exact_gain(changes: PairChanges) -> Int {
+  (changes.found + changes.cleared) - (changes.lost + changes.introduced)
+}
+
 pub type ChangeKind = found | lost | cleared | introduced
 
 pub fn count_for(changes: PairChanges, kind: ChangeKind) -> Int {

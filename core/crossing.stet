@@ -73,7 +73,7 @@ pub proof fn join_moves_pairs<P: Equal, T: Equal>(
   )
 }
 
-proof fn pairs_add(
+pub proof fn pairs_add(
   size: Int,
   whole: fn(Int, Int) -> Bool,
   part: fn(Int, Int) -> Bool,

@@ -41,12 +41,14 @@ pub spec fn is_true_of(group: TouchedGroup, runs: Runs) -> Bool {
 // They come in the order of their first items.
 pub fn touched_groups(runs: Runs, companies: [Companies]) -> List<TouchedGroup> {
   proved require are_companies_in(companies, runs)
-  claim are_touched_among(result, runs, runs.trusted.size)
+  claim result.strictly_sorted((a, b) => first_item(a) < first_item(b))
+  claim are_all_touched(result, runs, runs.trusted.size)
 
   samples = samples_of(runs)
   var touched = List<TouchedGroup>()
   for leader, items in items_by_leader(runs.trusted) {
-    invariant are_touched_among(touched, runs, leader)
+    invariant touched.strictly_sorted((a, b) => first_item(a) < first_item(b))
+    invariant are_all_touched(touched, runs, leader)
 
     proof group_begins_with_leader(runs, leader)
     if items.is_empty() { continue }
@@ -56,11 +58,9 @@ pub fn touched_groups(runs: Runs, companies: [Companies]) -> List<TouchedGroup> 
   touched
 }
 
-// Whether these are all the touched groups whose leaders are among the first `size` items, in
-// order.
-pub spec fn are_touched_among(groups: [TouchedGroup], runs: Runs, size: Int) -> Bool {
-  groups.strictly_sorted((a, b) => first_item(a) < first_item(b))
-    and (every group in groups { is_true_of(group, runs) and 0 <= first_item(group) < size })
+// Whether these are all the touched groups whose leaders are among the first `size` items.
+pub spec fn are_all_touched(groups: [TouchedGroup], runs: Runs, size: Int) -> Bool {
+  (every group in groups { is_true_of(group, runs) and 0 <= first_item(group) < size })
     and every leader in 0..size {
       not is_touched(runs, leader) or any group in groups { first_item(group) == leader }
     }

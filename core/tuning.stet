@@ -1,8 +1,8 @@
 // What a tuning fixed and broke, and whether that's more than luck.
-import ./changes { ChangeKind, PairChanges, Runs, count_for }
+import ./changes { ChangeKind, PairChanges, Runs, count_for, exact_gain }
 import ./margin { Conclusion, conclusion_for, margin_for }
 import ./partners { all_changes, companies_of, partners_add_up }
-import ./touched { TouchedGroup, touched_groups }
+import ./touched { TouchedGroup, are_all_touched, first_item, touched_groups }
 
 pub data Tuning {
   changes: PairChanges,
@@ -17,15 +17,16 @@ pub fn Tuning.gain(self) -> Int { @changes.gain() }
 
 pub fn tuning_of(runs: Runs) -> Tuning {
   claim every kind: ChangeKind { count_for(result.changes, kind) == runs.total(kind) }
+  claim are_all_touched(result.groups, runs, runs.trusted.size)
+  claim are_worst_first(result.groups)
 
   companies = companies_of(runs)
   var groups = touched_groups(runs, companies)
+  squares = sum_of_squares(groups)
   groups.sort_by_int(group => group.gain())
+  prove groups.sorted((a, b) => exact_gain(a.changes) < exact_gain(b.changes))
   broken = groups.count(group => group.is_broken())
   mended = groups.count(group => group.is_mended())
-  var squares: i128 = 0
-  for group in groups { squares += i128(group.gain()) * group.gain() }
-
   changes = all_changes(companies)
   prove every kind: ChangeKind { count_for(changes, kind) == runs.total(kind) } by {
     partners_add_up(companies, runs, kind)
@@ -33,4 +34,35 @@ pub fn tuning_of(runs: Runs) -> Tuning {
 
   conclusion = conclusion_for(changes.gain(), squares)
   Tuning { changes, groups, broken, mended, margin: margin_for(squares), conclusion }
+}
+
+fn sum_of_squares(groups: [TouchedGroup]) -> i128 {
+  // The proof of the order needs this, since a sort's key mustn't overflow.
+  claim every group in groups { gain_fits(group.changes) }
+
+  var squares: i128 = 0
+  for at, group in groups {
+    invariant every done in groups[..at] { gain_fits(done.changes) }
+
+    squares += i128(group.gain()) * group.gain()
+  }
+
+  squares
+}
+
+spec fn gain_fits(changes: PairChanges) -> Bool {
+  helped = changes.found + changes.cleared
+  fits_int(helped) and fits_int(helped - changes.lost) and fits_int(exact_gain(changes))
+}
+
+spec fn fits_int(number: Int) -> Bool { Int.min_value() <= number <= Int.max_value() }
+
+pub spec fn are_worst_first(groups: [TouchedGroup]) -> Bool {
+  (every group in groups { group.items.size > 0 }) and every later, b in groups {
+    every earlier in 0..later {
+      a = groups[earlier]
+      exact_gain(a.changes) < exact_gain(b.changes)
+        or (exact_gain(a.changes) == exact_gain(b.changes) and first_item(a) < first_item(b))
+    }
+  }
 }
