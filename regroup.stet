@@ -20,7 +20,7 @@ import ./core/ranking { best_repairs, entries_of }
 import ./core/repair
 import ./core/shortlist { answer_for_all }
 import ./core/touched
-import ./core/tuning { are_worst_first, tuning_of }
+import ./core/tuning { are_worst_first, sums_up_its_list, tuning_of }
 import ./core/turns { after_turns, reports }
 
 // What the trusted set says of an item: `:group(label)`, `:alone` or `:unjudged`.
@@ -200,7 +200,7 @@ pub fn compare_runs<B: Key + Copy, A: Key + Copy, T: Key + Copy>(
     }
   }
 
-  claim if succeeds { are_worst_first(result.groups) }
+  claim if succeeds { are_worst_first(result.groups) and sums_up_its_list(result) }
 
   // Nothing but the items' leaders decides the result.
   claim if succeeds {

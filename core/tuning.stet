@@ -1,6 +1,7 @@
 // What a tuning fixed and broke, and whether that's more than luck.
 import ./changes { ChangeKind, PairChanges, Runs, count_for, exact_gain }
-import ./margin { Conclusion, conclusion_for, margin_for }
+import ./figures { figure_in, list_gives_figure, share_of }
+import ./margin { Conclusion, conclusion_for, follows_from, margin_for }
 import ./partners { all_changes, companies_of, partners_add_up }
 import ./touched { TouchedGroup, are_all_touched, first_item, touched_groups }
 
@@ -19,14 +20,25 @@ pub fn tuning_of(runs: Runs) -> Tuning {
   claim every kind: ChangeKind { count_for(result.changes, kind) == runs.total(kind) }
   claim are_all_touched(result.groups, runs, runs.trusted.size)
   claim are_worst_first(result.groups)
+  claim sums_up_its_list(result)
+  claim has_figures_of(result, runs)
 
   companies = companies_of(runs)
   var groups = touched_groups(runs, companies)
+  proof {
+    list_gives_figure(groups, runs, :broken, runs.trusted.size)
+    list_gives_figure(groups, runs, :mended, runs.trusted.size)
+    list_gives_figure(groups, runs, :squares, runs.trusted.size)
+  }
+
+  broken = groups.count(group => group.is_broken())
+  mended = groups.count(group => group.is_mended())
+  prove broken == groups.sum(group => share_of(group, :broken))
+  prove mended == groups.sum(group => share_of(group, :mended))
   squares = sum_of_squares(groups)
   groups.sort_by_int(group => group.gain())
   prove groups.sorted((a, b) => exact_gain(a.changes) < exact_gain(b.changes))
-  broken = groups.count(group => group.is_broken())
-  mended = groups.count(group => group.is_mended())
+
   changes = all_changes(companies)
   prove every kind: ChangeKind { count_for(changes, kind) == runs.total(kind) } by {
     partners_add_up(companies, runs, kind)
@@ -37,11 +49,14 @@ pub fn tuning_of(runs: Runs) -> Tuning {
 }
 
 fn sum_of_squares(groups: [TouchedGroup]) -> i128 {
+  claim result == groups.sum(group => share_of(group, :squares))
+
   // The proof of the order needs this, since a sort's key mustn't overflow.
   claim every group in groups { gain_fits(group.changes) }
 
   var squares: i128 = 0
   for at, group in groups {
+    invariant squares == groups[..at].sum(done => share_of(done, :squares))
     invariant every done in groups[..at] { gain_fits(done.changes) }
 
     squares += i128(group.gain()) * group.gain()
@@ -65,4 +80,21 @@ pub spec fn are_worst_first(groups: [TouchedGroup]) -> Bool {
         or (exact_gain(a.changes) == exact_gain(b.changes) and first_item(a) < first_item(b))
     }
   }
+}
+
+pub spec fn sums_up_its_list(tuning: Tuning) -> Bool {
+  squares = tuning.groups.sum(group => share_of(group, :squares))
+  tuning.broken == tuning.groups.sum(group => share_of(group, :broken))
+    and tuning.mended == tuning.groups.sum(group => share_of(group, :mended))
+    and follows_from(tuning.conclusion, exact_gain(tuning.changes), squares)
+}
+
+// The same over every trusted group, listed or not, and with the margin.
+spec fn has_figures_of(tuning: Tuning, runs: Runs) -> Bool {
+  squares = figure_in(runs, :squares)
+  tuning.broken == figure_in(runs, :broken)
+    and tuning.mended == figure_in(runs, :mended)
+    and follows_from(tuning.conclusion, exact_gain(tuning.changes), squares)
+    and 0 <= squares <= i128.max_value()
+    and identical(tuning.margin, margin_for(squares))
 }
