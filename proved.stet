@@ -1,6 +1,7 @@
 // Laws about several calls. This file is only here for its proofs, and users can't import it.
 import ./core/accounts { rise_is_joined_less_parted }
 import ./core/changes { ChangeKind, count_for, pairs_changed, runs_of }
+import ./core/dropping { figure_is_kept, kept_labels_give_judged_part, totals_are_kept }
 import ./core/labels { belong_together, leaders, leaders_of, together, trusted_leaders }
 import ./core/listed { are_right_about, leaves_out, list_is_true_of_labels, totals_drop_by_group }
 import ./core/overlaps {
@@ -62,6 +63,7 @@ fn tuning_laws_hold_for<B: Key + Copy, A: Key + Copy, T: Key + Copy>() {
   _ = changes_account_for_the_pair_counts(before, after, trusted)
   _ = touched_groups_are_listed(before, after, trusted, 0)
   _ = group_counts_are_the_drop(before, after, trusted, trusted, 0, :found)
+  _ = unjudged_items_change_no_tuning(before, after, trusted, before, after, trusted)
 }
 
 // Renaming the groups gives the very same Comparison. Every score and repair is worked out from
@@ -492,4 +494,40 @@ pub fn group_counts_are_the_drop<B: Key + Copy, A: Key + Copy, T: Key + Copy>(
   drop = count_for(all.changes, kind) - count_for(rest.changes, kind)
   group = all.groups.first_where(each => each.items.has(item)) else return drop == 0
   drop == count_for(group.changes, kind)
+}
+
+// Dropping every unjudged item changes no count, margin or conclusion. A group's own counts are
+// differences of totals, by the law above, so they're kept too.
+pub fn unjudged_items_change_no_tuning<B: Key + Copy, A: Key + Copy, T: Key + Copy>(
+  before: [B?],
+  after: [A?],
+  trusted: [Verdict<T>],
+  kept_before: [B?],
+  kept_after: [A?],
+  kept_trusted: [Verdict<T>],
+) -> ProofOnly<Bool> {
+  spec kept = judged_items(trusted, trusted.size)
+
+  proved require is_part(kept_before, before, kept), is_part(kept_after, after, kept)
+  proved require is_part(kept_trusted, trusted, kept)
+  claim if succeeds { result }
+
+  all = compare_runs(before, after, trusted)
+  judged = compare_runs(kept_before, kept_after, kept_trusted)
+  (runs, part) = (runs_of(before, after, trusted), runs_of(kept_before, kept_after, kept_trusted))
+  proof {
+    kept_labels_give_judged_part(
+      runs, before, after, trusted, part, kept_before, kept_after, kept_trusted,
+    )
+    totals_are_kept(runs, part, trusted)
+    figure_is_kept(runs, part, trusted, :broken)
+    figure_is_kept(runs, part, trusted, :mended)
+    figure_is_kept(runs, part, trusted, :squares)
+  }
+
+  prove count_for(all.changes, :found) == count_for(judged.changes, :found)
+  prove count_for(all.changes, :lost) == count_for(judged.changes, :lost)
+  prove count_for(all.changes, :cleared) == count_for(judged.changes, :cleared)
+  prove count_for(all.changes, :introduced) == count_for(judged.changes, :introduced)
+  proof_only(identical(all, Tuning { ..judged, groups: all.groups }))
 }

@@ -69,7 +69,7 @@ proof fn listed_group_adds_its_share(group: TouchedGroup, runs: Runs, figure: Fi
   prove count_for(group.changes, :introduced) == count_around(runs, :introduced, leader)
 }
 
-proof fn untouched_group_adds_nothing(runs: Runs, figure: Figure, leader: Int) {
+pub proof fn untouched_group_adds_nothing(runs: Runs, figure: Figure, leader: Int) {
   spec size = runs.trusted.size
 
   require not is_touched(runs, leader)

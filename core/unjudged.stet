@@ -145,7 +145,7 @@ proof fn kind_is_kept<P: Equal, T: Equal>(
 }
 
 // A test that only judged pairs pass counts the same among the judged items alone.
-proof fn pairs_among_judged<T>(
+pub proof fn pairs_among_judged<T>(
   trusted: [Verdict<T>],
   size: Int,
   test: fn(Int, Int) -> Bool,
