@@ -455,7 +455,7 @@ pub proof fn renaming_changes_no_tuning<B: Key + Copy, A: Key + Copy, T: Key + C
 }
 
 // An item's trusted group is listed just if it has an item in a changed pair. Its entry has
-// its items, its counts, and whether it was and is exact.
+// its items, its counts, its examples, and whether it was and is exact.
 pub fn touched_groups_are_listed<B: Key + Copy, A: Key + Copy, T: Key + Copy>(
   before: [B?],
   after: [A?],

@@ -52,3 +52,9 @@ proof fn counts_add(
 
   if size > 0 { counts_add(size - 1, test, f, g, times) }
 }
+
+pub proof fn pair_is_counted(size: Int, test: fn(Int, Int) -> Bool, low: Int, high: Int) {
+  claim pairs_where(size, test) >= Int(0 <= low < high < size and test(low, high))
+
+  if size > 0 { pair_is_counted(size - 1, test, low, high) }
+}

@@ -2,8 +2,8 @@
 // that wasn't touched adds nothing. It's all proofs.
 import ./around { count_around, is_touched, leads_exact_group, touches }
 import ./changes { ChangeKind, Runs, count_for, exact_gain, share_leader }
+import ./ends { pair_is_counted }
 import ./labels { leader_at }
-import ./pairs { pairs_where }
 import ./touched { TouchedGroup, are_all_touched, first_item, is_true_of }
 
 pub type Figure = broken | mended | squares
@@ -97,10 +97,4 @@ pub proof fn untouched_group_adds_nothing(runs: Runs, figure: Figure, leader: In
       prove count_around(runs, kind, leader) == 0
     }
   }
-}
-
-pub proof fn pair_is_counted(size: Int, test: fn(Int, Int) -> Bool, low: Int, high: Int) {
-  claim pairs_where(size, test) >= Int(0 <= low < high < size and test(low, high))
-
-  if size > 0 { pair_is_counted(size - 1, test, low, high) }
 }

@@ -4,6 +4,7 @@ import ./around {
 }
 import ./changes { ChangeKind, Runs, count_for, is_changed, pairs_changed, share_leader }
 import ./crossing { pairs_add }
+import ./examples { example_for }
 import ./labels { Verdict, belong_together, is_judged, is_rising, leader_at, leaders_say, together }
 import ./pairs { is_judged_as, pairs_none, pairs_same, pairs_where }
 import ./touched { TouchedGroup, are_all_touched, first_item, is_true_of }
@@ -48,6 +49,16 @@ pub spec fn describes<B: Equal, A: Equal, T: Equal>(
     })
     and (every kind: ChangeKind {
       count_for(group.changes, kind) == changed_around(before, after, trusted, kind, item)
+    })
+    and (every kind: ChangeKind {
+      if example_for(group.examples, kind) is some((a, b)) {
+        count_for(group.changes, kind) > 0
+          and a < b
+          and is_changed(before, after, trusted, kind, a, b)
+          and reaches(trusted, item, a, b)
+      } else {
+        count_for(group.changes, kind) == 0
+      }
     })
     and group.was_exact == is_exact_in(before, trusted, item)
     and group.is_exact == is_exact_in(after, trusted, item)

@@ -4,7 +4,7 @@ import ./around {
   leads_exact_group, led_by, partners_add_up_around,
 }
 import ./changes { ChangeKind, PairChanges, Runs, count_for }
-import ./examples { ExamplePairs, examples_around }
+import ./examples { ExamplePairs, example_for, examples_around, is_example }
 import ./partners { Companies, Company, are_companies_in, partner_count }
 import ./samples { Samples, samples_of }
 
@@ -33,6 +33,9 @@ pub spec fn is_true_of(group: TouchedGroup, runs: Runs) -> Bool {
     and is_touched(runs, leader)
     and (every kind: ChangeKind {
       count_for(group.changes, kind) == count_around(runs, kind, leader)
+    })
+    and (every kind: ChangeKind {
+      is_example(example_for(group.examples, kind), runs, kind, leader)
     })
     and group.was_exact == leads_exact_group(runs.before, runs.trusted, leader)
     and group.is_exact == leads_exact_group(runs.after, runs.trusted, leader)
@@ -72,7 +75,7 @@ fn touched_group(
   companies: [Companies],
   samples: Samples,
 ) -> TouchedGroup? {
-  proved require are_companies_in(companies, runs)
+  proved require are_companies_in(companies, runs), samples.are_of(runs)
   proved require items.size > 0, items == led_by(runs.trusted, items[0], runs.trusted.size)
   claim if result is some(group) {
     is_true_of(group, runs) and first_item(group) == items[0]
