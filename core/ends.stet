@@ -56,5 +56,12 @@ proof fn counts_add(
 pub proof fn pair_is_counted(size: Int, test: fn(Int, Int) -> Bool, low: Int, high: Int) {
   claim pairs_where(size, test) >= Int(0 <= low < high < size and test(low, high))
 
-  if size > 0 { pair_is_counted(size - 1, test, low, high) }
+  // Without these steps, the proof is found in some programs and not in others.
+  if size > 0 {
+    last = size - 1
+    pair_is_counted(last, test, low, high)
+    prove every n in 0..size {
+      range_list(0, n).count(a => test(a, last)) >= Int(0 <= low < n and test(low, last))
+    }
+  }
 }

@@ -20,9 +20,9 @@ pub fn examples_around(
   companies: [Companies],
   samples: Samples,
 ) -> ExamplePairs {
-  proved require are_companies_in(companies, runs), samples.are_of(runs)
-  proved require items.size > 0, items == led_by(runs.trusted, items[0], runs.trusted.size)
-  claim every kind: ChangeKind { is_example(example_for(result, kind), runs, kind, items[0]) }
+  claim if are_from_runs(items, runs, companies, samples) {
+    every kind: ChangeKind { is_example(example_for(result, kind), runs, kind, items[0]) }
+  }
 
   ExamplePairs {
     found: example_of(:found, items, runs, companies, samples),
@@ -39,17 +39,19 @@ fn example_of(
   companies: [Companies],
   samples: Samples,
 ) -> (Int, Int)? {
-  proved require are_companies_in(companies, runs), samples.are_of(runs)
-  proved require items.size > 0, items == led_by(runs.trusted, items[0], runs.trusted.size)
-  claim is_example(result, runs, kind, items[0])
+  spec is_sound = are_from_runs(items, runs, companies, samples)
 
-  proof counted_pair_has_an_item(runs, kind, items[0])
-  prove every each in items {
-    companies[each].partners_for(kind) == partner_count(runs, kind, each)
+  claim if is_sound { is_example(result, runs, kind, items[0]) }
+
+  proof if is_sound {
+    counted_pair_has_an_item(runs, kind, items[0])
+    prove every each in items {
+      companies[each].partners_for(kind) == partner_count(runs, kind, each)
+    }
   }
 
   item = try items.first_where(each => count_for(companies[each].partners(), kind) > 0)
-  proof partner_is_a_candidate(runs, samples, kind, item, items[0])
+  proof if is_sound { partner_is_a_candidate(runs, samples, kind, item, items[0]) }
   candidates: [Int] = match kind {
     :found | :lost => items
     :cleared => samples.before[runs.before[item]]
@@ -58,8 +60,23 @@ fn example_of(
 
   partner = try candidates.first_where(each => runs.has_change(kind, item, each))
   pair = (min(item, partner), max(item, partner))
-  proof example_is_counted(runs, kind, items[0], pair.0, pair.1)
+  proof if is_sound { example_is_counted(runs, kind, items[0], pair.0, pair.1) }
   pair
+}
+
+// Whether the items are a trusted group of these runs, and the rest was worked out from them too.
+// Claims have this as a condition, since a `proved require` would be proved again in the release of
+// every program that uses the package.
+pub spec fn are_from_runs(
+  items: [Int],
+  runs: Runs,
+  companies: [Companies],
+  samples: Samples,
+) -> Bool {
+  items.size > 0
+    and items == led_by(runs.trusted, items[0], runs.trusted.size)
+    and are_companies_in(companies, runs)
+    and samples.are_of(runs)
 }
 
 pub spec fn example_for(examples: ExamplePairs, kind: ChangeKind) -> (Int, Int)? {

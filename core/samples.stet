@@ -27,6 +27,10 @@ fn samples_in(run: [Int], other_run: [Int], trusted: [Int?]) -> List<List<Int>> 
     invariant are_samples(samples, run, other_run, trusted, item)
     invariant every sample in samples { is_varied(sample, other_run, trusted) }
 
+    proof if 0 <= group < samples.size {
+      item_is_covered_or_fits(item, samples[group], other_run, trusted)
+    }
+
     if trusted[item] is not none and not is_covered(item, samples[group], other_run, trusted) {
       samples[group].push(item)
     }
@@ -40,15 +44,13 @@ fn samples_in(run: [Int], other_run: [Int], trusted: [Int?]) -> List<List<Int>> 
 // differ in the other, and one of them will do. And of five, at most four share a group with
 // anyone.
 fn is_covered(item: Int, sample: [Int], other_run: [Int], trusted: [Int?]) -> Bool {
-  proved require is_varied(sample, other_run, trusted), other_run.size == trusted.size
-  proved require 0 <= item < trusted.size, every each in sample { 0 <= each < trusted.size }
-  claim if result {
-    stands_in_for(sample, item, other_run, trusted)
-  } else {
-    is_varied(sample + [item], other_run, trusted)
-  }
+  spec are_items = other_run.size == trusted.size
+    and 0 <= item < trusted.size
+    and every each in sample { 0 <= each < trusted.size }
 
-  proof {
+  claim if are_items { result == is_crowded_out(item, sample, other_run, trusted) }
+
+  proof if are_items {
     count_same(
       sample,
       each => other_run[each] == other_run[item],
@@ -59,7 +61,6 @@ fn is_covered(item: Int, sample: [Int], other_run: [Int], trusted: [Int?]) -> Bo
       each => trusted[each] == trusted[item],
       each => leader_at(trusted, each) == leader_at(trusted, item),
     )
-    item_is_covered_or_fits(item, sample, other_run, trusted)
   }
 
   sample.size >= 5
@@ -98,19 +99,32 @@ pub spec fn are_samples(
 spec fn stands_in_for(sample: [Int], item: Int, other_run: [Int], trusted: [Int?]) -> Bool {
   every seeker in 0..trusted.size {
     not are_strangers(seeker, item, other_run, trusted)
-      or any each in sample { are_strangers(seeker, each, other_run, trusted) }
+      or has_stranger(sample, seeker, other_run, trusted)
   }
+}
+
+spec fn has_stranger(sample: [Int], seeker: Int, other_run: [Int], trusted: [Int?]) -> Bool {
+  any each in sample { are_strangers(seeker, each, other_run, trusted) }
 }
 
 pub spec fn are_strangers(a: Int, b: Int, other_run: [Int], trusted: [Int?]) -> Bool {
   other_run.get(a) != other_run.get(b) and leader_at(trusted, a) != leader_at(trusted, b)
 }
 
+// How many of a sample the other run puts with this item.
+spec fn run_mates(sample: [Int], other_run: [Int], item: Int) -> Int {
+  sample.count(each => other_run.get(each) == other_run.get(item))
+}
+
+spec fn trusted_mates(sample: [Int], trusted: [Int?], item: Int) -> Int {
+  sample.count(each => leader_at(trusted, each) == leader_at(trusted, item))
+}
+
 spec fn is_varied(sample: [Int], other_run: [Int], trusted: [Int?]) -> Bool {
-  opaque
   sample.all_distinct(each => (other_run.get(each), leader_at(trusted, each)))
-    and (every group: Int? { sample.count(each => other_run.get(each) == group) <= 2 })
-    and (every group: Int? { sample.count(each => leader_at(trusted, each) == group) <= 2 })
+    and every item in 0..trusted.size {
+      run_mates(sample, other_run, item) <= 2 and trusted_mates(sample, trusted, item) <= 2
+    }
 }
 
 // `is_covered`, for any numbers.
@@ -120,8 +134,8 @@ spec fn is_crowded_out(item: Int, sample: [Int], other_run: [Int], trusted: [Int
       other_run.get(each) == other_run.get(item)
         and leader_at(trusted, each) == leader_at(trusted, item)
     })
-    or sample.count(each => other_run.get(each) == other_run.get(item)) >= 2
-    or sample.count(each => leader_at(trusted, each) == leader_at(trusted, item)) >= 2
+    or run_mates(sample, other_run, item) >= 2
+    or trusted_mates(sample, trusted, item) >= 2
 }
 
 proof fn item_is_covered_or_fits(item: Int, sample: [Int], other_run: [Int], trusted: [Int?]) {
@@ -135,7 +149,7 @@ proof fn item_is_covered_or_fits(item: Int, sample: [Int], other_run: [Int], tru
   if is_crowded_out(item, sample, other_run, trusted) {
     prove every seeker in 0..trusted.size {
       if are_strangers(seeker, item, other_run, trusted) {
-        any each in sample { are_strangers(seeker, each, other_run, trusted) }
+        has_stranger(sample, seeker, other_run, trusted)
       }
     } by {
       crowd_has_a_stranger(seeker, item, sample, other_run, trusted)
@@ -151,14 +165,12 @@ proof fn crowd_has_a_stranger(
   trusted: [Int?],
 ) {
   require is_varied(sample, other_run, trusted), is_crowded_out(item, sample, other_run, trusted)
-  require are_strangers(seeker, item, other_run, trusted)
-  claim any each in sample { are_strangers(seeker, each, other_run, trusted) }
+  require 0 <= seeker < trusted.size, are_strangers(seeker, item, other_run, trusted)
+  claim has_stranger(sample, seeker, other_run, trusted)
 
-  (piece, group) = (other_run.get(seeker), leader_at(trusted, seeker))
-  prove sample.count(each => other_run.get(each) == piece) <= 2
-  prove sample.count(each => leader_at(trusted, each) == group) <= 2
-  prove sample.count(each => other_run.get(each) == other_run.get(seeker)) <= 2
-  prove sample.count(each => leader_at(trusted, each) == leader_at(trusted, seeker)) <= 2
+  prove run_mates(sample, other_run, seeker) <= 2
+  prove trusted_mates(sample, trusted, seeker) <= 2
+
   if every each in sample { not are_strangers(seeker, each, other_run, trusted) } {
     sample_without_stranger_is_thin(seeker, item, sample, other_run, trusted)
   }
@@ -175,11 +187,9 @@ proof fn sample_without_stranger_is_thin(
   require are_strangers(seeker, item, other_run, trusted)
   require every each in sample { not are_strangers(seeker, each, other_run, trusted) }
 
-  claim sample.size
-    <= sample.count(each => other_run.get(each) == other_run.get(seeker))
-      + sample.count(each => leader_at(trusted, each) == leader_at(trusted, seeker))
-  claim sample.count(each => other_run.get(each) == other_run.get(item)) <= 1
-  claim sample.count(each => leader_at(trusted, each) == leader_at(trusted, item)) <= 1
+  claim sample.size <= run_mates(sample, other_run, seeker) + trusted_mates(sample, trusted, seeker)
+  claim run_mates(sample, other_run, item) <= 1
+  claim trusted_mates(sample, trusted, item) <= 1
 
   if sample.size > 0 {
     sample_without_stranger_is_thin(seeker, item, sample[..sample.size - 1], other_run, trusted)

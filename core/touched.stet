@@ -4,7 +4,7 @@ import ./around {
   leads_exact_group, led_by, partners_add_up_around,
 }
 import ./changes { ChangeKind, PairChanges, Runs, count_for }
-import ./examples { ExamplePairs, example_for, examples_around, is_example }
+import ./examples { ExamplePairs, are_from_runs, example_for, examples_around, is_example }
 import ./partners { Companies, Company, are_companies_in, partner_count }
 import ./samples { Samples, samples_of }
 
@@ -43,15 +43,22 @@ pub spec fn is_true_of(group: TouchedGroup, runs: Runs) -> Bool {
 
 // They come in the order of their first items.
 pub fn touched_groups(runs: Runs, companies: [Companies]) -> List<TouchedGroup> {
-  proved require are_companies_in(companies, runs)
-  claim result.strictly_sorted((a, b) => first_item(a) < first_item(b))
-  claim are_all_touched(result, runs, runs.trusted.size)
+  spec is_sound = are_companies_in(companies, runs)
+
+  claim if is_sound {
+    result.strictly_sorted((a, b) => first_item(a) < first_item(b))
+  }
+
+  claim if is_sound { are_all_touched(result, runs, runs.trusted.size) }
 
   samples = samples_of(runs)
   var touched = List<TouchedGroup>()
   for leader, items in items_by_leader(runs.trusted) {
-    invariant touched.strictly_sorted((a, b) => first_item(a) < first_item(b))
-    invariant are_all_touched(touched, runs, leader)
+    invariant if is_sound {
+      touched.strictly_sorted((a, b) => first_item(a) < first_item(b))
+    }
+
+    invariant if is_sound { are_all_touched(touched, runs, leader) }
 
     proof group_begins_with_leader(runs, leader)
     if items.is_empty() { continue }
@@ -75,32 +82,30 @@ fn touched_group(
   companies: [Companies],
   samples: Samples,
 ) -> TouchedGroup? {
-  proved require are_companies_in(companies, runs), samples.are_of(runs)
-  proved require items.size > 0, items == led_by(runs.trusted, items[0], runs.trusted.size)
-  claim if result is some(group) {
+  spec is_sound = are_from_runs(items, runs, companies, samples)
+
+  claim if is_sound and result is none { not is_touched(runs, items[0]) }
+  claim if is_sound and result is some(group) {
     is_true_of(group, runs) and first_item(group) == items[0]
-  } else {
-    not is_touched(runs, items[0])
   }
 
   changes = changes_around(items, companies)
-  prove every kind: ChangeKind {
-    count_for(changes, kind) == count_around(runs, kind, items[0])
-  } by {
-    partners_add_up_around(runs, kind, items[0])
-    sum_same(
-      items,
-      item => partners_at(companies, item, kind),
-      item => partner_count(runs, kind, item),
-    )
+  proof if is_sound {
+    company_shows_exact_group(runs.before, runs.trusted, items[0])
+    company_shows_exact_group(runs.after, runs.trusted, items[0])
+    prove every kind: ChangeKind {
+      count_for(changes, kind) == count_around(runs, kind, items[0])
+    } by {
+      partners_add_up_around(runs, kind, items[0])
+      sum_same(
+        items,
+        item => partners_at(companies, item, kind),
+        item => partner_count(runs, kind, item),
+      )
+    }
   }
 
   if changes == (PairChanges {}) { return none }
-  proof {
-    company_shows_exact_group(runs.before, runs.trusted, items[0])
-    company_shows_exact_group(runs.after, runs.trusted, items[0])
-  }
-
   first = companies[items[0]]
   TouchedGroup {
     items,
