@@ -1,9 +1,11 @@
-// What a list of repairs costs has to follow its input, though each repair names whole groups.
+// What a call costs has to follow its input, though each repair names whole groups, and a tuning
+// can change every pair.
 import random
 import regroup { apply_all }
 import tasks { Limits }
-import ./helpers { graded }
+import ./helpers { graded, tuned }
 import ./model { Labels }
+import ./tuning_model { Trial }
 
 test "a large group's merges with many strays fit in little memory" {
   labels = Labels.numbered(50_000, item => min(item, 1000), _ => 0)
@@ -85,4 +87,22 @@ test "stale merges of large groups are skipped quickly, though they take turns" 
   })
 
   expect applied.outcomes.size == 20_000 and not applied.outcomes.has(:made)
+}
+
+// Searching the large group for each item's example would take 5 billion steps.
+test "a large group isn't read again for each trusted group that a tuning touched" {
+  size = 100_000
+  whole = Labels.numbered(size, _ => 0, item => item)
+  cut = Labels.numbered(size, item => Int(item == size - 1), item => item)
+  trial = if each(true, false) {
+    Trial { before: whole, after: cut }
+  } else {
+    Trial { before: cut, after: whole }
+  }
+
+  listed = tasks.isolated(limits: Limits { cpu: :total(5s), memory: 1000 * size }, () => {
+    tuned(trial).groups.size
+  })
+
+  expect listed == size
 }
