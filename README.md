@@ -1,6 +1,6 @@
 # regroup
 
-A Stet package that grades a proposed grouping, such as a deduplicator's, against a trusted one. It scores the grouping by pairs, by items and by information, and ranks the merges and splits that would repair it most.
+A Stet package that grades a proposed grouping, such as a deduplicator's, against a trusted one. It scores the grouping by pairs, by items and by information, and ranks the merges and splits that would repair it most. After a tuning, it shows what was fixed and broken, and whether that's more than luck.
 
 Add it to a program with `stet add PATH/TO/THIS/FOLDER local/regroup`.
 
@@ -86,10 +86,62 @@ Each repair is priced as if it were the only one. Repairs to different groups ca
 
 New labels are taken in order, and only by a repair that's made and needs one, so one for each repair is always enough. Those left over are ignored. A label that an earlier merge emptied is no longer in use. If a repair needs one, the call fails with `:out_of_labels` if none is left, or with `:label_in_use` if the next is in use at that moment. Either is a `ListRefused`, and leaves your labels as they were before the call.
 
+## Before and after a tuning
+`compare_runs(before, after, trusted)` takes the labels that two runs proposed, and one trusted set. Each list may have its own type of label, and a label in one run says nothing about the other. It fails with `RunSizesDiffer`, which has the three sizes, unless they're the same. Only judged items are counted or listed.
+
+```stet
+import local/regroup { Verdict, compare_runs }
+
+fn main() {
+  before: List<Int?> = [1, 1, 1, 2, 2, 3, none]
+  after: List<Text?> = ["p", "p", "q", "q", "q", "r", "r"]
+  trusted: List<Verdict<Text>> =
+    [:group("ann"), :group("ann"), :group("jon"), :group("jon"), :group("jon"), :alone, :alone]
+
+  tuning = compare_runs(before, after, trusted)
+  Console.print("{tuning.conclusion.name}: gain {tuning.gain()}, margin {tuning.margin.to_fixed(2)}")
+  Console.print("{tuning.broken} broken, {tuning.mended} mended")
+  for group in tuning.groups {
+    Console.print("{group.items}: gain {group.gain()}")
+    if group.examples.introduced is some((a, b)) { Console.print("  wrongly joined {a} and {b}") }
+  }
+}
+```
+```text
+unclear: gain 3, margin 9.38
+2 broken, 2 mended
+[5]: gain -1
+  wrongly joined 5 and 6
+[6]: gain -1
+  wrongly joined 5 and 6
+[0, 1]: gain 2
+[2, 3, 4]: gain 4
+```
+
+| On the `Tuning` that it returns | What it gives |
+|-|-|
+| `changes` | How many pairs were `found` (missed, and now correct), `lost` (the reverse), `cleared` (wrong, and now apart) and `introduced` (the reverse) |
+| `gain()` | Found plus cleared, less lost and introduced |
+| `groups` | Each trusted group that has an item in a changed pair, even if its gain is 0. An item that's `:alone` is a group of one. The lowest gain is first, and ties go to the lowest first item |
+| `broken`, `mended` | How many groups were exact before and not after, and the reverse |
+| `margin` | Twice the square root of the sum of the squares of the groups' gains |
+| `conclusion` | `:better` if the gain is above the margin, `:worse` if it's below minus the margin, and otherwise `:unclear`. It's worked out in whole numbers, and not from the rounded `margin` |
+
+| On a `TouchedGroup` | What it gives |
+|-|-|
+| `items` | Its items, in order |
+| `changes`, `gain()` | The changed pairs that have at least one item in it. A pair across two trusted groups counts for both |
+| `examples` | A `found`, `lost`, `cleared` and `introduced` pair, lower item first, or `none` where that count is 0 |
+| `was_exact`, `is_exact` | Whether one proposed group holds all of its items and no other judged item, before and after. `is_broken()` and `is_mended()` follow from those |
+
+**The conclusion is a rule of thumb.** It supposes that the trusted groups were picked at random and judged whole, so it doesn't suit a set that was picked for being hard, or that you tuned against. It goes by groups because pairs aren't independent evidence: one large group can supply thousands, and a gain that's all inside one group is unclear however large it is.
+
 ## Speed
 A million items are scored in about half a second, with up to about 250 MB, and their best 100 repairs usually take less time. A large group is listed once, however many merges it's in.
 
 `apply_all` makes 45,000 repairs to a million items in about a tenth of a second, and goes through 1,000 merges of one huge group in less. It works on a copy of the labels.
+
+`compare_runs` takes about a second on a million items, even if a run puts them all in one group. The slowest shape that was tried, with texts as labels and a million groups listed, took about 2.3 seconds and 500 MB.
 
 These can cost much more:
 - **Many groups that are each mostly of the same trusted group,** with strays from the same few hundred others. The search for merges can then take time in the square of the number of groups. It took 3 seconds for 40,000 groups, and 40 for 160,000.
@@ -122,14 +174,22 @@ The laws are in proved.stet. They're proved with texts or whole numbers as each 
 - It fails just when a repair that fits needs a new label, and none is left or the next is in use, and it says which. A call that fails changes no label.
 - For repairs suggested against one trusted set, the pair counts change by exactly the total reported.
 
+**Two runs**
+- Each of the four counts is what you'd get by looking at every pair of judged items. Correct rises by found less lost, and wrong by introduced less cleared. `compare_runs` refuses only lists of different sizes.
+- A trusted group is listed just if it has an item in a changed pair, and then once, in the order given above. Its items and counts are right, and so is whether it was and is exact. Just the counts above 0 have an example, which is a pair of that kind with an item in the group, lower item first.
+- A group's counts are exactly what the totals would drop by if its items were unjudged. For one that isn't listed, that's nothing.
+- `broken` and `mended` count every such group, and the conclusion follows from the gains with no rounding.
+- Renaming groups in any of the three lists gives the very same `Tuning`. Dropping the unjudged items changes no count, margin or conclusion.
+
 The release of a program that lists repairs proves again the conditions that the package's modules set for each other, which takes about 15 seconds the first time.
 
 ## What's only tested
 - The scores' formulas. The per-item and information scores are compared with a plain model, the pair scores with worked examples, and the two corrections for chance with every shuffle of small inputs.
-- How ties are broken, and so that a longer list of repairs begins with a shorter one.
+- That a tuning's `margin` is twice the root of its sum of squares. The sum itself is proved.
+- How ties between repairs are broken, and so that a longer list of repairs begins with a shorter one.
 - Which side of a merge moves, and which side of a split does if their largest parts are equal.
 - That repairs to different groups can all be applied.
-- That valid calls end without a panic, and the time and memory that they take. The largest tests have a million items: test/large.stet grades eight shapes, and test/long_lists.stet applies four lists.
+- That valid calls end without a panic, and the time and memory that they take. The largest tests have a million items: test/large.stet grades eight shapes, test/long_lists.stet applies four lists, and test/large_runs.stet compares seven pairs of runs.
 
 ## What's checked at run time
 Indexes and overflow are checked on every call. So is it that no overlap, and no side of a repair, is empty, that a merge is of two different groups, and that a per-item score is above 0 and at most 1. A negative `limit`, or an `item` that's out of range, panics.
