@@ -1,6 +1,6 @@
 // Laws about several calls. This file is only here for its proofs, and users can't import it.
 import ./core/accounts { rise_is_joined_less_parted }
-import ./core/changes { ChangeKind, count_for, pairs_changed, runs_of }
+import ./core/changes { ChangeKind, count_for, runs_of }
 import ./core/dropping { figure_is_kept, kept_labels_give_judged_part, totals_are_kept }
 import ./core/labels { belong_together, leaders, leaders_of, together, trusted_leaders }
 import ./core/listed { are_right_about, leaves_out, list_is_true_of_labels, totals_drop_by_group }
@@ -409,11 +409,6 @@ pub fn changes_account_for_the_pair_counts<B: Key + Copy, A: Key + Copy, T: Key 
   proof {
     rise_is_joined_less_parted(before, after, trusted, true, :found, :lost)
     rise_is_joined_less_parted(before, after, trusted, false, :introduced, :cleared)
-    prove count_for(tuning.changes, :found) == pairs_changed(before, after, trusted, :found)
-    prove count_for(tuning.changes, :lost) == pairs_changed(before, after, trusted, :lost)
-    prove count_for(tuning.changes, :cleared) == pairs_changed(before, after, trusted, :cleared)
-    prove count_for(tuning.changes, :introduced)
-      == pairs_changed(before, after, trusted, :introduced)
   }
 
   later.correct - earlier.correct == tuning.changes.found - tuning.changes.lost

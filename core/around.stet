@@ -81,10 +81,7 @@ pub proof fn group_begins_with_leader(runs: Runs, leader: Int) {
 
   claim if items.size > 0 { items[0] == leader } else { not is_touched(runs, leader) }
 
-  if items.size > 0 {
-    prove leader_at(runs.trusted, items[0]) == leader
-    prove items.has(leader)
-  } else {
+  if items.is_empty() {
     prove every kind: ChangeKind { count_around(runs, kind, leader) == 0 } by {
       pairs_none(runs.trusted.size, (a, b) => touches(runs, kind, leader, a, b))
     }

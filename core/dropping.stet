@@ -2,9 +2,8 @@
 // groups get other leaders. It's all proofs.
 import ./around { count_around, group_begins_with_leader, leads_exact_group, touches }
 import ./changes { ChangeKind, Runs, share_leader }
-import ./figures { Figure, figure_in, share_at, untouched_group_adds_nothing }
-import ./labels { Verdict, is_judged, is_rising, leader_at, leaders_say, together }
-import ./pairs { is_judged_as }
+import ./figures { Figure, figure_in, share_at }
+import ./labels { Verdict, is_judged, is_rising, leader_at, leaders_say }
 import ./unjudged { is_part, judged_items, pairs_among_judged }
 
 // Whether `part` groups its items as `runs` does those at `kept`, which are all its judged ones.
@@ -45,8 +44,6 @@ pub proof fn kept_labels_give_judged_part<B: Equal, A: Equal, T: Equal>(
 
   prove every item: Int {
     kept.has(item) == (leader_at(runs.trusted, item) is not none)
-  } by {
-    prove leaders_say(runs.trusted, item, item, true) == is_judged(trusted, item)
   }
 }
 
@@ -76,9 +73,7 @@ pub proof fn figure_is_kept<T>(runs: Runs, part: Runs, trusted: [Verdict<T>], fi
     if not is_judged(trusted, item) { share_at(runs, figure, item) == 0 }
   } by {
     prove not kept.has(item)
-    prove leader_at(runs.trusted, item) is none
     group_begins_with_leader(runs, item)
-    untouched_group_adds_nothing(runs, figure, item)
   }
 
   prove every at, item in kept { share_at(part, figure, at) == share_at(runs, figure, item) } by {
@@ -126,15 +121,6 @@ proof fn group_is_kept<T>(runs: Runs, part: Runs, trusted: [Verdict<T>], at: Int
 proof fn leader_is_kept(runs: Runs, part: Runs, kept: [Int], at: Int) {
   require is_judged_part(part, runs, kept), 0 <= at < kept.size
   claim part.trusted[at] is some(first) and leader_at(runs.trusted, kept[at]) == kept.get(first)
-
-  prove kept.has(kept[at])
-  prove leaders_say(part.trusted, at, at, true)
-
-  if part.trusted[at] is some(first) and leader_at(runs.trusted, kept[at]) is some(leader) {
-    prove kept.has(leader)
-    prove leaders_say(runs.trusted, kept[at], kept[first], true)
-    if kept.find(leader) is some(place) { prove leaders_say(part.trusted, at, place, true) }
-  }
 }
 
 proof fn sum_among_judged<T>(
@@ -153,7 +139,6 @@ proof fn sum_among_judged<T>(
   if size > 0 {
     last = size - 1
     earlier = judged_items(trusted, last)
-    prove kept == if is_judged(trusted, last) { earlier + [last] } else { earlier }
     prove every i, item in earlier { kept[i] == item }
     sum_among_judged(trusted, last, value, kept_value)
   }

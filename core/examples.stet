@@ -1,5 +1,5 @@
 // Finds a trusted group's example of each kind of change.
-import ./around { count_around, ends_inside, led_by, partners_add_up_around, touches }
+import ./around { count_around, led_by, partners_add_up_around, touches }
 import ./changes { ChangeKind, Runs, count_for }
 import ./ends { pair_is_counted }
 import ./partners { Companies, are_companies_in, partner_count }
@@ -100,9 +100,6 @@ proof fn counted_pair_has_an_item(runs: Runs, kind: ChangeKind, leader: Int) {
     or any item in items { partner_count(runs, kind, item) > 0 }
 
   partners_add_up_around(runs, kind, leader)
-  if every item in items { partner_count(runs, kind, item) == 0 } {
-    prove items.sum(item => partner_count(runs, kind, item)) == 0
-  }
 }
 
 proof fn partner_is_a_candidate(

@@ -1,10 +1,10 @@
 // The figures that are added up over the list are the same over all the trusted groups, since one
 // that wasn't touched adds nothing. It's all proofs.
 import ./around { count_around, is_touched, leads_exact_group, touches }
-import ./changes { ChangeKind, Runs, count_for, exact_gain, share_leader }
+import ./changes { ChangeKind, Runs, exact_gain, share_leader }
 import ./ends { pair_is_counted }
 import ./labels { leader_at }
-import ./touched { TouchedGroup, are_all_touched, first_item, is_true_of }
+import ./touched { TouchedGroup, are_all_touched, first_item }
 
 pub type Figure = broken | mended | squares
 
@@ -49,27 +49,13 @@ pub proof fn list_gives_figure(groups: [TouchedGroup], runs: Runs, figure: Figur
 
   if groups.last() is some(last) and first_item(last) == size - 1 {
     list_gives_figure(groups[..groups.size - 1], runs, figure, size - 1)
-    listed_group_adds_its_share(last, runs, figure)
   } else if size > 0 {
     list_gives_figure(groups, runs, figure, size - 1)
     untouched_group_adds_nothing(runs, figure, size - 1)
   }
 }
 
-proof fn listed_group_adds_its_share(group: TouchedGroup, runs: Runs, figure: Figure) {
-  spec leader = first_item(group)
-
-  require is_true_of(group, runs)
-
-  claim share_of(group, figure) == share_at(runs, figure, leader)
-
-  prove count_for(group.changes, :found) == count_around(runs, :found, leader)
-  prove count_for(group.changes, :lost) == count_around(runs, :lost, leader)
-  prove count_for(group.changes, :cleared) == count_around(runs, :cleared, leader)
-  prove count_for(group.changes, :introduced) == count_around(runs, :introduced, leader)
-}
-
-pub proof fn untouched_group_adds_nothing(runs: Runs, figure: Figure, leader: Int) {
+proof fn untouched_group_adds_nothing(runs: Runs, figure: Figure, leader: Int) {
   spec size = runs.trusted.size
 
   require not is_touched(runs, leader)
@@ -94,7 +80,6 @@ pub proof fn untouched_group_adds_nothing(runs: Runs, figure: Figure, leader: In
         min(leader, item),
         max(leader, item),
       )
-      prove count_around(runs, kind, leader) == 0
     }
   }
 }

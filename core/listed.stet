@@ -1,12 +1,10 @@
 // What the list of touched groups says about the labels themselves. It's all proofs.
-import ./around {
-  count_around, group_begins_with_leader, is_touched, leads_exact_group, led_by, touches,
-}
-import ./changes { ChangeKind, Runs, count_for, is_changed, pairs_changed, share_leader }
+import ./around { count_around, leads_exact_group, led_by, touches }
+import ./changes { ChangeKind, Runs, count_for, is_changed, pairs_changed }
 import ./crossing { pairs_add }
 import ./examples { example_for }
-import ./labels { Verdict, belong_together, is_judged, is_rising, leader_at, leaders_say, together }
-import ./pairs { is_judged_as, pairs_none, pairs_same, pairs_where }
+import ./labels { Verdict, belong_together, is_judged, is_rising, leader_at, together }
+import ./pairs { pairs_none, pairs_same, pairs_where }
 import ./touched { TouchedGroup, are_all_touched, first_item, is_true_of }
 
 // The pairs that changed in this way, and have at least one item in this item's trusted group.
@@ -93,21 +91,13 @@ pub proof fn list_is_true_of_labels<B: Equal, A: Equal, T: Equal>(
 
   if leader_at(runs.trusted, item) is some(leader) {
     leader_stands_for_group(runs, before, after, trusted, item, leader)
-    prove every group in groups { group.items.has(item) == (first_item(group) == leader) }
     prove every group in groups {
       if first_item(group) == leader { describes(group, before, after, trusted, item) }
     } by {
       prove is_true_of(group, runs)
       prove group.items == led_by(runs.trusted, leader, trusted.size)
     }
-
-    prove is_touched(runs, leader) == any group in groups { first_item(group) == leader }
-    prove is_touched(runs, leader)
-      == any kind: ChangeKind { changed_around(before, after, trusted, kind, item) != 0 }
   } else {
-    prove not leaders_say(runs.trusted, item, item, true)
-    prove not is_judged(trusted, item)
-    prove every group in groups { not group.items.has(item) }
     prove every kind: ChangeKind { changed_around(before, after, trusted, kind, item) == 0 } by {
       pairs_none(
         trusted.size,
@@ -130,9 +120,6 @@ proof fn leader_stands_for_group<B: Equal, A: Equal, T: Equal>(
   claim every other in 0..trusted.size {
     (runs.trusted[other] == leader) == belong_together(trusted, item, other)
       and (runs.trusted[other] is not none) == is_judged(trusted, other)
-  } by {
-    prove leaders_say(runs.trusted, item, other, true) == is_judged_as(trusted, item, other, true)
-    prove leaders_say(runs.trusted, other, other, true) == is_judged_as(trusted, other, other, true)
   }
 
   claim every kind: ChangeKind {
@@ -145,34 +132,9 @@ proof fn leader_stands_for_group<B: Equal, A: Equal, T: Equal>(
     )
   }
 
-  claim leads_exact_group(runs.before, runs.trusted, leader)
-      == is_exact_in(before, trusted, item) by {
-    any_item_shows_exact_group(runs.before, runs.trusted, before, trusted, item, leader)
-  }
+  claim leads_exact_group(runs.before, runs.trusted, leader) == is_exact_in(before, trusted, item)
 
-  claim leads_exact_group(runs.after, runs.trusted, leader)
-      == is_exact_in(after, trusted, item) by {
-    any_item_shows_exact_group(runs.after, runs.trusted, after, trusted, item, leader)
-  }
-}
-
-proof fn any_item_shows_exact_group<P: Equal, T: Equal>(
-  groups: [Int],
-  by_trust: [Int?],
-  proposed: [P?],
-  trusted: [Verdict<T>],
-  item: Int,
-  leader: Int,
-) {
-  require groups.size == trusted.size, by_trust.size == trusted.size
-  require leader_at(by_trust, item) == leader, leader_at(by_trust, leader) == leader
-  require every other in 0..trusted.size {
-    (by_trust[other] == leader) == belong_together(trusted, item, other)
-      and (by_trust[other] is not none) == is_judged(trusted, other)
-      and share_leader(groups, item, other) == together(proposed, item, other)
-  }
-
-  claim leads_exact_group(groups, by_trust, leader) == is_exact_in(proposed, trusted, item)
+  claim leads_exact_group(runs.after, runs.trusted, leader) == is_exact_in(after, trusted, item)
 }
 
 // Whether `fewer` is `trusted` with this item's group unjudged.

@@ -25,6 +25,8 @@ fn samples_in(run: [Int], other_run: [Int], trusted: [Int?]) -> List<List<Int>> 
   var samples = List.filled(run.size, List<Int>())
   for item, group in run {
     invariant are_samples(samples, run, other_run, trusted, item)
+
+    // This is what makes five items enough.
     invariant every sample in samples { is_varied(sample, other_run, trusted) }
 
     proof if 0 <= group < samples.size {
@@ -49,19 +51,6 @@ fn is_covered(item: Int, sample: [Int], other_run: [Int], trusted: [Int?]) -> Bo
     and every each in sample { 0 <= each < trusted.size }
 
   claim if are_items { result == is_crowded_out(item, sample, other_run, trusted) }
-
-  proof if are_items {
-    count_same(
-      sample,
-      each => other_run[each] == other_run[item],
-      each => other_run.get(each) == other_run.get(item),
-    )
-    count_same(
-      sample,
-      each => trusted[each] == trusted[item],
-      each => leader_at(trusted, each) == leader_at(trusted, item),
-    )
-  }
 
   sample.size >= 5
     or sample.any(each => other_run[each] == other_run[item] and trusted[each] == trusted[item])
@@ -167,9 +156,6 @@ proof fn crowd_has_a_stranger(
   require is_varied(sample, other_run, trusted), is_crowded_out(item, sample, other_run, trusted)
   require 0 <= seeker < trusted.size, are_strangers(seeker, item, other_run, trusted)
   claim has_stranger(sample, seeker, other_run, trusted)
-
-  prove run_mates(sample, other_run, seeker) <= 2
-  prove trusted_mates(sample, trusted, seeker) <= 2
 
   if every each in sample { not are_strangers(seeker, each, other_run, trusted) } {
     sample_without_stranger_is_thin(seeker, item, sample, other_run, trusted)

@@ -54,10 +54,6 @@ pub fn touched_groups(runs: Runs, companies: [Companies]) -> List<TouchedGroup> 
   samples = samples_of(runs)
   var touched = List<TouchedGroup>()
   for leader, items in items_by_leader(runs.trusted) {
-    invariant if is_sound {
-      touched.strictly_sorted((a, b) => first_item(a) < first_item(b))
-    }
-
     invariant if is_sound { are_all_touched(touched, runs, leader) }
 
     proof group_begins_with_leader(runs, leader)
@@ -90,6 +86,8 @@ fn touched_group(
   }
 
   changes = changes_around(items, companies)
+
+  // One item's company settles whether the group is exact, and their partners add up to its counts.
   proof if is_sound {
     company_shows_exact_group(runs.before, runs.trusted, items[0])
     company_shows_exact_group(runs.after, runs.trusted, items[0])

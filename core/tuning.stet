@@ -25,6 +25,8 @@ pub fn tuning_of(runs: Runs) -> Tuning {
 
   companies = companies_of(runs)
   var groups = touched_groups(runs, companies)
+
+  // The groups that aren't listed add nothing to any of the three figures.
   proof {
     list_gives_figure(groups, runs, :broken, runs.trusted.size)
     list_gives_figure(groups, runs, :mended, runs.trusted.size)
@@ -55,12 +57,7 @@ fn sum_of_squares(groups: [TouchedGroup]) -> i128 {
   claim every group in groups { gain_fits(group.changes) }
 
   var squares: i128 = 0
-  for at, group in groups {
-    invariant squares == groups[..at].sum(done => share_of(done, :squares))
-    invariant every done in groups[..at] { gain_fits(done.changes) }
-
-    squares += i128(group.gain()) * group.gain()
-  }
+  for group in groups { squares += i128(group.gain()) * group.gain() }
 
   squares
 }
