@@ -1,5 +1,5 @@
 // Laws about several calls. This file is only here for its proofs, and users can't import it.
-import ./core/accounts { rise_is_joined_less_parted }
+import ./core/accounts { rise_is_gained_less_dropped }
 import ./core/changes { ChangeKind, count_for, runs_of }
 import ./core/dropping { figure_is_kept, kept_labels_give_judged_part, totals_are_kept }
 import ./core/labels { belong_together, leaders, leaders_of, together, trusted_leaders }
@@ -407,8 +407,8 @@ pub fn changes_account_for_the_pair_counts<B: Key + Copy, A: Key + Copy, T: Key 
   (earlier, later) = (compare(before, trusted).pairs(), compare(after, trusted).pairs())
   tuning = compare_runs(before, after, trusted)
   proof {
-    rise_is_joined_less_parted(before, after, trusted, true, :found, :lost)
-    rise_is_joined_less_parted(before, after, trusted, false, :introduced, :cleared)
+    rise_is_gained_less_dropped(before, after, trusted, true, true, :found, :lost)
+    rise_is_gained_less_dropped(before, after, trusted, true, false, :introduced, :cleared)
   }
 
   later.correct - earlier.correct == tuning.changes.found - tuning.changes.lost
