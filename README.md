@@ -181,7 +181,7 @@ The laws are in proved.stet. They're proved with texts or whole numbers as each 
 - `broken` and `mended` count every such group, and the conclusion follows from the gains with no rounding.
 - Renaming groups in any of the three lists gives the very same `Tuning`. Dropping the unjudged items changes no count, margin or conclusion.
 
-The release of a program that lists repairs proves again the conditions that the package's modules set for each other, which takes about 15 seconds the first time.
+The release of a program that lists repairs proves again the conditions that the package's modules set for each other, which can take up to a minute the first time.
 
 ## What's only tested
 - The scores' formulas. The per-item and information scores are compared with a plain model, the pair scores with worked examples, and the two corrections for chance with every shuffle of small inputs.
