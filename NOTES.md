@@ -1,7 +1,7 @@
 # Notes
 
 ## Open questions
-None.
+- **Should a repair fit when one of its groups has gained a judged item?** The ticket on grown groups lets in any item "that was somewhere else before". But a judged one always adds pairs that the repair didn't promise, which breaks SPEC.md and rules 5 and 10. Proposed `aabc` and trusted `xxxy` suggest merging `[0, 1]` and `[2]`, for correct +2 and no wrong pair, and in `aabb` that merge would also make 2 wrong pairs. So such a repair is still refused. To allow it, the promise would have to cover only the items listed, and a repair could then do harm.
 
 ## Rules that must always hold
 1. Renaming groups changes no score.
@@ -17,8 +17,14 @@ None.
 11. The changes between two runs account exactly for their pair counts: correct rises by found less lost, and wrong rises by introduced less cleared.
 12. A trusted group's four counts are exactly what the totals would drop by if its items were unjudged. For a group that isn't listed, that's nothing.
 13. Renaming groups in either run or in the trusted set, or dropping the unjudged items, changes no count, margin or conclusion.
+14. A merge that's made leaves no item of either group behind, and a split moves only the items that it lists as moving.
+15. Items outside a repair's groups keep their labels.
 
 ## Other rules
+- A repair still fits when its groups have gained items that its trusted set didn't judge, whether they're new records or came from elsewhere. It's refused if a group has lost a listed item or gained a judged one, or if a merge's sides are already in one group.
+- A new record at the end of the labels counts as unjudged, for the repairs that were suggested before it came.
+- In a merge, gained items go with their group. In a split they stay, with the old label.
+- Two repairs are equal only if their trusted sets judged the same items, since that decides which labels they fit.
 - A split cuts one group in two, and a side may still be mixed. A group that mixes three trusted groups needs two splits.
 - In a split, the side that holds the largest part stays, with the label and all the unjudged items. A part is the group's items from one trusted group. An item that's `:alone` is in no part, though a trusted group of one is a part.
 - If the two sides' largest parts are equal, the side with more judged items stays. If those are equal too, the search picks the same side each time.
@@ -29,10 +35,10 @@ None.
 - A repair's sides are `Frozen` lists, which a group's merges share.
 - A list of repairs is applied in the order given, wherever they came from. One that doesn't fit when its turn comes is skipped, which is no failure.
 - New labels are taken in order, and only by a repair that's made and needs one. A label that an earlier merge emptied is free again. If none is left, or the next is in use at that moment, the whole call fails and says which.
-- On a million items, a list of 45,000 repairs is applied in about a second, and so are 1,000 merges that all involve one huge group.
+- On a million items, a list of 45,000 repairs is applied in about a second, even if their groups have grown, and so are 1,000 merges that all involve one huge group.
 - The memory for a list of repairs grows with the items plus the repairs listed, and not with their product.
 - Ties in gain are broken the same way each time, splits first, so a longer list of repairs begins with the shorter one.
-- In a merge, the group with fewer items moves, and takes the other's label. If that other is an unassigned item, it's the moving side's label that's kept.
+- In a merge, the group that had fewer items when it was suggested moves, even if it's now the larger, and takes the other's label. If that other is an unassigned item, it's the moving side's label that's kept.
 - Moving an item from one group to another isn't a single repair. It shows as a split, and then as a merge in the next comparison.
 - Two runs of a million items are compared in about two seconds, with memory in proportion to the items, whatever the groups' shapes.
 - A tuning's conclusion is worked out in whole numbers. The margin that's reported is a float, and doesn't decide it.
