@@ -2,6 +2,7 @@
 import ./core/accounts { rise_is_gained_less_dropped }
 import ./core/changes { ChangeKind, count_for, runs_of }
 import ./core/dropping { figure_is_kept, kept_labels_give_judged_part, totals_are_kept }
+import ./core/judged { Judged }
 import ./core/labels { belong_together, leaders, leaders_of, together, trusted_leaders }
 import ./core/listed { are_right_about, leaves_out, list_is_true_of_labels, totals_drop_by_group }
 import ./core/overlaps {
@@ -350,7 +351,8 @@ pub fn no_better_repair_is_left_out<P: Key + Copy, T: Key + Copy>(
 
   // Its sides may be any that `apply` accepts, and what it promised doesn't matter.
   staying = Side.of(any_change.staying, both.trusted)
-  rival = priced(any_change.kind, staying, Side.of(any_change.moving, both.trusted), both.trusted)
+  moving = Side.of(any_change.moving, both.trusted)
+  rival = priced(any_change.kind, staying, moving, both.trusted, Judged.of(both.trusted))
   rival.apply(edit proposed, new_label)
   gain = before.pairs().errors() - compare(proposed, trusted).pairs().errors()
 

@@ -3,6 +3,7 @@ import ./gains {
   clean_cut_gain, join_gain, clean_cut_parts_no_match, join_gain_counts_pairs, join_gain_is_mutual,
   either_side_can_leave, leaves,
 }
+import ./judged { Judged }
 import ./labels { Leaders, is_rising }
 import ./makeup { makeup, makeup_of, rows_are_true }
 import ./merges { offer_merges }
@@ -19,6 +20,7 @@ import ./splits { offer_splits }
 pub fn best_repairs(table: Table, leaders: Leaders, limit: Int) -> List<Repair> {
   proved require table.has_sizes_of(cells_by(leaders), leaders.proposed.size)
   claim every repair in result { repair.is_priced_by(leaders.trusted) }
+  claim every repair in result { repair.knows_judged_in(leaders.trusted) }
   claim every repair in result { repair.has_groups_in(leaders.as_labels()) }
   claim every repair in result {
     repair.kind is :merge or keeps_largest_part_by(repair, leaders)
@@ -30,7 +32,8 @@ pub fn best_repairs(table: Table, leaders: Leaders, limit: Int) -> List<Repair> 
   if limit == 0 { return [] }
   plans = best_plans(table, leaders, limit)
   sides = sides_of(members_of(plans, leaders), leaders)
-  repairs = plans.map(plan => repair_for(plan, sides, leaders))
+  judged = Judged.of(leaders.trusted)
+  repairs = plans.map(plan => repair_for(plan, sides, leaders, judged))
   prove entries_of(repairs, leaders) == plans.map(plan => plan.entry_in(leaders))
   repairs
 }
@@ -98,27 +101,29 @@ spec fn are_groups_in(sides: Map<Int, Side>, leaders: Leaders) -> Bool {
   }
 }
 
-fn repair_for(plan: Plan, sides: Map<Int, Side>, leaders: Leaders) -> Repair {
+fn repair_for(plan: Plan, sides: Map<Int, Side>, leaders: Leaders, judged: Judged) -> Repair {
   proved require are_groups_in(sides, leaders)
   claim result.is_priced_by(leaders.trusted)
+  claim if judged.is_of(leaders.trusted) { result.knows_judged_in(leaders.trusted) }
   claim result.has_groups_in(leaders.as_labels())
   claim result.kind is :merge or keeps_largest_part_by(result, leaders)
   claim entry_of(result, leaders) == plan.entry_in(leaders)
 
   match plan {
-    :merge(a, b) => merge_of(sides[a], sides[b], leaders.trusted)
+    :merge(a, b) => merge_of(sides[a], sides[b], leaders.trusted, judged)
     :split(group, cut) => {
-      split = split_along(cut, sides[group], leaders)
+      split = split_along(cut, sides[group], leaders, judged)
       proof split_has_group(split, group, leaders)
       split
     }
   }
 }
 
-fn merge_of(a: Side, b: Side, trusted: [Int?]) -> Repair {
+fn merge_of(a: Side, b: Side, trusted: [Int?], judged: Judged) -> Repair {
   proved require is_rising(a.items), is_rising(b.items)
   proved require a.is_counted_by(trusted), b.is_counted_by(trusted)
   claim result.is_merge_of(a.items, b.items) and result.is_priced_by(trusted)
+  claim if judged.is_of(trusted) { result.knows_judged_in(trusted) }
   claim result.errors_mended() == join_gain(makeup(a.items, trusted), makeup(b.items, trusted))
 
   a_stays = a.items.size >= b.items.size
@@ -126,10 +131,10 @@ fn merge_of(a: Side, b: Side, trusted: [Int?]) -> Repair {
   smaller = if a_stays { b } else { a }
   proof join_gain_is_mutual(makeup(a.items, trusted), makeup(b.items, trusted))
   proof join_gain_counts_pairs(larger.items, smaller.items, trusted)
-  priced(:merge, larger, smaller, trusted)
+  priced(:merge, larger, smaller, trusted, judged)
 }
 
-fn split_along(cut: Set<Int>, group: Side, leaders: Leaders) -> Repair {
+fn split_along(cut: Set<Int>, group: Side, leaders: Leaders, judged: Judged) -> Repair {
   spec whole = makeup(group.items, leaders.trusted)
 
   proved require is_rising(group.items), group.is_counted_by(leaders.trusted)
@@ -138,12 +143,13 @@ fn split_along(cut: Set<Int>, group: Side, leaders: Leaders) -> Repair {
   }
 
   claim result.is_split_of(group.items) and result.is_priced_by(leaders.trusted)
+  claim if judged.is_of(leaders.trusted) { result.knows_judged_in(leaders.trusted) }
   claim result.errors_mended() == clean_cut_gain(whole, cut)
   claim keeps_largest_part_by(result, leaders)
 
   leaving = group.groups_leaving(cut, leaders)
   proof either_side_can_leave(whole, cut, leaving)
-  split = split_of(group.items, leaving, leaders.trusted)
+  split = split_of(group.items, leaving, leaders.trusted, judged)
   prove group.items.has(split.staying[0])
     and part_among(group.items, split.staying[0], leaders) >= 0
   prove every item in split.moving {
@@ -155,9 +161,10 @@ fn split_along(cut: Set<Int>, group: Side, leaders: Leaders) -> Repair {
   split
 }
 
-fn split_of(items: [Int], leaving: Set<Int>, trusted: [Int?]) -> Repair {
+fn split_of(items: [Int], leaving: Set<Int>, trusted: [Int?], judged: Judged) -> Repair {
   proved require is_rising(items)
   claim result.is_split_of(items) and result.is_priced_by(trusted)
+  claim if judged.is_of(trusted) { result.knows_judged_in(trusted) }
   claim result.errors_mended() == clean_cut_gain(makeup(items, trusted), leaving)
   claim every item in items { result.moving.has(item) == leaves(item, leaving, trusted) }
 
@@ -175,7 +182,7 @@ fn split_of(items: [Int], leaving: Set<Int>, trusted: [Int?]) -> Repair {
 
   proof clean_cut_parts_no_match(items, leaving, trusted)
   proof join_gain_counts_pairs(staying, moving, trusted)
-  priced(:split, Side.of(staying, trusted), Side.of(moving, trusted), trusted)
+  priced(:split, Side.of(staying, trusted), Side.of(moving, trusted), trusted, judged)
 }
 
 pub spec fn entries_of(repairs: [Repair], leaders: Leaders) -> [Entry] {

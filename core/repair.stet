@@ -1,5 +1,6 @@
 // One merge or split: the items involved, what it promises, and how it's applied.
 import ./crossing { are_items, are_sides, joins, pairs_across }
+import ./judged { Judged }
 import ./labels { is_rising, leaders_say, together }
 import ./pairs { PairCounts }
 import ./sides { Side }
@@ -13,6 +14,7 @@ pub type Repair {
   pub readonly staying: Frozen<List<Int>>,
   pub readonly moving: Frozen<List<Int>>,  // These join the staying items, or leave them.
   pub readonly change: PairCounts,  // What applying it adds to each count, which may be negative.
+  judged: Judged,  // The items that its trusted set covers, on its sides or not.
 } where staying.size > 0 and moving.size > 0 and staying[0] != moving[0]
   claim is_rising(@staying) and is_rising(@moving)
   claim @kind is :merge or every item in @staying { not @moving.has(item) }
@@ -46,11 +48,18 @@ pub spec fn Repair.errors_mended(self) -> Int { -@change.wrong - @change.missed 
 
 // Makes a repair, and works out its promise from its own items, whatever search picked them.
 // `trusted` has each item's trusted leader. The time doesn't depend on the staying side's size.
-pub fn priced(kind: RepairKind, staying: Side, moving: Side, trusted: [Int?]) -> Repair {
+pub fn priced(
+  kind: RepairKind,
+  staying: Side,
+  moving: Side,
+  trusted: [Int?],
+  judged: Judged,
+) -> Repair {
   proved require is_rising(staying.items), is_rising(moving.items), staying.is_counted_by(trusted)
   proved require kind is :merge or every item in staying.items { not moving.items.has(item) }
   claim result.kind == kind and result.staying == staying.items and result.moving == moving.items
   claim result.is_priced_by(trusted)
+  claim if judged.is_of(trusted) { result.knows_judged_in(trusted) }
 
   (matches, others) = staying.pairs_with(moving.items, trusted)
   change = match kind {
@@ -58,7 +67,7 @@ pub fn priced(kind: RepairKind, staying: Side, moving: Side, trusted: [Int?]) ->
     :split => PairCounts { correct: -matches, missed: matches, wrong: -others, apart: others }
   }
 
-  Repair { kind, staying: staying.items, moving: moving.items, change }
+  Repair { kind, staying: staying.items, moving: moving.items, change, judged }
 }
 
 // Makes the repair in the proposed labels. Other repairs may have been applied since this one was
@@ -214,6 +223,9 @@ pub spec fn Repair.turns<Label: Equal>(self, before: [Label?], after: [Label?]) 
     :split => joins(after, before, @staying, @moving)
   }
 }
+
+// Whether it knows just which items the trusted set covers.
+pub spec fn Repair.knows_judged_in(self, trusted: [Int?]) -> Bool { @judged.is_of(trusted) }
 
 // Whether the promise is for just the judged pairs across the two sides.
 pub spec fn Repair.is_priced_by(self, trusted: [Int?]) -> Bool {

@@ -1,0 +1,34 @@
+// Which items a trusted set covers. A repair keeps this, to tell whether an item that its groups
+// have gained would change its promise.
+import ./labels { leader_at }
+
+// There's a bit for each item, and copies share them. The words end at the last judged item, so
+// unjudged records at the end make no difference to `==`. A BitSet would stop a repair being a key.
+pub type Judged { words: Frozen<List<u64>> }
+
+Judged is Equal
+
+// `trusted` has each item's trusted leader.
+pub fn Judged.of(trusted: [Int?]) -> Judged {
+  claim result.is_of(trusted)
+
+  var words = List<u64>()
+  for item, leader in trusted {
+    if leader is none { continue }
+    words.grow_to(item / 64 + 1, 0)
+    words[item / 64] |= 1 << (item % 64)
+  }
+
+  Judged { words: Frozen.of(words) }
+}
+
+// A record that came after the trusted set isn't judged.
+pub fn Judged.has(self, item: Int) -> Bool { has_bit(@words, item) }
+
+fn has_bit(words: [u64], at: Int) -> Bool {
+  at >= 0 and words.get(at / 64) is some(word) and ((word >> (at % 64)) & 1) == 1
+}
+
+pub spec fn Judged.is_of(self, trusted: [Int?]) -> Bool {
+  every item: Int { @has(item) == (leader_at(trusted, item) is not none) }
+}
