@@ -44,7 +44,8 @@ pub fn apply_all<Label: Key + Copy>(
   var draft = Draft.of(labels), taken = 0
   var applied = Applied { outcomes: [], change: PairCounts {} }
   for at, repair in repairs {
-    invariant after_turns(repairs[..at], labels, new_labels).is_at(draft.labels, taken, applied)
+    invariant after_turns(repairs[..at], labels, new_labels)
+      .is_at(draft.roster.labels, taken, applied)
 
     proof refusal_is_final(repairs, at + 1, labels, new_labels)
     if not draft.fits(repair) {
@@ -56,7 +57,7 @@ pub fn apply_all<Label: Key + Copy>(
       draft.make(repair, kept)
     } else {
       new_label = new_labels.get(taken) else fail :out_of_labels
-      if draft.size_of(new_label) > 0 { fail :label_in_use }
+      if draft.roster.items_with(new_label).size > 0 { fail :label_in_use }
       draft.make(repair, new_label)
       taken += 1
     }
@@ -65,6 +66,6 @@ pub fn apply_all<Label: Key + Copy>(
     applied.change = applied.change.plus(repair.change)
   }
 
-  for item, label in draft.labels { labels[item] = label }
+  for item, label in draft.roster.labels { labels[item] = label }
   applied
 }

@@ -1,12 +1,11 @@
-// A copy of the proposed labels that repairs are made in. It counts each label's items, so checking
-// a repair only has to look at the items that the repair lists.
+// The labels that a list of repairs is made in. Checking a repair only has to look at its groups.
 import ./crossing { are_items }
 import ./labels { together }
 import ./repair { Repair, is_whole_group }
+import ./roster { Roster }
 
 pub type Draft<Label: Key + Copy> {
-  pub readonly labels: List<Label?>,
-  sizes: Map<Label, Int>,
+  pub readonly roster: Roster<Label>,
 
   // The places where sides were found to have a stray, which is an item that isn't with the side's
   // first. They only say where to look first, so they needn't be right.
@@ -15,16 +14,11 @@ pub type Draft<Label: Key + Copy> {
   // The items that kept each label in its group's last repair, and so all still have it.
   stayed: Map<Label, Frozen<List<Int>>> = Map(),
 }
-  claim are_sizes_in(@sizes, @labels)
   claim every label, items in @stayed {
-    every item in items { 0 <= item < @labels.size and @labels[item] == label }
+    every item in items {
+      0 <= item < @roster.labels.size and @roster.labels[item] == label
+    }
   }
-
-spec fn are_sizes_in<Label: Key>(sizes: Map<Label, Int>, labels: [Label?]) -> Bool {
-  every name: Label {
-    (sizes.get(name) else 0) == labels.count(label => label == name)
-  }
-}
 
 // Sides from different comparisons may have the same key, and different items.
 data SideKey { first: Int, size: Int }
@@ -32,30 +26,17 @@ data SideKey { first: Int, size: Int }
 fn SideKey.of(side: [Int]) -> SideKey { SideKey { first: side[0], size: side.size } }
 
 pub fn Draft.of(labels: [Label?]) -> Draft<Label> {
-  claim result.labels == labels
+  claim result.roster.labels == labels
 
-  var sizes = Map<Label, Int>()
-  for item, label in labels {
-    invariant are_sizes_in(sizes, labels[..item])
-
-    if label is some(name) { sizes.increment(name) }
-  }
-
-  Draft { labels, sizes }
-}
-
-pub fn Draft.size_of(self, label: Label) -> Int {
-  claim result == @labels.count(other => other == label)
-
-  @sizes.get(label) else 0
+  Draft { roster: Roster.of(labels) }
 }
 
 // Gives the same answer as `Repair.fits`. Many repairs may share one huge side that no longer fits,
 // so neither side is read through until all the quick checks have passed.
 pub fn Draft.fits(edit self, repair: Repair) -> Bool {
-  claim result == repair.has_groups_in(@labels) and @labels == old @labels
+  claim result == repair.has_groups_in(@roster.labels) and @roster.labels == old @roster.labels
 
-  proof sizes_and_strays_decide(repair, @labels)
+  proof sizes_and_strays_decide(repair, @roster.labels)
   @has_sizes_for(repair)
     and not @has_known_stray(repair.moving)
     and not @has_known_stray(repair.staying)
@@ -75,15 +56,15 @@ fn Draft.has_sizes_for(self, repair: Repair) -> Bool {
 
 // The size of an item's group, or 0 if there's no such item.
 fn Draft.group_size(self, item: Int) -> Int {
-  claim result == company(@labels, item)
+  claim result == company(@roster.labels, item)
 
-  proof company_by_label(@labels, item)
-  label = @labels.get(item) else return 0
-  if label is some(name) { @size_of(name) } else { 1 }
+  proof company_by_label(@roster.labels, item)
+  label = @roster.labels.get(item) else return 0
+  if label is some(name) { @roster.items_with(name).size } else { 1 }
 }
 
 fn Draft.has_known_stray(self, side: [Int]) -> Bool {
-  claim if result { not are_together(@labels, side) }
+  claim if result { not are_together(@roster.labels, side) }
 
   places = @stray_places.get(SideKey.of(side)) else return false
   places.any(at => not @is_with(side[0], side[at]))
@@ -91,14 +72,14 @@ fn Draft.has_known_stray(self, side: [Int]) -> Bool {
 
 // Comparing two lists of items is much quicker than comparing the items' labels.
 fn Draft.has_just_stayed(self, side: Frozen<List<Int>>) -> Bool {
-  claim if result { are_together(@labels, side) }
+  claim if result { are_together(@roster.labels, side) }
 
-  @labels[side[0]] is some(label) and @stayed.get(label) is some(items) and items == side
+  @roster.labels[side[0]] is some(label) and @stayed.get(label) is some(items) and items == side
 }
 
 // Looks through a whole side for a stray, and notes where it was.
 fn Draft.finds_stray(edit self, side: [Int]) -> Bool {
-  claim result == not are_together(@labels, side)
+  claim result == not are_together(@roster.labels, side)
 
   at = side.find_where(item => not @is_with(side[0], item)) else return false
   @stray_places.get_or_insert(SideKey.of(side), []).push(at)
@@ -106,17 +87,17 @@ fn Draft.finds_stray(edit self, side: [Int]) -> Bool {
 }
 
 fn Draft.is_with(self, a: Int, b: Int) -> Bool {
-  0 <= a < @labels.size
-    and 0 <= b < @labels.size
-    and (a == b or (@labels[a] is not none and @labels[a] == @labels[b]))
+  0 <= a < @roster.labels.size
+    and 0 <= b < @roster.labels.size
+    and (a == b or (@roster.labels[a] is not none and @roster.labels[a] == @roster.labels[b]))
 }
 
 // The label that a repair which fits gives its moving items, or none if it needs a new one.
 pub fn Draft.label_kept_by(self, repair: Repair) -> Label? {
-  claim result == repair.label_kept_in(@labels)
+  claim result == repair.label_kept_in(@roster.labels)
 
   match repair.kind {
-    :merge => @labels[repair.staying[0]] else @labels[repair.moving[0]]
+    :merge => @roster.labels[repair.staying[0]] else @roster.labels[repair.moving[0]]
     :split => none
   }
 }
@@ -125,41 +106,18 @@ pub fn Draft.label_kept_by(self, repair: Repair) -> Label? {
 pub fn Draft.make(edit self, repair: Repair, label: Label) {
   from label
 
-  proved require repair.has_groups_in(@labels)
-  proved require if repair.label_kept_in(@labels) is some(kept) { label == kept }
-  claim @labels == repair.made_in(old @labels, label)
+  proved require repair.has_groups_in(@roster.labels)
+  proved require if repair.label_kept_in(@roster.labels) is some(kept) { label == kept }
+  claim @roster.labels == repair.made_in(old @roster.labels, label)
 
-  if @labels[repair.moving[0]] is some(left) { @stayed.swap_remove(left) }
-  if @labels[repair.staying[0]] is some(kept) {
+  if @roster.labels[repair.moving[0]] is some(left) { @stayed.swap_remove(left) }
+  if @roster.labels[repair.staying[0]] is some(kept) {
     @stayed[kept] = repair.staying
   } else {
-    relabel(edit @labels, edit @sizes, repair.staying, label)
+    @roster.relabel(repair.staying, label)
   }
 
-  relabel(edit @labels, edit @sizes, repair.moving, label)
-}
-
-fn relabel<Label: Key + Copy>(
-  edit labels: [Label?],
-  edit sizes: Map<Label, Int>,
-  items: [Int],
-  label: Label,
-) {
-  from label
-
-  proved require are_sizes_in(sizes, labels)
-  claim are_sizes_in(sizes, labels)
-  claim every item, now in labels {
-    now == if items.has(item) { some(label) } else { (old labels)[item] }
-  }
-
-  for item in items {
-    invariant are_sizes_in(sizes, labels)
-
-    if labels[item] is some(before) { sizes[before] -= 1 }
-    sizes.increment(label)
-    labels[item] = label
-  }
+  @roster.relabel(repair.moving, label)
 }
 
 spec fn are_together<Label: Exact + Equal>(labels: [Label?], items: [Int]) -> Bool {
