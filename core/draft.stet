@@ -1,7 +1,6 @@
 // The labels that a list of repairs is made in. Checking a repair only has to look at its groups.
-import ./crossing { are_items }
-import ./labels { together }
-import ./repair { Repair, is_whole_group }
+import ./labels { are_together, is_with, together }
+import ./repair { Repair, intruder_in, is_intruder }
 import ./roster { Roster }
 
 pub type Draft<Label: Key + Copy> {
@@ -10,6 +9,9 @@ pub type Draft<Label: Key + Copy> {
   // The places where sides were found to have a stray, which is an item that isn't with the side's
   // first. They only say where to look first, so they needn't be right.
   stray_places: Map<SideKey, List<Int>> = Map(),
+
+  // The intruders that were found in each label's group. These needn't still be right either.
+  intruders: Map<Label, List<Int>> = Map(),
 
   // The items that kept each label in its group's last repair, and so all still have it.
   stayed: Map<Label, Frozen<List<Int>>> = Map(),
@@ -31,36 +33,43 @@ pub fn Draft.of(labels: [Label?]) -> Draft<Label> {
   Draft { roster: Roster.of(labels) }
 }
 
-// Gives the same answer as `Repair.fits`. Many repairs may share one huge side that no longer fits,
-// so neither side is read through until all the quick checks have passed.
+// Gives the same answer as `Repair.fits`. Many repairs may share one huge group, and not fit. So no
+// group is read through until all the quick checks have passed, and then the smaller goes first.
 pub fn Draft.fits(edit self, repair: Repair) -> Bool {
-  claim result == repair.has_groups_in(@roster.labels) and @roster.labels == old @roster.labels
+  claim result == repair.fits_in(@roster.labels) and @roster.labels == old @roster.labels
 
-  proof sizes_and_strays_decide(repair, @roster.labels)
-  @has_sizes_for(repair)
-    and not @has_known_stray(repair.moving)
-    and not @has_known_stray(repair.staying)
-    and not @finds_stray(repair.moving)
-    and (@has_just_stayed(repair.staying) or not @finds_stray(repair.staying))
-}
-
-// Whether the groups of the two sides' first items are as large as the repair says.
-fn Draft.has_sizes_for(self, repair: Repair) -> Bool {
   (stays, moves) = (repair.staying[0], repair.moving[0])
-  match repair.kind {
-    :merge => @group_size(stays) == repair.staying.size and @group_size(moves) == repair.moving.size
-    :split =>
-      @is_with(stays, moves) and @group_size(stays) == repair.staying.size + repair.moving.size
+  if @is_with(stays, moves) != (repair.kind is :split)
+      or @is_known_to_fail(repair, repair.moving)
+      or @is_known_to_fail(repair, repair.staying) {
+    return false
   }
+
+  if repair.kind is :split {
+    return @is_whole(repair.moving)
+      and @is_whole(repair.staying)
+      and not @finds_intruder(repair, repair.staying, repair.moving)
+  }
+
+  is_staying_smaller = @roster.group_size(stays) < @roster.group_size(moves)
+  smaller = if is_staying_smaller { repair.staying } else { repair.moving }
+  larger = if is_staying_smaller { repair.moving } else { repair.staying }
+  @is_whole(smaller)
+    and not @finds_intruder(repair, smaller, [])
+    and @is_whole(larger)
+    and not @finds_intruder(repair, larger, [])
 }
 
-// The size of an item's group, or 0 if there's no such item.
-fn Draft.group_size(self, item: Int) -> Int {
-  claim result == company(@roster.labels, item)
+fn Draft.is_known_to_fail(self, repair: Repair, side: [Int]) -> Bool {
+  @roster.group_size(side[0]) < side.size
+    or @has_known_stray(side)
+    or @has_known_intruder(repair, side[0])
+}
 
-  proof company_by_label(@roster.labels, item)
-  label = @roster.labels.get(item) else return 0
-  if label is some(name) { @roster.items_with(name).size } else { 1 }
+fn Draft.has_known_intruder(self, repair: Repair, member: Int) -> Bool {
+  @roster.labels[member] is some(label)
+    and @intruders.get(label) is some(items)
+    and items.any(item => @is_with(member, item) and is_intruder(repair, item))
 }
 
 fn Draft.has_known_stray(self, side: [Int]) -> Bool {
@@ -68,6 +77,11 @@ fn Draft.has_known_stray(self, side: [Int]) -> Bool {
 
   places = @stray_places.get(SideKey.of(side)) else return false
   places.any(at => not @is_with(side[0], side[at]))
+}
+
+// Whether a side's items are all still together.
+fn Draft.is_whole(edit self, side: Frozen<List<Int>>) -> Bool {
+  @has_just_stayed(side) or not @finds_stray(side)
 }
 
 // Comparing two lists of items is much quicker than comparing the items' labels.
@@ -86,11 +100,15 @@ fn Draft.finds_stray(edit self, side: [Int]) -> Bool {
   true
 }
 
-fn Draft.is_with(self, a: Int, b: Int) -> Bool {
-  0 <= a < @roster.labels.size
-    and 0 <= b < @roster.labels.size
-    and (a == b or (@roster.labels[a] is not none and @roster.labels[a] == @roster.labels[b]))
+// Looks through the group that has these whole sides for an intruder, and notes which it was.
+fn Draft.finds_intruder(edit self, repair: Repair, side: [Int], other_side: [Int]) -> Bool {
+  label = @roster.labels[side[0]] else return false
+  item = intruder_in(repair, @roster.items_with(label), side, other_side) else return false
+  @intruders.get_or_insert(label, []).push(item)
+  true
 }
+
+fn Draft.is_with(self, a: Int, b: Int) -> Bool { is_with(@roster.labels, a, b) }
 
 // The label that a repair which fits gives its moving items, or none if it needs a new one.
 pub fn Draft.label_kept_by(self, repair: Repair) -> Label? {
@@ -106,72 +124,20 @@ pub fn Draft.label_kept_by(self, repair: Repair) -> Label? {
 pub fn Draft.make(edit self, repair: Repair, label: Label) {
   from label
 
-  proved require repair.has_groups_in(@roster.labels)
+  proved require repair.fits_in(@roster.labels)
   proved require if repair.label_kept_in(@roster.labels) is some(kept) { label == kept }
   claim @roster.labels == repair.made_in(old @roster.labels, label)
 
   if @roster.labels[repair.moving[0]] is some(left) { @stayed.swap_remove(left) }
+  if repair.kind is :split {
+    @roster.relabel(repair.moving, label)
+  } else if @roster.labels[repair.moving[0]] != label {
+    @roster.relabel(@roster.group_of(repair.moving[0]), label)
+  }
+
   if @roster.labels[repair.staying[0]] is some(kept) {
     @stayed[kept] = repair.staying
   } else {
     @roster.relabel(repair.staying, label)
-  }
-
-  @roster.relabel(repair.moving, label)
-}
-
-spec fn are_together<Label: Exact + Equal>(labels: [Label?], items: [Int]) -> Bool {
-  every item in items { together(labels, items[0], item) }
-}
-
-// How many items are in this one's group.
-spec fn company<Label: Exact + Equal>(labels: [Label?], item: Int) -> Int {
-  range_list(0, labels.size).count(other => together(labels, item, other))
-}
-
-proof fn company_by_label<Label: Exact + Equal>(labels: [Label?], item: Int) {
-  claim company(labels, item) == match labels.get(item) {
-    some(some(name)) => labels.count(label => label == name)
-    some(none) => 1
-    none => 0
-  }
-
-  if labels.get(item) is not some(some(_)) {
-    prove every n in 0..=labels.size {
-      range_list(0, n).count(other => together(labels, item, other)) == Int(0 <= item < n)
-    }
-  }
-}
-
-// Items that are together are a whole group just if it has no more items than those.
-proof fn size_decides<Label: Exact + Equal>(labels: [Label?], items: [Int]) {
-  require items.size > 0, are_items(items, labels.size), are_together(labels, items)
-  claim is_whole_group(labels, items) == (company(labels, items[0]) == items.size)
-
-  group = range_list(0, labels.size).filter(other => together(labels, items[0], other))
-  prove every item in items { range_list(0, labels.size)[item] == item }
-  pigeonhole(items, item => item, group)
-  if is_whole_group(labels, items) { pigeonhole(group, item => item, items) }
-}
-
-proof fn sizes_and_strays_decide<Label: Exact + Equal>(repair: Repair, labels: [Label?]) {
-  spec stays = repair.staying[0]
-  spec moves = repair.moving[0]
-  spec has_no_stray = are_together(labels, repair.staying) and are_together(labels, repair.moving)
-
-  claim repair.has_groups_in(labels)
-    == (has_no_stray and match repair.kind {
-      :merge => company(labels, stays) == repair.staying.size
-        and company(labels, moves) == repair.moving.size
-      :split => together(labels, stays, moves)
-        and company(labels, stays) == repair.staying.size + repair.moving.size
-    })
-
-  // A merge's sides are each a whole group, and a split's make up one.
-  if has_no_stray and repair.kind is :merge {
-    size_decides(labels, repair.staying)
-    size_decides(labels, repair.moving)
-  } else if has_no_stray and together(labels, stays, moves) {
-    size_decides(labels, repair.staying.value + repair.moving.value)
   }
 }

@@ -25,6 +25,8 @@ pub fn Judged.of(trusted: [Int?]) -> Judged {
 // A record that came after the trusted set isn't judged.
 pub fn Judged.has(self, item: Int) -> Bool { has_bit(@words, item) }
 
+pub fn Judged.count_in(self, items: [Int]) -> Int { items.count(item => @has(item)) }
+
 fn has_bit(words: [u64], at: Int) -> Bool {
   at >= 0 and words.get(at / 64) is some(word) and ((word >> (at % 64)) & 1) == 1
 }

@@ -7,6 +7,19 @@ pub spec fn together<Label: Exact + Equal>(labels: [Label?], a: Int, b: Int) -> 
     and (a == b or (labels[a] is not none and labels[a] == labels[b]))
 }
 
+pub spec fn are_together<Label: Exact + Equal>(labels: [Label?], items: [Int]) -> Bool {
+  every item in items { together(labels, items[0], item) }
+}
+
+// This is `together`, for code to call.
+pub fn is_with<Label: Equal>(labels: [Label?], a: Int, b: Int) -> Bool {
+  claim result == together(labels, a, b)
+
+  0 <= a < labels.size
+    and 0 <= b < labels.size
+    and (a == b or (labels[a] is not none and labels[a] == labels[b]))
+}
+
 // Returns each item's leader, which is the first item of its group. Everything else in the package
 // knows a group only by its leader, so no score can depend on a name.
 pub fn leaders<Label: Key + Copy>(labels: [Label?]) -> List<Int> {

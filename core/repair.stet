@@ -1,14 +1,14 @@
 // One merge or split: the items involved, what it promises, and how it's applied.
 import ./crossing { are_items, are_sides, joins, pairs_across }
 import ./judged { Judged }
-import ./labels { is_rising, leaders_say, together }
+import ./labels { are_together, is_rising, is_with, leaders_say, together }
 import ./pairs { PairCounts }
 import ./sides { Side }
 
 pub type RepairKind = merge | split
 
 // A merge joins two whole groups, and a split cuts one group in two. The two sides list every item
-// of those groups, judged or not, in rising order. A group's merges all share one list of it.
+// that those groups had, judged or not, in rising order. A group's merges all share one list of it.
 pub type Repair {
   pub readonly kind: RepairKind,
   pub readonly staying: Frozen<List<Int>>,
@@ -22,7 +22,7 @@ pub type Repair {
 pub Repair is Equal
 
 pub type RepairRefused =
-  | groups_changed  // The groups no longer have just the items listed, so the promise may not hold.
+  | groups_changed  // The repair doesn't fit, so the promise may not hold.
   | label_in_use    // The new label would put the items in some other group.
 
 pub RepairRefused is Shown {
@@ -70,8 +70,8 @@ pub fn priced(
   Repair { kind, staying: staying.items, moving: moving.items, change, judged }
 }
 
-// Makes the repair in the proposed labels. Other repairs may have been applied since this one was
-// suggested, so long as they left its groups alone. If it fails, it changes nothing.
+// Makes the repair in the proposed labels, which may have changed since it was suggested, so long
+// as it still `fits`. If it fails, it changes nothing.
 //
 // A split gives `new_label` to the moving items. A merge keeps a label that's there, and only needs
 // the new one to join two unassigned items.
@@ -80,18 +80,30 @@ pub fn Repair.apply<Label: Equal + Copy>(self, edit labels: [Label?], new_label:
   from new_label
 
   claim if fails { labels == old labels }
-  claim if succeeds { @turns(old labels, labels) }
   claim if succeeds {
     labels == @made_in(old labels, @label_kept_in(old labels) else new_label)
   }
 
-  // Only the moving items get another label, unless the staying one had none.
+  // A merge leaves no item of either group behind, and a split moves only its moving items.
+  claim if succeeds and @kind is :merge {
+    every item in 0..labels.size {
+      together(labels, @staying[0], item) == @has_in_a_group(old labels, item)
+    }
+  }
+
+  claim if @kind is :split {
+    every item, label in old labels { labels[item] == label or @moving.has(item) }
+  }
+
+  // Items outside its groups keep their labels, and so do those in a staying group that has one.
   claim every item, label in old labels {
-    labels[item] == label or @moving.has(item) or (@staying.has(item) and label is none)
+    labels[item] == label
+      or together(old labels, @moving[0], item)
+      or (item == @staying[0] and label is none)
   }
 
   // It's refused for these two reasons, and no other.
-  claim if not @has_groups_in(old labels) {
+  claim if not @fits_in(old labels) {
     fails :groups_changed
   } else if @needs_label_in(old labels) and (old labels).any(label => label == new_label) {
     fails :label_in_use
@@ -99,47 +111,85 @@ pub fn Repair.apply<Label: Equal + Copy>(self, edit labels: [Label?], new_label:
     succeeds
   }
 
-  if not @fits(labels) { fail :groups_changed }
+  members = @members_if_it_fits(labels) else fail :groups_changed
   match @kind {
     :merge => {
       label = copy labels[@staying[0]] else labels[@moving[0]] else unused(new_label, labels)
-      relabel(edit labels, @items(), label)
+      relabel(edit labels, members, label)
     }
     :split => relabel(edit labels, @moving, unused(new_label, labels))
   }
 }
 
-// Whether the groups that this repair changes still have just the items that it lists.
+// Whether its groups still have all the items that it lists, and a merge's are still two. They may
+// have gained items, but none that its trusted set judged, since that would break its promise.
 pub fn Repair.fits<Label: Equal>(self, labels: [Label?]) -> Bool {
-  claim result == @has_groups_in(labels)
+  claim result == @fits_in(labels)
 
-  match @kind {
-    :merge => is_group(labels, @staying) and is_group(labels, @moving)
-    :split => is_group(labels, @items().sorted())
-  }
+  @members_if_it_fits(labels) is not none
 }
 
-// Whether these items, in rising order, are all of one group.
-fn is_group<Label: Equal>(labels: [Label?], items: [Int]) -> Bool {
-  require items.size > 0
-  claim result == (is_rising(items) and is_whole_group(labels, items))
+// All the items that are now in its groups.
+fn Repair.members_if_it_fits<Label: Equal>(self, labels: [Label?]) -> List<Int>? {
+  claim (result is not none) == @fits_in(labels)
+  claim if result is some(members) {
+    every item in 0..labels.size { members.has(item) == @has_in_a_group(labels, item) }
+  }
 
-  first = items[0]
-  if not (0 <= first < labels.size) { return false }
+  (stays, moves) = (@staying[0], @moving[0])
+  if is_with(labels, stays, moves) != (@kind is :split)
+      or not @moving.all(item => is_with(labels, moves, item))
+      or not @staying.all(item => is_with(labels, stays, item)) {
+    return none
+  }
+
+  var members = group_of(labels, stays)
+  if @kind is :merge { members += group_of(labels, moves) }
+  if intruder_in(self, members, @staying, @moving) is none { members } else { none }
+}
+
+fn group_of<Label: Equal>(labels: [Label?], item: Int) -> List<Int> {
+  claim are_items(result, labels.size)
+  claim every other in 0..labels.size { result.has(other) == together(labels, item, other) }
+
+  if labels[item] is none { return [item] }
   var members = List<Int>()
-  for item, label in labels {
-    invariant are_items(members, item) and is_rising(members)
-    invariant every done in 0..item { members.has(done) == together(labels, first, done) }
+  for other, label in labels {
+    invariant are_items(members, other)
+    invariant every done in 0..other { members.has(done) == together(labels, item, done) }
 
-    if item == first or (label is not none and label == labels[first]) { members.push(item) }
+    if label == labels[item] { members.push(other) }
   }
 
-  proof if is_rising(items) and is_whole_group(labels, items) {
-    prove every item in items { members.has(item) }
-    same_members_sorted(members, items, (a, b) => a < b)
+  members
+}
+
+// An intruder is a judged item that the repair doesn't list. In one of its groups, it would be in
+// pairs that the repair changes and didn't promise.
+pub fn is_intruder(repair: Repair, item: Int) -> Bool {
+  claim result == repair.leaves_out(item)
+
+  repair.judged.has(item)
+    and not is_among(repair.staying, item)
+    and not is_among(repair.moving, item)
+}
+
+fn is_among(side: [Int], item: Int) -> Bool {
+  claim if is_rising(side) { result == side.has(item) }
+
+  side.get(side.partition_point(other => other < item)) == item
+}
+
+// Looks for an intruder among `members`, which include all of `side` and any `other_side`. Counting
+// is much quicker than searching the sides for each member, so that's tried first.
+pub fn intruder_in(repair: Repair, members: [Int], side: [Int], other_side: [Int]) -> Int? {
+  judged = repair.judged
+  if members.size == side.size + other_side.size
+      or judged.count_in(members) == judged.count_in(side) + judged.count_in(other_side) {
+    return none
   }
 
-  members == items
+  members.first_where(item => is_intruder(repair, item))
 }
 
 fn unused<Label: Equal + Copy>(label: Label, labels: [Label?]) -> Label fails RepairRefused {
@@ -157,6 +207,27 @@ fn relabel<Label: Equal + Copy>(edit labels: [Label?], items: [Int], label: Labe
   for item in items { labels[item] = label }
 }
 
+pub spec fn Repair.fits_in<Label: Exact + Equal>(self, labels: [Label?]) -> Bool {
+  @has_sides_in(labels)
+    and every item in 0..labels.size { not (@has_in_a_group(labels, item) and @leaves_out(item)) }
+}
+
+// Whether each side is within a group, and that's the same group just for a split.
+pub spec fn Repair.has_sides_in<Label: Exact + Equal>(self, labels: [Label?]) -> Bool {
+  are_together(labels, @staying)
+    and are_together(labels, @moving)
+    and together(labels, @staying[0], @moving[0]) == (@kind is :split)
+}
+
+pub spec fn Repair.has_in_a_group<Label: Exact + Equal>(self, labels: [Label?], item: Int) -> Bool {
+  together(labels, @staying[0], item) or together(labels, @moving[0], item)
+}
+
+// Whether this is a judged item that's on neither side.
+pub spec fn Repair.leaves_out(self, item: Int) -> Bool {
+  @judged.has(item) and not @staying.has(item) and not @moving.has(item)
+}
+
 // Whether a merge's sides are two whole groups, or a split's make up one.
 pub spec fn Repair.has_groups_in<Label: Exact + Equal>(self, labels: [Label?]) -> Bool {
   are_sides(@staying, @moving, labels.size) and match @kind {
@@ -167,7 +238,7 @@ pub spec fn Repair.has_groups_in<Label: Exact + Equal>(self, labels: [Label?]) -
   }
 }
 
-pub spec fn is_whole_group<Label: Exact + Equal>(labels: [Label?], items: [Int]) -> Bool {
+spec fn is_whole_group<Label: Exact + Equal>(labels: [Label?], items: [Int]) -> Bool {
   items.size > 0
     and are_items(items, labels.size)
     and every item in 0..labels.size { items.has(item) == together(labels, items[0], item) }
@@ -185,21 +256,19 @@ pub spec fn Repair.label_kept_in<Label: Exact>(self, labels: [Label?]) -> Label?
   if labels.get(@moving[0]) is some(some(label)) { label } else { none }
 }
 
-// The labels once a split's moving items, or all of a merge's, have been given this one.
+// The labels once a split's moving items, or all of a merge's two groups, have been given this one.
 pub spec fn Repair.made_in<Label: Exact + Equal>(self, labels: [Label?], label: Label) -> [Label?] {
-  moved = relabeled(labels, @moving, label)
-  if @kind is :merge { relabeled(moved, @staying, label) } else { moved }
-}
-
-spec fn relabeled<Label: Exact + Equal>(labels: [Label?], items: [Int], label: Label) -> [Label?] {
   claim result.size == labels.size
   claim every item, now in result {
-    now == if items.has(item) { some(label) } else { labels[item] }
+    now == if @relabels(labels, item) { some(label) } else { labels[item] }
   }
 
-  last = labels.last() else return []
-  rest = labels[..labels.size - 1]
-  relabeled(rest, items, label) + [if items.has(rest.size) { some(label) } else { last }]
+  range_list(0, labels.size)
+    .map(item => if @relabels(labels, item) { some(label) } else { labels.get(item) else none })
+}
+
+pub spec fn Repair.relabels<Label: Exact + Equal>(self, labels: [Label?], item: Int) -> Bool {
+  if @kind is :merge { @has_in_a_group(labels, item) } else { @moving.has(item) }
 }
 
 pub spec fn Repair.is_merge_of(self, a: [Int], b: [Int]) -> Bool {

@@ -42,7 +42,7 @@ test "a split is refused if its new label is in use" {
   expect labels == [1, 1, 1, 2, 2]
 }
 
-test "a repair is refused if its groups have grown, shrunk or gone" {
+test "a repair is refused if its groups have gained a judged item, shrunk or gone" {
   changed: List<List<Int?>> = [
     [1, 1, 1, 1, 2],
     [1, 2, 1, 3, 3],

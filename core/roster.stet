@@ -1,6 +1,7 @@
 // A copy of the proposed labels that also lists each label's items, so that a group can be found or
 // moved without reading all the labels.
 import ./crossing { are_items }
+import ./labels { together }
 
 pub type Roster<Label: Key + Copy> {
   pub readonly labels: List<Label?>,
@@ -50,6 +51,18 @@ pub fn Roster.items_with(self, label: Label) -> [Int] {
   claim every item, other in @labels { result.has(item) == (other == label) }
 
   if @members.get(label) is some(items) { items } else { [] }
+}
+
+pub fn Roster.group_of(self, item: Int) -> List<Int> {
+  claim every other in 0..@labels.size { result.has(other) == together(@labels, item, other) }
+
+  if @labels[item] is some(label) { copy @items_with(label) } else { [item] }
+}
+
+// The size of an item's group, or 0 if there's no such item.
+pub fn Roster.group_size(self, item: Int) -> Int {
+  label = @labels.get(item) else return 0
+  if label is some(name) { @items_with(name).size } else { 1 }
 }
 
 pub fn Roster.relabel(edit self, items: [Int], label: Label) {

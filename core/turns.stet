@@ -29,7 +29,7 @@ spec fn after_turn<Label: Equal>(
   new_labels: [Label],
 ) -> Progress<Label> {
   if before.refusal is not none { return before }
-  if not repair.has_groups_in(before.labels) {
+  if not repair.fits_in(before.labels) {
     return Progress { ..before, outcomes: before.outcomes + [:skipped] }
   }
 

@@ -2,6 +2,10 @@ import regroup { Comparison, Tuning, compare, compare_runs }
 import ./model { Labels }
 import ./tuning_model { Trial }
 
+pub fn proposal(letters: Str) -> List<Int?> { Labels.spelled(letters, "").proposed }
+
+pub fn names(letters: Str) -> List<Int> { letters.bytes.map(letter => Int(letter)) }
+
 pub fn graded(labels: Labels) -> Comparison { compare(labels.proposed, labels.trusted) }
 
 pub fn spelled(proposed: Str, trusted: Str) -> Comparison {

@@ -1,12 +1,8 @@
 // Applying a whole list of repairs in one call.
 import random
 import regroup { Applied, ListRefused, PairCounts, Repair, apply_all }
-import ./helpers { graded, spelled }
+import ./helpers { graded, names, proposal, spelled }
 import ./model { Labels }
-
-fn proposal(letters: Str) -> List<Int?> { Labels.spelled(letters, "").proposed }
-
-fn names(letters: Str) -> List<Int> { letters.bytes.map(letter => Int(letter)) }
 
 // The split of item 2, and then the merge of 3 and 4.
 fn split_then_merge() -> List<Repair> { spelled("aaa--a", "xx-yy?").repairs(9) }

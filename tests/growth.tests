@@ -1,0 +1,89 @@
+// Repairs whose groups have gained items since they were suggested.
+import regroup { PairCounts, Repair, apply_all }
+import ./helpers { names, proposal, spelled }
+
+fn only_repair(proposed: Str, trusted: Str) -> Repair {
+  [repair] = spelled(proposed, trusted).repairs(9) else panic("there's one repair")
+  repair
+}
+
+fn sides(repair: Repair) -> (List<Int>, List<Int>) { (repair.staying.value, repair.moving.value) }
+
+// Whether it fits, and both `apply` and `apply_all` turn `before` into `after`.
+fn gives(repair: Repair, before: Str, after: Str) -> Bool {
+  var alone = proposal(before), listed = proposal(before)
+  repair.apply(edit alone, Int('n'))
+  repair.fits(proposal(before))
+    and apply_all([repair], edit listed, names("n")).outcomes == [:made]
+    and alone == proposal(after)
+    and listed == proposal(after)
+}
+
+// Whether it doesn't fit, and both `apply` and `apply_all` leave the labels alone.
+fn is_refused(repair: Repair, before: Str) -> Bool {
+  var labels = proposal(before)
+  repair.apply(edit labels, Int('n')) catch :groups_changed {
+    return not repair.fits(labels)
+      and apply_all([repair], edit labels, names("n")).outcomes == [:skipped]
+      and labels == proposal(before)
+  }
+
+  false
+}
+
+test "in a merge, new records go with their group" {
+  merge = only_repair("aaabb", "xxxxx")
+  expect sides(merge) == ([0, 1, 2], [3, 4]) and gives(merge, "aaabbab", "aaaaaaa")
+}
+
+test "in a split, new records stay" {
+  split = only_repair("aaaaa", "xxxyy")
+  expect sides(split) == ([0, 1, 2], [3, 4]) and gives(split, "aaaaaa", "aaanna")
+}
+
+test "the moving side still moves when it's now the larger" {
+  merge = only_repair("aab", "xxx")
+  expect sides(merge) == ([0, 1], [2]) and gives(merge, "aabbbb", "aaaaaa")
+}
+
+test "a gained item may be an unjudged one from elsewhere" {
+  merge = only_repair("aabc", "xxx?")
+  expect sides(merge) == ([0, 1], [2]) and gives(merge, "aabb", "aaaa")
+  expect gives(only_repair("aaac", "xxy?"), "aaaa", "aana")
+}
+
+test "an unassigned item that now has a group needs no new label" {
+  merge = only_repair("--", "xx")
+  expect sides(merge) == ([0], [1]) and gives(merge, "-cc", "ccc") and gives(merge, "c-c", "ccc")
+  var labels = proposal("-cc")
+  expect apply_all([merge], edit labels, []).outcomes == [:made]
+}
+
+test "new unassigned records aren't gained by an unassigned item" {
+  expect gives(only_repair("--", "xx"), "---", "nn-")
+}
+
+test "a repair is refused if it has lost an item, or its sides are already merged" {
+  expect is_refused(only_repair("aaabb", "xxxxx"), each("aa-bba", "aaaaaa"))
+  expect is_refused(only_repair("aaab", "xx?x"), "aacba")
+}
+
+test "a list is made in groups that have grown" {
+  var labels = proposal("aaabbccccbc-")
+  applied = apply_all(spelled("aaabbcccc", "xxxxxyyyz").repairs(9), edit labels, names("n"))
+  expect applied.outcomes == [:made, :made] and labels == proposal("aaaaacccnac-")
+  expect applied.change == PairCounts { correct: 6, missed: -6, wrong: -3, apart: 3 }
+}
+
+test "a repair is refused if it has gained a judged item, which its promise left out" {
+  trusted = each("xxxy", "xxx-")
+  expect is_refused(only_repair("aabc", trusted), each("aabb", "aaba", "aabbb"))
+  expect is_refused(only_repair("aaac", "xxyz"), each("aaaa", "aaaaa"))
+}
+
+test "each repair in a list goes by its own trusted set" {
+  repairs = [only_repair("aabc", "xxxy"), only_repair("aabc", "xxx?")]
+  var labels = proposal("aabb")
+  expect apply_all(repairs, edit labels, []).outcomes == [:skipped, :made]
+  expect labels == proposal("aaaa")
+}
