@@ -1,6 +1,7 @@
 // Repairs whose groups have gained items since they were suggested.
+import random
 import regroup { PairCounts, Repair, apply_all }
-import ./helpers { names, proposal, spelled }
+import ./helpers { drifted, graded, names, proposal, random_labels, spelled }
 
 fn only_repair(proposed: Str, trusted: Str) -> Repair {
   [repair] = spelled(proposed, trusted).repairs(9) else panic("there's one repair")
@@ -86,4 +87,25 @@ test "each repair in a list goes by its own trusted set" {
   var labels = proposal("aabb")
   expect apply_all(repairs, edit labels, []).outcomes == [:skipped, :made]
   expect labels == proposal("aaaa")
+}
+
+// The model doesn't ask which gained items are judged. It makes the repair, and counts every pair.
+test "a repair that has lost nothing is made, unless that would break its promise" (seed: u32) {
+  var rng = random.new(seed)
+  (labels, new_label) = (random_labels(edit rng, 1 + rng.below(10)), Int('n'))
+  for repair in graded(labels).repairs(9) {
+    later = drifted(labels, edit rng)
+    var alone = copy later.proposed, listed = copy later.proposed
+    outcomes = apply_all([repair], edit listed, [new_label]).outcomes
+    if later.repaired(repair, new_label) is some(after)
+        and after.pairs() == later.pairs().plus(repair.change) {
+      repair.apply(edit alone, new_label)
+      expect repair.fits(later.proposed) and outcomes == [:made] and alone == after.proposed
+    } else {
+      expect repair.apply(edit alone, new_label) fails :groups_changed
+      expect not repair.fits(later.proposed) and outcomes == [:skipped] and alone == later.proposed
+    }
+
+    expect listed == alone
+  }
 }

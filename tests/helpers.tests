@@ -1,3 +1,4 @@
+import random
 import regroup { Comparison, Tuning, compare, compare_runs }
 import ./model { Labels }
 import ./tuning_model { Trial }
@@ -37,4 +38,30 @@ pub fn shuffles(labels: Labels) -> List<Labels> {
   }
 
   all
+}
+
+pub fn random_labels(edit rng: random.Rng, size: Int) -> Labels {
+  var proposed = "", trusted = ""
+  for _ in 0..size {
+    proposed.push("aabc--"[rng.below(6)])
+    trusted.push("xxxyz-?"[rng.below(7)])
+  }
+
+  Labels.spelled(proposed, trusted)
+}
+
+// The labels some time later: a few unjudged records have arrived, and a few items have moved.
+pub fn drifted(labels: Labels, edit rng: random.Rng) -> Labels {
+  var later = copy labels
+  choices = proposal("aabcd-")
+  for _ in 0..rng.below(4) {
+    later.proposed.push(choices[rng.below(choices.size)])
+    later.trusted.push(:unjudged)
+  }
+
+  for _ in 0..rng.below(3) {
+    later.proposed[rng.below(later.proposed.size)] = choices[rng.below(choices.size)]
+  }
+
+  later
 }

@@ -1,7 +1,7 @@
 // Applying a whole list of repairs in one call.
 import random
 import regroup { Applied, ListRefused, PairCounts, Repair, apply_all }
-import ./helpers { graded, names, proposal, spelled }
+import ./helpers { drifted, graded, names, proposal, random_labels, spelled }
 import ./model { Labels }
 
 // The split of item 2, and then the merge of 3 and 4.
@@ -114,16 +114,6 @@ fn one_by_one(repairs: [Repair], edit labels: List<Int?>, new_labels: [Int]) -> 
   applied
 }
 
-fn random_labels(edit rng: random.Rng, size: Int) -> Labels {
-  var proposed = "", trusted = ""
-  for _ in 0..size {
-    proposed.push("aabc--"[rng.below(6)])
-    trusted.push("xxxyz-?"[rng.below(7)])
-  }
-
-  Labels.spelled(proposed, trusted)
-}
-
 // Repairs for these labels, and for others that are a few repairs or swaps away. They come once in
 // the order found, and again shuffled.
 fn repairs_around(labels: Labels, edit rng: random.Rng) -> List<Repair> {
@@ -153,14 +143,15 @@ test "a list does what its repairs do one by one, or fails and changes nothing" 
   repairs = [labels, rival, stranger, labels].flat_map(source => repairs_around(source, edit rng))
   new_labels = List.filled_by(rng.below(12), _ => Int('a') + rng.below(20))
 
-  var actual = copy labels.proposed, expected = copy labels.proposed
+  before = if each(false, true) { drifted(labels, edit rng).proposed } else { labels.proposed }
+  var actual = copy before, expected = copy before
   report = one_by_one(repairs, edit expected, new_labels) catch ListRefused(reason) {
     match reason {
       :out_of_labels => expect apply_all(repairs, edit actual, new_labels) fails :out_of_labels
       :label_in_use => expect apply_all(repairs, edit actual, new_labels) fails :label_in_use
     }
 
-    expect actual == labels.proposed
+    expect actual == before
     return
   }
 
@@ -171,8 +162,9 @@ test "a list does what its repairs do one by one, or fails and changes nothing" 
 test "against one trusted set, the pair counts change by the total reported" (seed: u32) {
   var rng = random.new(seed)
   var labels = random_labels(edit rng, 1 + rng.below(14))
-  before = labels.pairs()
   repairs = repairs_around(labels, edit rng)
+  if each(false, true) { labels = drifted(labels, edit rng) }
+  before = labels.pairs()
   applied = apply_all(repairs, edit labels.proposed, List.filled_by(repairs.size, at => 1000 + at))
   expect labels.pairs() == before.plus(applied.change)
 }

@@ -1,5 +1,5 @@
 // A slow, plain version that's written from the spec's words, and calls nothing of the package's.
-import regroup { Overlap, PairCounts, Verdict }
+import regroup { Overlap, PairCounts, Repair, Verdict }
 
 // There are few labels, so that generated groups overlap.
 pub type Label = Int where 0 <= it <= 3
@@ -166,4 +166,35 @@ pub fn Labels.merge_gains(self) -> List<Int> {
   }
 
   gains
+}
+
+// The items that are in one item's proposed group, judged or not.
+pub fn Labels.group_of(self, item: Int) -> List<Int> {
+  List.filled_by(@proposed.size, other => Int(other)).filter(other => @proposes(item, other))
+}
+
+// The labels after a repair, whatever its groups have gained. It's none if a group has lost a
+// listed item, or if a merge's sides are already in one group.
+pub fn Labels.repaired(self, repair: Repair, new_label: Int) -> Labels? {
+  (staying, moving) = (repair.staying.value, repair.moving.value)
+  if (staying + moving).any(item => item >= @proposed.size) { return none }
+  (stays, moves) = (@group_of(staying[0]), @group_of(moving[0]))
+  if staying.any(item => not stays.has(item)) or moving.any(item => not moves.has(item)) {
+    return none
+  }
+
+  var after = copy self
+  match repair.kind {
+    :merge => {
+      if stays == moves { return none }
+      kept = @proposed[staying[0]] else @proposed[moving[0]] else new_label
+      for item in stays + moves { after.proposed[item] = kept }
+    }
+    :split => {
+      if stays != moves { return none }
+      for item in moving { after.proposed[item] = new_label }
+    }
+  }
+
+  after
 }
