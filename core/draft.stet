@@ -1,6 +1,6 @@
 // The labels that a list of repairs is made in. Checking a repair only has to look at its groups.
 import ./labels { are_together, is_with, together }
-import ./repair { Repair, intruder_in, is_intruder }
+import ./repair { Repair, intruder_in, is_intruder, judge_same_items }
 import ./roster { Roster }
 
 pub type Draft<Label: Key + Copy> {
@@ -13,14 +13,20 @@ pub type Draft<Label: Key + Copy> {
   // The intruders that were found in each label's group. These needn't still be right either.
   intruders: Map<Label, List<Int>> = Map(),
 
-  // The items that kept each label in its group's last repair, and so all still have it.
-  stayed: Map<Label, Frozen<List<Int>>> = Map(),
+  // The last repair in which each label's group stayed, if nothing has changed that group since.
+  stayed: Map<Label, Repair> = Map(),
 }
-  claim every label, items in @stayed {
-    every item in items {
-      0 <= item < @roster.labels.size and @roster.labels[item] == label
-    }
-  }
+  claim every label, last in @stayed { is_as_left_by(last, label, @roster.labels) }
+
+// Whether a label's group has all of a repair's staying items, and no intruder.
+spec fn is_as_left_by<Label: Exact + Equal>(
+  repair: Repair,
+  label: Label,
+  labels: [Label?],
+) -> Bool {
+  (every item in repair.staying { 0 <= item < labels.size and labels[item] == label })
+    and every item, other in labels { not (other == label and repair.leaves_out(item)) }
+}
 
 // Sides from different comparisons may have the same key, and different items.
 data SideKey { first: Int, size: Int }
@@ -46,18 +52,13 @@ pub fn Draft.fits(edit self, repair: Repair) -> Bool {
   }
 
   if repair.kind is :split {
-    return @is_whole(repair.moving)
-      and @is_whole(repair.staying)
-      and not @finds_intruder(repair, repair.staying, repair.moving)
+    return not @finds_stray(repair.moving) and @is_intact(repair, repair.staying, repair.moving)
   }
 
   is_staying_smaller = @roster.group_size(stays) < @roster.group_size(moves)
   smaller = if is_staying_smaller { repair.staying } else { repair.moving }
   larger = if is_staying_smaller { repair.moving } else { repair.staying }
-  @is_whole(smaller)
-    and not @finds_intruder(repair, smaller, [])
-    and @is_whole(larger)
-    and not @finds_intruder(repair, larger, [])
+  @is_intact(repair, smaller, []) and @is_intact(repair, larger, [])
 }
 
 fn Draft.is_known_to_fail(self, repair: Repair, side: [Int]) -> Bool {
@@ -79,16 +80,32 @@ fn Draft.has_known_stray(self, side: [Int]) -> Bool {
   places.any(at => not @is_with(side[0], side[at]))
 }
 
-// Whether a side's items are all still together.
-fn Draft.is_whole(edit self, side: Frozen<List<Int>>) -> Bool {
-  @has_just_stayed(side) or not @finds_stray(side)
+// Whether a side is all in one group, and that has no intruder. For a split, `other_side` is
+// already known to be in that group. What's found is noted, for the repairs that follow.
+fn Draft.is_intact(edit self, repair: Repair, side: Frozen<List<Int>>, other_side: [Int]) -> Bool {
+  has_stayed = @has_just_stayed(side)
+  if not has_stayed and @finds_stray(side) { return false }
+  label = @roster.labels[side[0]] else return true
+
+  // The last repair let in no judged item but its own moving ones.
+  found = if has_stayed and judge_same_items(@stayed[label], repair) {
+    @stayed[label].moving.first_where(item => @is_with(side[0], item) and is_intruder(repair, item))
+  } else {
+    intruder_in(repair, @roster.items_with(label), side, other_side)
+  }
+
+  intruder = found else return true
+  @intruders.get_or_insert(label, []).push(intruder)
+  false
 }
 
 // Comparing two lists of items is much quicker than comparing the items' labels.
 fn Draft.has_just_stayed(self, side: Frozen<List<Int>>) -> Bool {
   claim if result { are_together(@roster.labels, side) }
 
-  @roster.labels[side[0]] is some(label) and @stayed.get(label) is some(items) and items == side
+  @roster.labels[side[0]] is some(label)
+    and @stayed.get(label) is some(last)
+    and last.staying == side
 }
 
 // Looks through a whole side for a stray, and notes where it was.
@@ -97,14 +114,6 @@ fn Draft.finds_stray(edit self, side: [Int]) -> Bool {
 
   at = side.find_where(item => not @is_with(side[0], item)) else return false
   @stray_places.get_or_insert(SideKey.of(side), []).push(at)
-  true
-}
-
-// Looks through the group that has these whole sides for an intruder, and notes which it was.
-fn Draft.finds_intruder(edit self, repair: Repair, side: [Int], other_side: [Int]) -> Bool {
-  label = @roster.labels[side[0]] else return false
-  item = intruder_in(repair, @roster.items_with(label), side, other_side) else return false
-  @intruders.get_or_insert(label, []).push(item)
   true
 }
 
@@ -136,7 +145,7 @@ pub fn Draft.make(edit self, repair: Repair, label: Label) {
   }
 
   if @roster.labels[repair.staying[0]] is some(kept) {
-    @stayed[kept] = repair.staying
+    @stayed[kept] = repair
   } else {
     @roster.relabel(repair.staying, label)
   }

@@ -15,8 +15,8 @@ pub fn Judged.of(trusted: [Int?]) -> Judged {
   var words = List<u64>()
   for item, leader in trusted {
     if leader is none { continue }
-    words.grow_to(item / 64 + 1, 0)
-    words[item / 64] |= 1 << (item % 64)
+    words.grow_to((item >> 6) + 1, 0)
+    words[item >> 6] |= 1 << (item & 63)
   }
 
   Judged { words: Frozen.of(words) }
@@ -25,10 +25,13 @@ pub fn Judged.of(trusted: [Int?]) -> Judged {
 // A record that came after the trusted set isn't judged.
 pub fn Judged.has(self, item: Int) -> Bool { has_bit(@words, item) }
 
-pub fn Judged.count_in(self, items: [Int]) -> Int { items.count(item => @has(item)) }
+pub fn Judged.count_in(self, items: [Int]) -> Int {
+  words = @words[..]
+  items.count(item => has_bit(words, item))
+}
 
 fn has_bit(words: [u64], at: Int) -> Bool {
-  at >= 0 and words.get(at / 64) is some(word) and ((word >> (at % 64)) & 1) == 1
+  words.get(at >> 6) is some(word) and ((word >> (at & 63)) & 1) == 1
 }
 
 pub spec fn Judged.is_of(self, trusted: [Int?]) -> Bool {

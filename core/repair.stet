@@ -174,6 +174,8 @@ pub fn is_intruder(repair: Repair, item: Int) -> Bool {
     and not is_among(repair.moving, item)
 }
 
+pub fn judge_same_items(a: Repair, b: Repair) -> Bool { a.judged == b.judged }
+
 fn is_among(side: [Int], item: Int) -> Bool {
   claim if is_rising(side) { result == side.has(item) }
 

@@ -17,6 +17,12 @@ fn Labels.of(proposed_of: fn(Int) -> Int?, trusted_of: fn(Int) -> Int) -> Labels
   }
 }
 
+// A record arrives, which the trusted set doesn't cover, and joins this item's group.
+fn Labels.add_record_to(edit self, item: Int) {
+  @proposed.push(copy @proposed[item])
+  @trusted.push(:unjudged)
+}
+
 fn Labels.best(self, count: Int) -> List<Repair> {
   repairs = compare(@proposed, @trusted).repairs(count)
   if repairs.size != count { panic("there are too few repairs") }
@@ -56,6 +62,21 @@ fn many_small_repairs() {
   if made(applied) == 0 { panic("no repair was made") }
 }
 
+// Each trusted group of four is proposed as a three and a one, and each one then gains a record.
+fn merges_of_groups_that_have_grown() {
+  var labels = Labels.of(item => item / 4 * 2 + Int(item % 4 == 3), item => item / 4)
+  merges = labels.best(45_000)
+  for item in 3..size by 4 { labels.add_record_to(item) }
+  applied = timed("small groups that have grown", merges, edit labels.proposed, [])
+  if made(applied) != 45_000 { panic("every merge fits") }
+
+  var sizes = Map<Text?, Int>()
+  for label in labels.proposed { sizes.increment(label) }
+  if merges.any(merge => sizes[labels.proposed[merge.staying[0]]] != 5) {
+    panic("a merge didn't leave a group of five")
+  }
+}
+
 fn merges_of_one_huge_group() {
   var labels = Labels.of(item => if item < 1000 { none } else { 0 }, _ => 0)
   merges = labels.best(1000)
@@ -63,6 +84,12 @@ fn merges_of_one_huge_group() {
   if applied.outcomes[0] is :skipped or made(applied) != 1 { panic("just the first merge fits") }
   if applied.change != (PairCounts { correct: 999_000, missed: -999_000 }) {
     panic("the total is wrong")
+  }
+
+  var grown = copy labels
+  grown.add_record_to(size - 1)
+  if follow("a huge group that has grown", merges, grown, []) != applied {
+    panic("a new record changed what was made")
   }
 
   labels.proposed.swap(0, size - 1)
@@ -79,10 +106,16 @@ fn merges_that_are_undone() {
   applied =
     timed("a huge group that's merged and split in turn", repairs, edit labels.proposed, new_labels)
   if made(applied) != 1000 { panic("every repair fits") }
+
+  labels.add_record_to(1)
+  grown =
+    timed("the same, once it has grown", repairs, edit labels.proposed, List.filled(500, "stray"))
+  if grown != applied { panic("a new record changed what was made") }
 }
 
 fn main() {
   many_small_repairs()
+  merges_of_groups_that_have_grown()
   merges_of_one_huge_group()
   merges_that_are_undone()
 }

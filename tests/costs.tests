@@ -1,7 +1,7 @@
 // What a call costs has to follow its input, though each repair names whole groups, and a tuning
 // can change every pair.
 import random
-import regroup { apply_all }
+import regroup { Repair, apply_all }
 import tasks { Limits }
 import ./helpers { graded, tuned }
 import ./model { Labels }
@@ -87,6 +87,28 @@ test "stale merges of large groups are skipped quickly, though they take turns" 
   })
 
   expect applied.outcomes.size == 20_000 and not applied.outcomes.has(:made)
+}
+
+fn count_made_quickly(repairs: [Repair], labels: [Int?]) -> Int {
+  tasks.isolated(limits: Limits { cpu: :total(2s), memory: 32 << 20 }, () => {
+    var proposed = copy labels
+    apply_all(repairs, edit proposed, []).outcomes.count(outcome => outcome is :made)
+  })
+}
+
+// The first merge gives the large group a judged item, which comes after all of its own.
+test "a large group that has gained a judged item isn't read again for each of its merges" {
+  labels = Labels.numbered(110_000, item => min(item, 20_000), _ => 0)
+  expect count_made_quickly(graded(labels).repairs(20_000), labels.proposed) == 1
+}
+
+// Item 0 is listed as moving into each pair. Then its group gains 200,000 records, and each pair
+// loses an item to the next.
+test "a side that has grown large isn't read for each merge whose other side has changed" {
+  var labels = Labels.numbered(121, item => (item + 1) / 2, _ => 0)
+  merges = graded(labels).repairs(9999).filter(merge => merge.moving.value == [0])
+  labels.proposed = List.filled_by(200_121, item => if 0 < item <= 120 { item / 2 + 1 } else { 0 })
+  expect count_made_quickly(List.filled_by(60_000, at => merges[at % 60]), labels.proposed) == 0
 }
 
 // Searching the large group for each item's example would take 5 billion steps.

@@ -89,6 +89,17 @@ test "each repair in a list goes by its own trusted set" {
   expect labels == proposal("aaaa")
 }
 
+test "a group that was just repaired is looked at again for another trusted set" {
+  repairs = [
+    only_repair("aabcd", "xxx??"),
+    only_repair("aaacd", "xxy??"),
+    only_repair("aabcd", "xx?yx"),
+  ]
+  var labels = proposal("aabad")
+  expect apply_all(repairs, edit labels, names("n")).outcomes == [:made, :made, :skipped]
+  expect labels == proposal("aanad")
+}
+
 // The model doesn't ask which gained items are judged. It makes the repair, and counts every pair.
 test "a repair that has lost nothing is made, unless that would break its promise" (seed: u32) {
   var rng = random.new(seed)
