@@ -3,7 +3,7 @@ import ./core/accounts { rise_is_gained_less_dropped }
 import ./core/changes { ChangeKind, count_for, runs_of }
 import ./core/dropping { figure_is_kept, kept_labels_give_judged_part, totals_are_kept }
 import ./core/judged { Judged }
-import ./core/labels { belong_together, leaders, leaders_of, together, trusted_leaders }
+import ./core/labels { belong_together, is_judged, leaders, leaders_of, together, trusted_leaders }
 import ./core/listed { are_right_about, leaves_out, list_is_true_of_labels, totals_drop_by_group }
 import ./core/overlaps {
   Table, are_shared_by, cells_by, cells_of, judged_cells, overlaps_of_cells_are_shared,
@@ -12,7 +12,7 @@ import ./core/pairs { no_pair_is_of_kind }
 import ./core/parts { keeps_largest_part, parts_are_the_labels }
 import ./core/progress { empty_list_means_no_error }
 import ./core/promise { promise_is_the_change, promises_add_up }
-import ./core/repair { priced }
+import ./core/repair { priced, whole_groups_fit }
 import ./core/rivals { is_outdone, rival_is_outdone }
 import ./core/sides { Side }
 import ./core/turns { after_turns, refusal_is_final, reports }
@@ -45,9 +45,10 @@ fn laws_hold_for<P: Key + Copy, T: Key + Copy>(label: P, repair: Repair) {
   _ = unjudged_items_change_no_score(proposed, trusted, proposed, trusted, 0, 0)
   _ = overlaps_count_the_labels(proposed, trusted)
   _ = fresh_repair_is_accepted(edit proposed, trusted, 0, 0, label)
-  _ = repair_keeps_its_promise([], trusted, 0, 0, edit proposed, label)
+  _ = repair_fits_groups_that_have_grown([], trusted, 0, 0, proposed)
+  _ = repair_keeps_its_promise([], trusted, 0, 0, edit proposed, trusted, label)
   _ = list_is_applied_one_by_one([repair], edit proposed, [label], label)
-  _ = list_keeps_its_promise([], trusted, [], edit proposed, [label])
+  _ = list_keeps_its_promise([], trusted, [], edit proposed, trusted, [label])
   _ = no_better_repair_is_left_out(edit proposed, trusted, 1, repair, label)
   _ = split_keeps_its_largest_part(proposed, trusted, 0, 0)
   _ = any_error_gets_a_repair(proposed, trusted, 1)
@@ -209,32 +210,75 @@ pub fn fresh_repair_is_accepted<P: Key + Copy, T: Key + Copy>(
   claim succeeds and result
 
   repair = compare(proposed, trusted).repairs(limit).get(rank) else return true
+  both = leaders_of(proposed, trusted)
+  proof whole_groups_fit(repair, proposed, both)
   fitted = repair.fits(proposed)
   repair.apply(edit proposed, new_label)
   fitted
 }
 
+// In any labels at all, a suggested repair fits just if each side is within a group, which is the
+// same one for a split and not for a merge, and every judged item in those groups is listed.
+pub fn repair_fits_groups_that_have_grown<P: Key + Copy, T: Key + Copy>(
+  proposed: [P?],
+  trusted: [Verdict<T>],
+  limit: Size,
+  rank: Size,
+  labels: [P?],
+) -> ProofOnly<Bool> {
+  claim if succeeds { result }
+
+  repair = compare(proposed, trusted).repairs(limit).get(rank) else return proof_only(true)
+  fits = repair.fits(labels)
+  proof_only(
+    fits == (repair.has_sides_in(labels) and lists_judged_members(repair, labels, trusted))
+  )
+}
+
+spec fn lists_judged_members<P: Equal, T>(
+  repair: Repair,
+  labels: [P?],
+  trusted: [Verdict<T>],
+) -> Bool {
+  every item in 0..labels.size {
+    if repair.has_in_a_group(labels, item) and is_judged(trusted, item) {
+      repair.staying.has(item) or repair.moving.has(item)
+    }
+  }
+}
+
+// Whether `later` is the same trusted set, with any number of new records that it doesn't cover.
+spec fn has_only_new_records<T: Equal>(later: [Verdict<T>], trusted: [Verdict<T>]) -> Bool {
+  later.size >= trusted.size and every item, verdict in later {
+    if item < trusted.size { verdict == trusted[item] } else { verdict is :unjudged }
+  }
+}
+
 // Applying a suggested repair changes the pair counts by exactly the amounts promised. It's applied
-// here to any labels that accept it, which covers those that other repairs have changed.
+// here to any labels that accept it, which covers those that have changed or have new records.
 pub fn repair_keeps_its_promise<P: Key + Copy, T: Key + Copy>(
   proposed: [P?],
   trusted: [Verdict<T>],
   limit: Size,
   rank: Size,
   edit labels: [P?],
+  later_trusted: [Verdict<T>],
   new_label: P,
 ) -> Bool {
   from new_label
 
-  claim if succeeds { result }
+  claim if succeeds and has_only_new_records(later_trusted, trusted) { result }
 
   repairs = compare(proposed, trusted).repairs(limit)
   repair = repairs.get(rank) else return true
-  before = compare(labels, trusted).pairs()
+  before = compare(labels, later_trusted).pairs()
   repair.apply(edit labels, new_label)
-  after = compare(labels, trusted).pairs()
+  after = compare(labels, later_trusted).pairs()
 
-  proof promise_is_the_change(repair, old labels, labels, trusted, trusted_leaders(trusted))
+  proof if has_only_new_records(later_trusted, trusted) {
+    promise_is_the_change(repair, old labels, labels, later_trusted, trusted_leaders(trusted))
+  }
+
   after == before.plus(repair.change)
 }
 
@@ -313,22 +357,32 @@ pub fn list_keeps_its_promise<P: Key + Copy, T: Key + Copy>(
   trusted: [Verdict<T>],
   picks: [Pick],
   edit labels: [P?],
+  later_trusted: [Verdict<T>],
   new_labels: [P],
 ) -> Bool {
   from new_labels
 
-  claim if succeeds { result }
+  claim if succeeds and has_only_new_records(later_trusted, trusted) { result }
 
+  by_trust = trusted_leaders(trusted)
   var repairs = List<Repair>()
   for pick in picks {
+    invariant every repair in repairs {
+      repair.is_priced_by(by_trust) and repair.watches_judged_in(by_trust)
+    }
+
     repairs.push(compare(proposals[pick.proposal], trusted).repairs(pick.limit)[pick.rank])
   }
 
-  before = compare(labels, trusted).pairs()
+  before = compare(labels, later_trusted).pairs()
   applied = apply_all(repairs, edit labels, new_labels)
-  after = compare(labels, trusted).pairs()
+  after = compare(labels, later_trusted).pairs()
 
-  proof promises_add_up(repairs, old labels, new_labels, trusted, trusted_leaders(trusted))
+  proof if has_only_new_records(later_trusted, trusted) {
+    promises_add_up(repairs, old labels, new_labels, later_trusted, by_trust)
+    prove after == before.plus(applied.change)
+  }
+
   after == before.plus(applied.change)
 }
 
@@ -349,14 +403,19 @@ pub fn no_better_repair_is_left_out<P: Key + Copy, T: Key + Copy>(
   before = compare(proposed, trusted)
   repairs = before.repairs(limit)
 
-  // Its sides may be any that `apply` accepts, and what it promised doesn't matter.
+  // Its sides may be any that list the whole of its groups, and what it promised doesn't matter.
+  // With every item taken as judged, those are just the ones that `apply` accepts.
+  every_item = Judged.of(both.proposed.map(leader => some(leader)))
   staying = Side.of(any_change.staying, both.trusted)
   moving = Side.of(any_change.moving, both.trusted)
-  rival = priced(any_change.kind, staying, moving, both.trusted, Judged.of(both.trusted))
+  rival = priced(any_change.kind, staying, moving, both.trusted, every_item)
+  prove every item in 0..proposed.size { every_item.covers(item) }
+  prove rival.watches_judged_in(both.trusted)
   rival.apply(edit proposed, new_label)
   gain = before.pairs().errors() - compare(proposed, trusted).pairs().errors()
 
   proof promise_is_the_change(rival, old proposed, proposed, trusted, both.trusted)
+  proof whole_groups_fit(rival, old proposed, both)
   proof if limit > 0 { rival_is_outdone(rival, repairs, limit, both) }
   proof_only(is_outdone(rival, gain, repairs, limit))
 }

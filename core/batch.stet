@@ -57,7 +57,7 @@ pub fn apply_all<Label: Key + Copy>(
       draft.make(repair, kept)
     } else {
       new_label = new_labels.get(taken) else fail :out_of_labels
-      if draft.roster.items_with(new_label).size > 0 { fail :label_in_use }
+      if draft.roster.is_in_use(new_label) { fail :label_in_use }
       draft.make(repair, new_label)
       taken += 1
     }

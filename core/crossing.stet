@@ -1,20 +1,22 @@
 // What joining two groups does to the pair counts. A split is a join run backward, so this covers
 // both kinds of repair. It's all proofs, and none of it is compiled.
-import ./labels { Verdict, together }
+import ./labels { Verdict, is_judged, together }
 import ./pairs { is_judged_as, pairs_none, pairs_of_kind, pairs_where }
 
-// Whether `coarse` is `fine` with the groups `left` and `right` joined, and nothing else changed.
-pub spec fn joins<Label: Equal>(
+// Whether `coarse` is `fine` with the groups `left` and `right` joined, and nothing else changed,
+// as far as the judged items go.
+pub spec fn joins<Label: Equal, T>(
   fine: [Label?],
   coarse: [Label?],
   left: [Int],
   right: [Int],
+  trusted: [Verdict<T>],
 ) -> Bool {
   fine.size == coarse.size and are_sides(left, right, fine.size) and every b in 0..fine.size {
     every a in 0..b {
       if crosses(left, right, a, b) {
         together(coarse, a, b) and not together(fine, a, b)
-      } else {
+      } else if is_judged(trusted, a) and is_judged(trusted, b) {
         together(coarse, a, b) == together(fine, a, b)
       }
     }
@@ -53,9 +55,9 @@ pub proof fn join_moves_pairs<P: Equal, T: Equal>(
   is_match: Bool,
 ) {
   require if in_proposed {
-    joins(fewer, more, left, right)
+    joins(fewer, more, left, right, trusted)
   } else {
-    joins(more, fewer, left, right)
+    joins(more, fewer, left, right, trusted)
   }
 
   claim pairs_of_kind(more, trusted, in_proposed, is_match)

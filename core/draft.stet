@@ -28,6 +28,18 @@ spec fn is_as_left_by<Label: Exact + Equal>(
     and every item, other in labels { not (other == label and repair.leaves_out(item)) }
 }
 
+spec fn has_intruder<Label: Exact + Equal>(repair: Repair, labels: [Label?], member: Int) -> Bool {
+  any item in 0..labels.size { together(labels, member, item) and repair.leaves_out(item) }
+}
+
+// Whether these are one side of a merge and nothing, or a split's two sides.
+spec fn are_sides_of(repair: Repair, side: [Int], other_side: [Int]) -> Bool {
+  match repair.kind {
+    :merge => (side == repair.staying.value or side == repair.moving.value) and other_side.size == 0
+    :split => side == repair.staying.value and other_side == repair.moving.value
+  }
+}
+
 // Sides from different comparisons may have the same key, and different items.
 data SideKey { first: Int, size: Int }
 
@@ -62,12 +74,16 @@ pub fn Draft.fits(edit self, repair: Repair) -> Bool {
 }
 
 fn Draft.is_known_to_fail(self, repair: Repair, side: [Int]) -> Bool {
-  @roster.group_size(side[0]) < side.size
-    or @has_known_stray(side)
-    or @has_known_intruder(repair, side[0])
+  claim if result and (side == repair.staying.value or side == repair.moving.value) {
+    not repair.fits_in(@roster.labels)
+  }
+
+  not @roster.has_room_for(side) or @has_known_stray(side) or @has_known_intruder(repair, side[0])
 }
 
 fn Draft.has_known_intruder(self, repair: Repair, member: Int) -> Bool {
+  claim if result { has_intruder(repair, @roster.labels, member) }
+
   @roster.labels[member] is some(label)
     and @intruders.get(label) is some(items)
     and items.any(item => @is_with(member, item) and is_intruder(repair, item))
@@ -83,6 +99,13 @@ fn Draft.has_known_stray(self, side: [Int]) -> Bool {
 // Whether a side is all in one group, and that has no intruder. For a split, `other_side` is
 // already known to be in that group. What's found is noted, for the repairs that follow.
 fn Draft.is_intact(edit self, repair: Repair, side: Frozen<List<Int>>, other_side: [Int]) -> Bool {
+  claim @roster.labels == old @roster.labels
+  claim if are_sides_of(repair, side, other_side)
+      and every item in other_side { together(@roster.labels, side[0], item) } {
+    result
+      == (are_together(@roster.labels, side) and not has_intruder(repair, @roster.labels, side[0]))
+  }
+
   has_stayed = @has_just_stayed(side)
   if not has_stayed and @finds_stray(side) { return false }
   label = @roster.labels[side[0]] else return true
@@ -110,6 +133,7 @@ fn Draft.has_just_stayed(self, side: Frozen<List<Int>>) -> Bool {
 
 // Looks through a whole side for a stray, and notes where it was.
 fn Draft.finds_stray(edit self, side: [Int]) -> Bool {
+  require side.size > 0
   claim result == not are_together(@roster.labels, side)
 
   at = side.find_where(item => not @is_with(side[0], item)) else return false
@@ -134,7 +158,12 @@ pub fn Draft.make(edit self, repair: Repair, label: Label) {
   from label
 
   proved require repair.fits_in(@roster.labels)
-  proved require if repair.label_kept_in(@roster.labels) is some(kept) { label == kept }
+  proved require if repair.label_kept_in(@roster.labels) is some(kept) {
+    label == kept
+  } else {
+    every other in @roster.labels { other != label }
+  }
+
   claim @roster.labels == repair.made_in(old @roster.labels, label)
 
   if @roster.labels[repair.moving[0]] is some(left) { @stayed.swap_remove(left) }

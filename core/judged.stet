@@ -23,9 +23,15 @@ pub fn Judged.of(trusted: [Int?]) -> Judged {
 }
 
 // A record that came after the trusted set isn't judged.
-pub fn Judged.has(self, item: Int) -> Bool { has_bit(@words, item) }
+pub fn Judged.has(self, item: Int) -> Bool {
+  claim result == @covers(item)
+
+  has_bit(@words, item)
+}
 
 pub fn Judged.count_in(self, items: [Int]) -> Int {
+  claim result == items.count(item => @covers(item))
+
   words = @words[..]
   items.count(item => has_bit(words, item))
 }
@@ -34,6 +40,11 @@ fn has_bit(words: [u64], at: Int) -> Bool {
   words.get(at >> 6) is some(word) and ((word >> (at & 63)) & 1) == 1
 }
 
+// This is `has`, for proofs.
+pub spec fn Judged.covers(self, item: Int) -> Bool {
+  item >= 0 and @words.get(item / 64) is some(word) and ((word >> (item % 64)) & 1) == 1
+}
+
 pub spec fn Judged.is_of(self, trusted: [Int?]) -> Bool {
-  every item: Int { @has(item) == (leader_at(trusted, item) is not none) }
+  every item: Int { @covers(item) == (leader_at(trusted, item) is not none) }
 }

@@ -8,7 +8,7 @@ pub spec fn together<Label: Exact + Equal>(labels: [Label?], a: Int, b: Int) -> 
 }
 
 pub spec fn are_together<Label: Exact + Equal>(labels: [Label?], items: [Int]) -> Bool {
-  every item in items { together(labels, items[0], item) }
+  items.size > 0 and every item in items { together(labels, items[0], item) }
 }
 
 // This is `together`, for code to call.

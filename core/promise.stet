@@ -1,6 +1,6 @@
 // Why a repair's promise is just what applying it changes. It's all proofs.
 import ./crossing { join_moves_pairs, joins, pairs_across }
-import ./labels { Verdict, leaders_say }
+import ./labels { Verdict, is_judged, leaders_say }
 import ./pairs { is_judged_as, pairs_of_kind }
 import ./repair { Repair }
 import ./turns { after_turns, turn_makes_all_or_nothing }
@@ -13,7 +13,9 @@ pub proof fn promise_is_the_change<P: Equal, T: Equal>(
   by_trust: [Int?],
 ) {
   require before.size == trusted.size, agree(by_trust, trusted)
-  require repair.is_priced_by(by_trust), repair.turns(before, after)
+  require repair.is_priced_by(by_trust),
+    repair.watches_judged_in(by_trust),
+    repair.turns(before, after)
   claim repair.change.correct
     == pairs_of_kind(after, trusted, true, true) - pairs_of_kind(before, trusted, true, true)
   claim repair.change.wrong
@@ -24,6 +26,7 @@ pub proof fn promise_is_the_change<P: Equal, T: Equal>(
     == pairs_of_kind(after, trusted, false, false) - pairs_of_kind(before, trusted, false, false)
 
   (fine, coarse) = if repair.kind is :merge { (before, after) } else { (after, before) }
+  judged_items_are_joined(repair, before, after, trusted, by_trust)
   join_moves_kind(fine, coarse, repair.staying, repair.moving, trusted, by_trust, true)
   join_moves_kind(fine, coarse, repair.staying, repair.moving, trusted, by_trust, false)
 }
@@ -39,7 +42,9 @@ pub proof fn promises_add_up<P: Equal, T: Equal>(
   spec end = after_turns(repairs, before, new_labels)
 
   require before.size == trusted.size, agree(by_trust, trusted)
-  require every repair in repairs { repair.is_priced_by(by_trust) }
+  require every repair in repairs {
+    repair.is_priced_by(by_trust) and repair.watches_judged_in(by_trust)
+  }
 
   claim end.made.sum(repair => repair.change.correct)
     == pairs_of_kind(end.labels, trusted, true, true) - pairs_of_kind(before, trusted, true, true)
@@ -59,6 +64,26 @@ pub proof fn promises_add_up<P: Equal, T: Equal>(
     if end.made.size > earlier.made.size {
       promise_is_the_change(last, earlier.labels, end.labels, trusted, by_trust)
     }
+  }
+}
+
+// A repair that fits has gained no judged item, so among those it only joins or parts its sides.
+proof fn judged_items_are_joined<P: Equal, T: Equal>(
+  repair: Repair,
+  before: [P?],
+  after: [P?],
+  trusted: [Verdict<T>],
+  by_trust: [Int?],
+) {
+  require before.size == trusted.size, agree(by_trust, trusted)
+  require repair.watches_judged_in(by_trust), repair.turns(before, after)
+  claim match repair.kind {
+    :merge => joins(before, after, repair.staying, repair.moving, trusted)
+    :split => joins(after, before, repair.staying, repair.moving, trusted)
+  }
+
+  prove every item in 0..trusted.size {
+    is_judged(trusted, item) == leaders_say(by_trust, item, item, true)
   }
 }
 
@@ -84,7 +109,9 @@ proof fn join_moves_kind<P: Equal, T: Equal>(
 ) {
   spec moved = pairs_across(left, right, (a, b) => leaders_say(by_trust, a, b, is_match))
 
-  require fine.size == trusted.size, agree(by_trust, trusted), joins(fine, coarse, left, right)
+  require fine.size == trusted.size,
+    agree(by_trust, trusted),
+    joins(fine, coarse, left, right, trusted)
 
   claim pairs_of_kind(coarse, trusted, true, is_match)
     == pairs_of_kind(fine, trusted, true, is_match) + moved

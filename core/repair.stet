@@ -1,7 +1,7 @@
 // One merge or split: the items involved, what it promises, and how it's applied.
-import ./crossing { are_items, are_sides, joins, pairs_across }
+import ./crossing { are_items, are_sides, pairs_across }
 import ./judged { Judged }
-import ./labels { are_together, is_rising, is_with, leaders_say, together }
+import ./labels { Leaders, are_together, is_rising, is_with, leaders_say, together }
 import ./pairs { PairCounts }
 import ./sides { Side }
 
@@ -59,7 +59,7 @@ pub fn priced(
   proved require kind is :merge or every item in staying.items { not moving.items.has(item) }
   claim result.kind == kind and result.staying == staying.items and result.moving == moving.items
   claim result.is_priced_by(trusted)
-  claim if judged.is_of(trusted) { result.knows_judged_in(trusted) }
+  claim identical(result.judged, judged)
 
   (matches, others) = staying.pairs_with(moving.items, trusted)
   change = match kind {
@@ -80,6 +80,7 @@ pub fn Repair.apply<Label: Equal + Copy>(self, edit labels: [Label?], new_label:
   from new_label
 
   claim if fails { labels == old labels }
+  claim if succeeds { @turns(old labels, labels) }
   claim if succeeds {
     labels == @made_in(old labels, @label_kept_in(old labels) else new_label)
   }
@@ -145,6 +146,8 @@ fn Repair.members_if_it_fits<Label: Equal>(self, labels: [Label?]) -> List<Int>?
 
   var members = group_of(labels, stays)
   if @kind is :merge { members += group_of(labels, moves) }
+  prove are_items(members, labels.size)
+  prove are_listed_members(@staying.value + @moving.value, self, members)
   if intruder_in(self, members, @staying, @moving) is none { members } else { none }
 }
 
@@ -185,6 +188,15 @@ fn is_among(side: [Int], item: Int) -> Bool {
 // Looks for an intruder among `members`, which include all of `side` and any `other_side`. Counting
 // is much quicker than searching the sides for each member, so that's tried first.
 pub fn intruder_in(repair: Repair, members: [Int], side: [Int], other_side: [Int]) -> Int? {
+  claim if result is some(item) { members.has(item) and repair.leaves_out(item) }
+  claim if result is none and are_listed_members(side + other_side, repair, members) {
+    every item in members { not repair.leaves_out(item) }
+  }
+
+  proof if are_listed_members(side + other_side, repair, members) {
+    counts_rule_out_intruders(side + other_side, repair, members)
+  }
+
   judged = repair.judged
   if members.size == side.size + other_side.size
       or judged.count_in(members) == judged.count_in(side) + judged.count_in(other_side) {
@@ -209,6 +221,31 @@ fn relabel<Label: Equal + Copy>(edit labels: [Label?], items: [Int], label: Labe
   for item in items { labels[item] = label }
 }
 
+// Whether the repair lists these items, they're all members, and neither list has an item twice.
+pub spec fn are_listed_members(items: [Int], repair: Repair, members: [Int]) -> Bool {
+  items.all_distinct(item => item) and members.all_distinct(item => item) and every item in items {
+    members.has(item) and (repair.staying.has(item) or repair.moving.has(item))
+  }
+}
+
+proof fn counts_rule_out_intruders(items: [Int], repair: Repair, members: [Int]) {
+  spec judged = repair.judged
+
+  require are_listed_members(items, repair, members)
+
+  claim if members.size == items.size
+      or members.count(item => judged.covers(item)) == items.count(item => judged.covers(item)) {
+    every item in members { not repair.leaves_out(item) }
+  }
+
+  pigeonhole(items, item => item, members)
+  pigeonhole(
+    items.filter(item => judged.covers(item)),
+    item => item,
+    members.filter(item => judged.covers(item)),
+  )
+}
+
 pub spec fn Repair.fits_in<Label: Exact + Equal>(self, labels: [Label?]) -> Bool {
   @has_sides_in(labels)
     and every item in 0..labels.size { not (@has_in_a_group(labels, item) and @leaves_out(item)) }
@@ -227,7 +264,7 @@ pub spec fn Repair.has_in_a_group<Label: Exact + Equal>(self, labels: [Label?], 
 
 // Whether this is a judged item that's on neither side.
 pub spec fn Repair.leaves_out(self, item: Int) -> Bool {
-  @judged.has(item) and not @staying.has(item) and not @moving.has(item)
+  @judged.covers(item) and not @staying.has(item) and not @moving.has(item)
 }
 
 // Whether a merge's sides are two whole groups, or a split's make up one.
@@ -238,6 +275,27 @@ pub spec fn Repair.has_groups_in<Label: Exact + Equal>(self, labels: [Label?]) -
       (@staying.has(item) or @moving.has(item)) == together(labels, @staying[0], item)
     }
   }
+}
+
+// Groups that haven't changed fit, and if every item is judged then no others do.
+pub proof fn whole_groups_fit<Label: Exact + Equal>(
+  repair: Repair,
+  labels: [Label?],
+  leaders: Leaders,
+) {
+  require leaders.proposed.size == labels.size
+  require every a in 0..labels.size {
+    every b in 0..labels.size {
+      (leaders.proposed[a] == leaders.proposed[b]) == together(labels, a, b)
+    }
+  }
+
+  claim if repair.has_groups_in(leaders.as_labels()) { repair.fits_in(labels) }
+  claim if repair.fits_in(labels) and every item in 0..labels.size { repair.judged.covers(item) } {
+    repair.has_groups_in(leaders.as_labels())
+  }
+
+  prove repair.has_groups_in(leaders.as_labels()) == repair.has_groups_in(labels)
 }
 
 spec fn is_whole_group<Label: Exact + Equal>(labels: [Label?], items: [Int]) -> Bool {
@@ -261,16 +319,30 @@ pub spec fn Repair.label_kept_in<Label: Exact>(self, labels: [Label?]) -> Label?
 // The labels once a split's moving items, or all of a merge's two groups, have been given this one.
 pub spec fn Repair.made_in<Label: Exact + Equal>(self, labels: [Label?], label: Label) -> [Label?] {
   claim result.size == labels.size
-  claim every item, now in result {
-    now == if @relabels(labels, item) { some(label) } else { labels[item] }
+
+  moved = match @kind {
+    :merge => group_in(labels, @staying[0]) + group_in(labels, @moving[0])
+    :split => @moving.value
   }
 
-  range_list(0, labels.size)
-    .map(item => if @relabels(labels, item) { some(label) } else { labels.get(item) else none })
+  relabeled(labels, moved, label)
 }
 
-pub spec fn Repair.relabels<Label: Exact + Equal>(self, labels: [Label?], item: Int) -> Bool {
-  if @kind is :merge { @has_in_a_group(labels, item) } else { @moving.has(item) }
+spec fn group_in<Label: Exact + Equal>(labels: [Label?], item: Int) -> [Int] {
+  claim every other in 0..labels.size { result.has(other) == together(labels, item, other) }
+
+  range_list(0, labels.size).filter(other => together(labels, item, other))
+}
+
+spec fn relabeled<Label: Exact + Equal>(labels: [Label?], items: [Int], label: Label) -> [Label?] {
+  claim result.size == labels.size
+  claim every item, now in result {
+    now == if items.has(item) { some(label) } else { labels[item] }
+  }
+
+  last = labels.last() else return []
+  rest = labels[..labels.size - 1]
+  relabeled(rest, items, label) + [if items.has(rest.size) { some(label) } else { last }]
 }
 
 pub spec fn Repair.is_merge_of(self, a: [Int], b: [Int]) -> Bool {
@@ -287,12 +359,22 @@ pub spec fn Repair.is_split_of(self, items: [Int]) -> Bool {
     and every item in @moving { items.has(item) }
 }
 
-// Whether `after` is `before` with this repair made, and nothing else changed.
-pub spec fn Repair.turns<Label: Equal>(self, before: [Label?], after: [Label?]) -> Bool {
-  match @kind {
-    :merge => joins(before, after, @staying, @moving)
-    :split => joins(after, before, @staying, @moving)
+// Whether `after` is `before` with this repair made, and no other items brought together or parted.
+pub spec fn Repair.turns<Label: Exact + Equal>(self, before: [Label?], after: [Label?]) -> Bool {
+  @fits_in(before) and after.size == before.size and every a in 0..before.size {
+    every b in 0..before.size {
+      together(after, a, b) == match @kind {
+        :merge =>
+          together(before, a, b) or (@has_in_a_group(before, a) and @has_in_a_group(before, b))
+        :split => together(before, a, b) and @moving.has(a) == @moving.has(b)
+      }
+    }
   }
+}
+
+// Whether it knows of every item that the trusted set covers, which is all that its promise needs.
+pub spec fn Repair.watches_judged_in(self, trusted: [Int?]) -> Bool {
+  every item, leader in trusted { leader is none or @judged.covers(item) }
 }
 
 // Whether it knows just which items the trusted set covers.

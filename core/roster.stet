@@ -1,7 +1,7 @@
 // A copy of the proposed labels that also lists each label's items, so that a group can be found or
 // moved without reading all the labels.
 import ./crossing { are_items }
-import ./labels { together }
+import ./labels { are_together, is_rising, together }
 
 pub type Roster<Label: Key + Copy> {
   pub readonly labels: List<Label?>,
@@ -53,6 +53,12 @@ pub fn Roster.items_with(self, label: Label) -> [Int] {
   if @members.get(label) is some(items) { items } else { [] }
 }
 
+pub fn Roster.is_in_use(self, label: Label) -> Bool {
+  claim result == @labels.any(other => other == label)
+
+  @items_with(label).size > 0
+}
+
 pub fn Roster.group_of(self, item: Int) -> List<Int> {
   claim every other in 0..@labels.size { result.has(other) == together(@labels, item, other) }
 
@@ -63,6 +69,18 @@ pub fn Roster.group_of(self, item: Int) -> List<Int> {
 pub fn Roster.group_size(self, item: Int) -> Int {
   label = @labels.get(item) else return 0
   if label is some(name) { @items_with(name).size } else { 1 }
+}
+
+// Whether the first item's group is large enough to have all of these.
+pub fn Roster.has_room_for(self, items: [Int]) -> Bool {
+  require items.size > 0
+  claim if is_rising(items) and are_together(@labels, items) { result }
+
+  proof if is_rising(items) and are_together(@labels, items) and @labels[items[0]] is some(label) {
+    pigeonhole(items, item => item, @members[label])
+  }
+
+  @group_size(items[0]) >= items.size
 }
 
 pub fn Roster.relabel(edit self, items: [Int], label: Label) {
