@@ -380,7 +380,6 @@ pub fn list_keeps_its_promise<P: Key + Copy, T: Key + Copy>(
 
   proof if has_only_new_records(later_trusted, trusted) {
     promises_add_up(repairs, old labels, new_labels, later_trusted, by_trust)
-    prove after == before.plus(applied.change)
   }
 
   after == before.plus(applied.change)

@@ -146,6 +146,8 @@ fn Repair.members_if_it_fits<Label: Equal>(self, labels: [Label?]) -> List<Int>?
 
   var members = group_of(labels, stays)
   if @kind is :merge { members += group_of(labels, moves) }
+
+  // A merge's two groups share no item, so none is counted twice.
   prove are_items(members, labels.size)
   prove are_listed_members(@staying.value + @moving.value, self, members)
   if intruder_in(self, members, @staying, @moving) is none { members } else { none }
@@ -295,6 +297,7 @@ pub proof fn whole_groups_fit<Label: Exact + Equal>(
     repair.has_groups_in(leaders.as_labels())
   }
 
+  // The leaders group the items just as the labels do.
   prove repair.has_groups_in(leaders.as_labels()) == repair.has_groups_in(labels)
 }
 
