@@ -21,10 +21,7 @@
 15. Items outside a repair's groups keep their labels.
 
 ## Other rules
-- A repair still fits when its groups have gained items that its trusted set didn't judge, whether they're new records or came from elsewhere. It's refused if a group has lost a listed item or gained a judged one, or if a merge's sides are already in one group.
-- A new record at the end of the labels counts as unjudged, for the repairs that were suggested before it came.
-- In a merge, gained items go with their group. In a split they stay, with the old label.
-- Two repairs are equal only if their trusted sets judged the same items, since that decides which labels they fit.
+- A repair still fits when its groups have gained items, unless its trusted set judged one of them. A new record at the end of the labels counts as unjudged, for the repairs that were suggested before it came.
 - A split cuts one group in two, and a side may still be mixed. A group that mixes three trusted groups needs two splits.
 - In a split, the side that holds the largest part stays, with the label and all the unjudged items. A part is the group's items from one trusted group. An item that's `:alone` is in no part, though a trusted group of one is a part.
 - If the two sides' largest parts are equal, the side with more judged items stays. If those are equal too, the search picks the same side each time.

@@ -67,14 +67,29 @@ Nothing can say where an unjudged item belongs, so **where a split leaves it is 
 | On a `Repair` | What it gives |
 |-|-|
 | `kind` | `:merge` or `:split` |
-| `staying`, `moving` | The items on its two sides, including unjudged ones. Each is a `Frozen` list that a group's merges share, so write `.value` to use `==` or `+` |
+| `staying`, `moving` | The items that its two sides had when it was suggested, including unjudged ones. Each is a `Frozen` list that a group's merges share, so write `.value` to use `==` or `+` |
 | `items()` | Both sides in one list |
 | `change` | What it adds to each pair count. `pairs().plus(change)` previews the pair scores |
 | `gain()` | The drop in `wrong + missed`, by which repairs are ranked |
-| `fits(labels)` | Whether its groups still have just the items listed |
+| `fits(labels)` | Whether it can still be made in these labels, as described below |
 | `apply(edit labels, new_label)` | Makes the change in your proposed labels. A split needs the new label, and so does a merge of two unassigned items. It fails with `:groups_changed` or `:label_in_use` |
 
-Each repair is priced as if it were the only one. Repairs to different groups can all be applied. Once a group has changed, its other repairs are refused, so compare again for new ones.
+Each repair is priced as if it were the only one. Repairs to different groups can all be applied. Once a group has been merged or split, its other repairs are refused, so compare again for new ones.
+
+### When a repair fits
+A repair still fits when its groups have gained items that its trusted set didn't judge. Those may be new records at the end of the labels, or unjudged items that were somewhere else.
+
+- In a merge, gained items go with their group, so the two groups become one. The side listed as `moving` still moves, even if it's now the larger. The staying side's label is kept, or the moving side's if the staying item is unassigned.
+- In a split, just the items listed as `moving` take the new label. Gained items stay, with the old one.
+
+It's refused, with `:groups_changed`, if:
+- one of its groups has lost a listed item,
+- a merge's two sides are already in one group, or
+- **one of its groups has gained a judged item.** The repair would then join or part judged pairs that aren't in its `change`, and might do harm.
+
+For example, proposed `aabc` and trusted `xxx?` suggest merging `[0, 1]` and `[2]`. That fits `aabb`, where item 3 is unjudged, and gives `aaaa`. With trusted `xxxy` the same merge is suggested, but doesn't fit `aabb`.
+
+A repair goes by the trusted set that it was suggested against, so if you've judged more items since, compare again. It remembers which items were judged, in a bit for each item that all the repairs from one call share. Two repairs are equal only if the same items were judged.
 
 ### Applying a list
 `apply_all(repairs, edit labels, new_labels)` goes through the repairs in the order given. One that fits when its turn comes is made, just as `apply` makes it, and any other is skipped. They may be filtered, reordered, repeated, from several comparisons, or suggested for labels that have since changed.
@@ -82,7 +97,7 @@ Each repair is priced as if it were the only one. Repairs to different groups ca
 | On the `Applied` that it returns | What it gives |
 |-|-|
 | `outcomes` | `:made` or `:skipped`, for each repair |
-| `change` | The total that those made had promised. If they were all suggested against one trusted set, that's just how its pair counts change |
+| `change` | The total that those made had promised. If they were all suggested against one trusted set, that's just how its pair counts change, with any new records as unjudged |
 
 New labels are taken in order, and only by a repair that's made and needs one, so one for each repair is always enough. Those left over are ignored. A label that an earlier merge emptied is no longer in use. If a repair needs one, the call fails with `:out_of_labels` if none is left, or with `:label_in_use` if the next is in use at that moment. Either is a `ListRefused`, and leaves your labels as they were before the call.
 
@@ -139,7 +154,7 @@ unclear: gain 3, margin 9.38
 ## Speed
 A million items are scored in about half a second, with up to about 250 MB, and their best 100 repairs usually take less time. A large group is listed once, however many merges it's in.
 
-`apply_all` makes 45,000 repairs to a million items in about a tenth of a second, and goes through 1,000 merges of one huge group in less. It works on a copy of the labels.
+`apply_all` makes 45,000 repairs to a million items in about a fifth of a second, whether or not their groups have grown, and goes through 1,000 merges of one huge group in less. It works on a copy of the labels.
 
 `compare_runs` takes about a second on a million items, even if a run puts them all in one group. The slowest shape that was tried, with texts as labels and a million groups listed, took about 2.3 seconds and 500 MB.
 
@@ -147,6 +162,7 @@ These can cost much more:
 - **Many groups that are each mostly of the same trusted group,** with strays from the same few hundred others. The search for merges can then take time in the square of the number of groups. It took 3 seconds for 40,000 groups, and 40 for 160,000.
 - **Applying a long list one by one.** Each `fits` or `apply` reads all the labels, so 45,000 repairs to a million items took over a minute. Use `apply_all`.
 - **A list that merges and splits one huge group over and over,** as repairs against trusted sets that disagree can. Each repair that's made takes time in proportion to its items, so adding an item to a group of a million and taking it out again, 1,000 times, takes a second.
+- **Repairs as a Map's keys.** Hashing one reads its bit for each item, so a Set of 45,000 repairs to a million items takes 0.7 seconds.
 - **A huge `limit`.** Every two pieces of a trusted group can be a merge, so 3,000 unassigned items that belong together have 4.5 million repairs, which take 1 GB.
 
 ## What's proved
@@ -166,13 +182,14 @@ The laws are in proved.stet. They're proved with texts or whole numbers as each 
 - Nothing better is left out. If any merge, or any way to cut a group in two, would help, then it's on the list, or a split of that group that's at least as good is, or the list is full of repairs that help at least as much.
 - A split never moves an unjudged item, or a part that's larger than every part that stays.
 - While any judged pair is wrong or missed, the list isn't empty, unless the limit is 0.
-- The labels that a repair was suggested for accept it, given a new label that isn't in use. `fits` is true just when its groups have the items listed. `apply` refuses only if they don't, or if it needs the new label and that's in use.
-- Whenever a suggested repair is applied, the pair counts change by exactly the amounts promised, even after other changes to the labels. Items outside its groups keep their labels, and a refused repair changes nothing.
+- The labels that a repair was suggested for accept it, given a new label that isn't in use. In any labels, `fits` is false just in the three cases under "When a repair fits". `apply` refuses only then, or if it needs the new label and that's in use.
+- Whenever a suggested repair is applied, the pair counts change by exactly the amounts promised, even after other changes to the labels, and with new records as unjudged.
+- A merge that's made leaves no item of either group behind, and a split moves only the items that it lists as moving. Items outside a repair's groups keep their labels, and a refused repair changes nothing.
 
 **Lists of repairs**
 - `apply_all` gives the very labels that applying, one by one, each repair that fits would give, whatever the list. It reports just those repairs as made, and the sum of their promises.
 - It fails just when a repair that fits needs a new label, and none is left or the next is in use, and it says which. A call that fails changes no label.
-- For repairs suggested against one trusted set, the pair counts change by exactly the total reported.
+- For repairs suggested against one trusted set, the pair counts change by exactly the total reported, with new records as unjudged.
 
 **Two runs**
 - Each of the four counts is what you'd get by looking at every pair of judged items. Correct rises by found less lost, and wrong by introduced less cleared. `compare_runs` refuses only lists of different sizes.
@@ -189,7 +206,8 @@ The release of a program that lists repairs proves again the conditions that the
 - How ties between repairs are broken, and so that a longer list of repairs begins with a shorter one.
 - Which side of a merge moves, and which side of a split does if their largest parts are equal.
 - That repairs to different groups can all be applied.
-- That valid calls end without a panic, and the time and memory that they take. The largest tests have a million items: test/large.stet grades eight shapes, test/long_lists.stet applies four lists, and test/large_runs.stet compares seven pairs of runs.
+- That a repair which is refused for a gained judged item would always have broken its promise.
+- That valid calls end without a panic, and the time and memory that they take. The largest tests have a million items: test/large.stet grades eight shapes, test/long_lists.stet applies seven lists, and test/large_runs.stet compares seven pairs of runs.
 
 ## What's checked at run time
 Indexes and overflow are checked on every call. So is it that no overlap, and no side of a repair, is empty, that a merge is of two different groups, and that a per-item score is above 0 and at most 1. A negative `limit`, or an `item` that's out of range, panics.
