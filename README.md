@@ -166,7 +166,7 @@ These can cost much more:
 - **A huge `limit`.** Every two pieces of a trusted group can be a merge, so 3,000 unassigned items that belong together have 4.5 million repairs, which take 1 GB.
 
 ## What's proved
-The laws are in proved.stet. They're proved with texts or whole numbers as each side's labels, in any mix, and for calls that return. Other types of label run the same code.
+The laws are in proved.stet. They're proved with texts or whole numbers as each side's labels, in any mix. Other types of label run the same code. They say what a call gives if it returns, and not how long it takes or that it can't panic.
 
 **Counts**
 - Each of the four pair counts is what you'd get by looking at every pair of judged items, and their `total()` is all the pairs judged. `compare` refuses only lists of different sizes.
@@ -177,28 +177,29 @@ The laws are in proved.stet. They're proved with texts or whole numbers as each 
 - Renaming groups gives the very same `Comparison`, and so the same scores and repairs. Turning `:alone` into a trusted group of one isn't a renaming, since it can change which side of a split stays, but it changes no score.
 - Dropping the unjudged items changes no score, even in its last bit.
 
-**Repairs**
+**Repairs.** These rules, and those for lists, go by the trusted set that a repair was suggested against, and count new records as unjudged. They promise nothing about the counts once you've judged more items or changed a verdict.
 - Every listed repair helps. The list has the greatest gain first, is no longer than the limit, and has no merge twice and at most one split of each group.
-- Nothing better is left out. If any merge, or any way to cut a group in two, would help, then it's on the list, or a split of that group that's at least as good is, or the list is full of repairs that help at least as much.
+- Nothing better is left out. A merge or split that would help is missing only if the list is full of repairs that help at least as much, or already has as good a split of that group.
 - A split never moves an unjudged item, or a part that's larger than every part that stays.
 - While any judged pair is wrong or missed, the list isn't empty, unless the limit is 0.
 - The labels that a repair was suggested for accept it, given a new label that isn't in use. In any labels, `fits` is false just in the three cases under "When a repair fits". `apply` refuses only then, or if it needs the new label and that's in use.
-- Whenever a suggested repair is applied, the pair counts change by exactly the amounts promised, even after other changes to the labels, and with new records as unjudged.
+- Whenever a suggested repair is applied, the pair counts change by exactly the amounts promised, even after other changes to the proposed labels.
 - A merge that's made leaves no item of either group behind, and a split moves only the items that it lists as moving. Items outside a repair's groups keep their labels, and a refused repair changes nothing.
 
 **Lists of repairs**
 - `apply_all` gives the very labels that applying, one by one, each repair that fits would give, whatever the list. It reports just those repairs as made, and the sum of their promises.
 - It fails just when a repair that fits needs a new label, and none is left or the next is in use, and it says which. A call that fails changes no label.
-- For repairs suggested against one trusted set, the pair counts change by exactly the total reported, with new records as unjudged.
+- For repairs suggested against one trusted set, the pair counts change by exactly the total reported.
 
 **Two runs**
 - Each of the four counts is what you'd get by looking at every pair of judged items. Correct rises by found less lost, and wrong by introduced less cleared. `compare_runs` refuses only lists of different sizes.
-- A trusted group is listed just if it has an item in a changed pair, and then once, in the order given above. Its items and counts are right, and so is whether it was and is exact. Just the counts above 0 have an example, which is a pair of that kind with an item in the group, lower item first.
+- `groups` lists each trusted group that has an item in a changed pair, once, and no other, in the order given above. Each one's `items`, `changes`, `was_exact` and `is_exact` are right.
+- A group has an example of each kind of change that it counts, and of no other. That's a true pair of that kind, with an item in the group, lower item first.
 - A group's counts are exactly what the totals would drop by if its items were unjudged. For one that isn't listed, that's nothing.
-- `broken` and `mended` count every such group, and the conclusion follows from the gains with no rounding.
+- `broken` counts every trusted group that stopped being exact, and `mended` every one that became exact. The conclusion follows from the gains with no rounding.
 - Renaming groups in any of the three lists gives the very same `Tuning`. Dropping the unjudged items changes no count, margin or conclusion.
 
-The release of a program that lists repairs proves again the conditions that the package's modules set for each other, which can take up to a minute the first time.
+If your program lists repairs, `stet release` runs some of this package's proofs again, which can take up to a minute the first time.
 
 ## What's only tested
 - The scores' formulas. The per-item and information scores are compared with a plain model, the pair scores with worked examples, and the two corrections for chance with every shuffle of small inputs.
