@@ -1,6 +1,6 @@
-// Repairs whose groups have gained items since they were suggested.
+// Repairs to labels that have gained or lost items since they were suggested.
 import random
-import regroup { PairCounts, Repair, apply_all }
+import regroup { Applied, PairCounts, Repair, apply_all }
 import ./helpers { drifted, graded, names, proposal, random_labels, spelled }
 
 fn only_repair(proposed: Str, trusted: Str) -> Repair {
@@ -119,4 +119,34 @@ test "a repair that has lost nothing is made, unless that would break its promis
 
     expect listed == alone
   }
+}
+
+test "a repair is refused once a record has been deleted" {
+  merge = only_repair("abcd", "wxxy")
+  expect sides(merge) == ([1], [2]) and is_refused(merge, "bcd")
+  var labels = proposal("bcd")
+  expect apply_all([merge], edit labels, names("n"))
+    == Applied { outcomes: [:skipped], change: PairCounts {} }
+  expect gives(merge, "abcde", "abbde") and gives(merge, "-bcd", "-bbd")
+}
+
+test "a repair is refused even if the deleted record wasn't judged" {
+  merge = only_repair("abcd", "?xx?")
+  expect sides(merge) == ([1], [2]) and is_refused(merge, each("bcd", "abc"))
+}
+
+test "a split that's skipped for a deleted record needs no new label" {
+  split = only_repair("aaab", "xxy?")
+  var labels = proposal("aaa")
+  expect sides(split) == ([0, 1], [2]) and is_refused(split, "aaa")
+  expect apply_all([split], edit labels, []).outcomes == [:skipped] and labels == proposal("aaa")
+}
+
+test "each repair in a list goes by the number of items that it was suggested for" {
+  repairs = [only_repair("aabc", "xxx?"), only_repair("aab", "xxx")]
+  expect repairs.all(merge => sides(merge) == ([0, 1], [2]))
+  var labels = proposal("aab")
+  applied = apply_all(repairs, edit labels, names("n"))
+  expect applied.outcomes == [:skipped, :made] and labels == proposal("aaa")
+  expect applied.change == PairCounts { correct: 2, missed: -2 }
 }
