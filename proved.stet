@@ -46,6 +46,7 @@ fn laws_hold_for<P: Key + Copy, T: Key + Copy>(label: P, repair: Repair) {
   _ = overlaps_count_the_labels(proposed, trusted)
   _ = fresh_repair_is_accepted(edit proposed, trusted, 0, 0, label)
   _ = repair_fits_groups_that_have_grown([], trusted, 0, 0, proposed)
+  _ = no_repair_is_made_in_fewer_items([], trusted, 0, 0, edit proposed, label)
   _ = repair_keeps_its_promise([], trusted, 0, 0, edit proposed, trusted, label)
   _ = list_is_applied_one_by_one([repair], edit proposed, [label], label)
   _ = list_keeps_its_promise([], trusted, [], edit proposed, trusted, [label])
@@ -217,8 +218,9 @@ pub fn fresh_repair_is_accepted<P: Key + Copy, T: Key + Copy>(
   fitted
 }
 
-// In any labels at all, a suggested repair fits just if each side is within a group, which is the
-// same one for a split and not for a merge, and every judged item in those groups is listed.
+// In any labels that have as many items or more, a suggested repair fits just if each side is
+// within a group, which is the same one for a split and not for a merge, and every judged item in
+// those groups is listed.
 pub fn repair_fits_groups_that_have_grown<P: Key + Copy, T: Key + Copy>(
   proposed: [P?],
   trusted: [Verdict<T>],
@@ -226,7 +228,7 @@ pub fn repair_fits_groups_that_have_grown<P: Key + Copy, T: Key + Copy>(
   rank: Size,
   labels: [P?],
 ) -> ProofOnly<Bool> {
-  claim if succeeds { result }
+  claim if succeeds and labels.size >= proposed.size { result }
 
   repair = compare(proposed, trusted).repairs(limit).get(rank) else return proof_only(true)
   fits = repair.fits(labels)
@@ -245,6 +247,26 @@ spec fn lists_judged_members<P: Equal, T>(
       repair.staying.has(item) or repair.moving.has(item)
     }
   }
+}
+
+// Once a record is gone, a position may name another record. So in labels that have fewer items, a
+// repair doesn't fit, is refused and changes nothing. A list skips it, by the law on lists below.
+pub fn no_repair_is_made_in_fewer_items<P: Key + Copy, T: Key + Copy>(
+  proposed: [P?],
+  trusted: [Verdict<T>],
+  limit: Size,
+  rank: Size,
+  edit labels: [P?],
+  new_label: P,
+) -> Bool {
+  from new_label
+
+  claim if succeeds and labels.size < proposed.size { result and labels == old labels }
+
+  repair = compare(proposed, trusted).repairs(limit).get(rank) else return true
+  fitted = repair.fits(labels)
+  repair.apply(edit labels, new_label) catch e { return e is :groups_changed and not fitted }
+  false
 }
 
 // Whether `later` is the same trusted set, with any number of new records that it doesn't cover.

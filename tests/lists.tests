@@ -168,3 +168,20 @@ test "against one trusted set, the pair counts change by the total reported" (se
   applied = apply_all(repairs, edit labels.proposed, List.filled_by(repairs.size, at => 1000 + at))
   expect labels.pairs() == before.plus(applied.change)
 }
+
+// Each record keeps its own verdict, so the model sees the pairs that were really joined or parted.
+test "whichever records were deleted, the pair counts change by the total reported" (seed: u32) {
+  var rng = random.new(seed)
+  var labels = random_labels(edit rng, 4 + rng.below(10)), repairs = List<Repair>()
+  for _ in 0..=rng.below(3) {
+    repairs += repairs_around(labels, edit rng)
+    deleted = rng.below(labels.proposed.size)
+    labels.proposed.remove(deleted)
+    labels.trusted.remove(deleted)
+  }
+
+  repairs += graded(labels).repairs(4)
+  before = labels.pairs()
+  applied = apply_all(repairs, edit labels.proposed, List.filled_by(repairs.size, at => 1000 + at))
+  expect labels.pairs() == before.plus(applied.change)
+}
