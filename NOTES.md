@@ -19,6 +19,7 @@
 13. Renaming groups in either run or in the trusted set, or dropping the unjudged items, changes no count, margin or conclusion.
 14. A merge that's made leaves no item of either group behind, and a split moves only the items that it lists as moving.
 15. Items outside a repair's groups keep their labels.
+16. No repair is made in labels that have fewer items than those it was suggested for.
 
 ## Other rules
 - A repair still fits when its groups have gained items, unless its trusted set judged one of them. A new record at the end of the labels counts as unjudged, for the repairs that were suggested before it came.

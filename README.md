@@ -83,16 +83,19 @@ A repair still fits when its groups have gained items that its trusted set didn'
 - In a split, just the items listed as `moving` take the new label. Gained items stay, with the old one.
 
 It's refused, with `:groups_changed`, if:
+- the labels have fewer items than those it was suggested for, whether or not the missing ones were judged,
 - one of its groups has lost a listed item,
 - a merge's two sides are already in one group, or
 - **one of its groups has gained a judged item.** The repair would then join or part judged pairs that aren't in its `change`, and might do harm.
 
 For example, proposed `aabc` and trusted `xxx?` suggest merging `[0, 1]` and `[2]`. That fits `aabb`, where item 3 is unjudged, and gives `aaaa`. With trusted `xxxy` the same merge is suggested, but doesn't fit `aabb`.
 
-A repair goes by the trusted set that it was suggested against, so if you've judged more items since, compare again. It remembers which items were judged, in a bit for each item that all the repairs from one call share. Two repairs are equal only if the same items were judged.
+**Keep every record in its place, or compare again.** An item is only a position, so reordering records, inserting one before the end, or deleting one and adding another can't be noticed. A repair may then join or part the wrong records, and still report what it had promised.
+
+A repair goes by the trusted set that it was suggested against, so if you've judged more items since, compare again. It remembers which items were judged, in a bit for each item that all the repairs from one call share. Two repairs are equal only if they were suggested for the same number of items, and the same ones were judged.
 
 ### Applying a list
-`apply_all(repairs, edit labels, new_labels)` goes through the repairs in the order given. One that fits when its turn comes is made, just as `apply` makes it, and any other is skipped. They may be filtered, reordered, repeated, from several comparisons, or suggested for labels that have since changed.
+`apply_all(repairs, edit labels, new_labels)` goes through the repairs in the order given. One that fits when its turn comes is made, just as `apply` makes it, and any other is skipped. They may be filtered, reordered, repeated, from several comparisons, or suggested for labels that have since changed, so long as every record has kept its place.
 
 | On the `Applied` that it returns | What it gives |
 |-|-|
@@ -177,12 +180,13 @@ The laws are in proved.stet. They're proved with texts or whole numbers as each 
 - Renaming groups gives the very same `Comparison`, and so the same scores and repairs. Turning `:alone` into a trusted group of one isn't a renaming, since it can change which side of a split stays, but it changes no score.
 - Dropping the unjudged items changes no score, even in its last bit.
 
-**Repairs.** These rules, and those for lists, go by the trusted set that a repair was suggested against, and count new records as unjudged. They promise nothing about the counts once you've judged more items or changed a verdict.
+**Repairs.** These rules, and those for lists, go by the trusted set that a repair was suggested against, and count new records as unjudged. They promise nothing about the counts once you've judged more items, changed a verdict or moved a record to another position.
 - Every listed repair helps. The list has the greatest gain first, is no longer than the limit, and has no merge twice and at most one split of each group.
 - Nothing better is left out. A merge or split that would help is missing only if the list is full of repairs that help at least as much, or already has as good a split of that group.
 - A split never moves an unjudged item, or a part that's larger than every part that stays.
 - While any judged pair is wrong or missed, the list isn't empty, unless the limit is 0.
-- The labels that a repair was suggested for accept it, given a new label that isn't in use. In any labels, `fits` is false just in the three cases under "When a repair fits". `apply` refuses only then, or if it needs the new label and that's in use.
+- The labels that a repair was suggested for accept it, given a new label that isn't in use. In any labels, `fits` is false just in the four cases under "When a repair fits". `apply` refuses only then, or if it needs the new label and that's in use.
+- No repair is made in labels that have fewer items than those it was suggested for.
 - Whenever a suggested repair is applied, the pair counts change by exactly the amounts promised, even after other changes to the proposed labels.
 - A merge that's made leaves no item of either group behind, and a split moves only the items that it lists as moving. Items outside a repair's groups keep their labels, and a refused repair changes nothing.
 

@@ -139,7 +139,7 @@ pub fn Comparison.adjusted_mutual_information(self) -> F64? {
 pub fn Comparison.repairs(self, limit: Int) -> List<Repair> {
   require limit >= 0
   claim every each in result { each.is_priced_by(@leaders.trusted) }
-  claim every each in result { each.knows_judged_in(@leaders.trusted) }
+  claim every each in result { each.knows_items_in(@leaders.trusted) }
   claim every each in result { each.has_groups_in(@leaders.as_labels()) }
   claim every each in result { each.kind is :merge or keeps_largest_part_by(each, @leaders) }
   claim result.size <= limit

@@ -1,6 +1,6 @@
 // The labels that a list of repairs is made in. Checking a repair only has to look at its groups.
 import ./labels { are_together, is_with, together }
-import ./repair { Repair, intruder_in, is_intruder, judge_same_items }
+import ./repair { Repair, intruder_in, is_for_more_items, is_intruder, judge_same_items }
 import ./roster { Roster }
 
 pub type Draft<Label: Key + Copy> {
@@ -57,7 +57,8 @@ pub fn Draft.fits(edit self, repair: Repair) -> Bool {
   claim result == repair.fits_in(@roster.labels) and @roster.labels == old @roster.labels
 
   (stays, moves) = (repair.staying[0], repair.moving[0])
-  if @is_with(stays, moves) != (repair.kind is :split)
+  if is_for_more_items(repair, @roster.labels.size)
+      or @is_with(stays, moves) != (repair.kind is :split)
       or @is_known_to_fail(repair, repair.moving)
       or @is_known_to_fail(repair, repair.staying) {
     return false

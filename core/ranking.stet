@@ -20,7 +20,7 @@ import ./splits { offer_splits }
 pub fn best_repairs(table: Table, leaders: Leaders, limit: Int) -> List<Repair> {
   proved require table.has_sizes_of(cells_by(leaders), leaders.proposed.size)
   claim every repair in result { repair.is_priced_by(leaders.trusted) }
-  claim every repair in result { repair.knows_judged_in(leaders.trusted) }
+  claim every repair in result { repair.knows_items_in(leaders.trusted) }
   claim every repair in result { repair.has_groups_in(leaders.as_labels()) }
   claim every repair in result {
     repair.kind is :merge or keeps_largest_part_by(repair, leaders)
@@ -104,7 +104,7 @@ spec fn are_groups_in(sides: Map<Int, Side>, leaders: Leaders) -> Bool {
 fn repair_for(plan: Plan, sides: Map<Int, Side>, leaders: Leaders, judged: Judged) -> Repair {
   proved require are_groups_in(sides, leaders)
   claim result.is_priced_by(leaders.trusted)
-  claim if judged.is_of(leaders.trusted) { result.knows_judged_in(leaders.trusted) }
+  claim if judged.is_of(leaders.trusted) { result.knows_items_in(leaders.trusted) }
   claim result.has_groups_in(leaders.as_labels())
   claim result.kind is :merge or keeps_largest_part_by(result, leaders)
   claim entry_of(result, leaders) == plan.entry_in(leaders)
@@ -123,7 +123,7 @@ fn merge_of(a: Side, b: Side, trusted: [Int?], judged: Judged) -> Repair {
   proved require is_rising(a.items), is_rising(b.items)
   proved require a.is_counted_by(trusted), b.is_counted_by(trusted)
   claim result.is_merge_of(a.items, b.items) and result.is_priced_by(trusted)
-  claim if judged.is_of(trusted) { result.knows_judged_in(trusted) }
+  claim if judged.is_of(trusted) { result.knows_items_in(trusted) }
   claim result.errors_mended() == join_gain(makeup(a.items, trusted), makeup(b.items, trusted))
 
   a_stays = a.items.size >= b.items.size
@@ -143,7 +143,7 @@ fn split_along(cut: Set<Int>, group: Side, leaders: Leaders, judged: Judged) -> 
   }
 
   claim result.is_split_of(group.items) and result.is_priced_by(leaders.trusted)
-  claim if judged.is_of(leaders.trusted) { result.knows_judged_in(leaders.trusted) }
+  claim if judged.is_of(leaders.trusted) { result.knows_items_in(leaders.trusted) }
   claim result.errors_mended() == clean_cut_gain(whole, cut)
   claim keeps_largest_part_by(result, leaders)
 
@@ -164,7 +164,7 @@ fn split_along(cut: Set<Int>, group: Side, leaders: Leaders, judged: Judged) -> 
 fn split_of(items: [Int], leaving: Set<Int>, trusted: [Int?], judged: Judged) -> Repair {
   proved require is_rising(items)
   claim result.is_split_of(items) and result.is_priced_by(trusted)
-  claim if judged.is_of(trusted) { result.knows_judged_in(trusted) }
+  claim if judged.is_of(trusted) { result.knows_items_in(trusted) }
   claim result.errors_mended() == clean_cut_gain(makeup(items, trusted), leaving)
   claim every item in items { result.moving.has(item) == leaves(item, leaving, trusted) }
 

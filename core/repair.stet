@@ -14,6 +14,7 @@ pub type Repair {
   pub readonly staying: Frozen<List<Int>>,
   pub readonly moving: Frozen<List<Int>>,  // These join the staying items, or leave them.
   pub readonly change: PairCounts,  // What applying it adds to each count, which may be negative.
+  item_count: Size,  // How many items it was suggested for.
   judged: Judged,  // The items that its trusted set covers, on its sides or not.
 } where staying.size > 0 and moving.size > 0 and staying[0] != moving[0]
   claim is_rising(@staying) and is_rising(@moving)
@@ -59,7 +60,7 @@ pub fn priced(
   proved require kind is :merge or every item in staying.items { not moving.items.has(item) }
   claim result.kind == kind and result.staying == staying.items and result.moving == moving.items
   claim result.is_priced_by(trusted)
-  claim identical(result.judged, judged)
+  claim identical(result.judged, judged) and result.item_count == trusted.size
 
   (matches, others) = staying.pairs_with(moving.items, trusted)
   change = match kind {
@@ -67,7 +68,8 @@ pub fn priced(
     :split => PairCounts { correct: -matches, missed: matches, wrong: -others, apart: others }
   }
 
-  Repair { kind, staying: staying.items, moving: moving.items, change, judged }
+  item_count = trusted.size
+  Repair { kind, staying: staying.items, moving: moving.items, change, item_count, judged }
 }
 
 // Makes the repair in the proposed labels, which may have changed since it was suggested, so long
@@ -122,8 +124,9 @@ pub fn Repair.apply<Label: Equal + Copy>(self, edit labels: [Label?], new_label:
   }
 }
 
-// Whether its groups still have all the items that it lists, and a merge's are still two. They may
-// have gained items, but none that its trusted set judged, since that would break its promise.
+// Whether there are at least as many items as it was suggested for, its groups still have all those
+// that it lists, and a merge's are still two. They may have gained items, but none that its trusted
+// set judged, since that would break its promise.
 pub fn Repair.fits<Label: Equal>(self, labels: [Label?]) -> Bool {
   claim result == @fits_in(labels)
 
@@ -138,7 +141,8 @@ fn Repair.members_if_it_fits<Label: Equal>(self, labels: [Label?]) -> List<Int>?
   }
 
   (stays, moves) = (@staying[0], @moving[0])
-  if is_with(labels, stays, moves) != (@kind is :split)
+  if is_for_more_items(self, labels.size)
+      or is_with(labels, stays, moves) != (@kind is :split)
       or not @moving.all(item => is_with(labels, moves, item))
       or not @staying.all(item => is_with(labels, stays, item)) {
     return none
@@ -152,6 +156,9 @@ fn Repair.members_if_it_fits<Label: Equal>(self, labels: [Label?]) -> List<Int>?
   prove are_listed_members(@staying.value + @moving.value, self, members)
   if intruder_in(self, members, @staying, @moving) is none { members } else { none }
 }
+
+// If so, a record has been deleted, and the repair's positions may now name other records.
+pub fn is_for_more_items(repair: Repair, item_count: Int) -> Bool { repair.item_count > item_count }
 
 fn group_of<Label: Equal>(labels: [Label?], item: Int) -> List<Int> {
   claim are_items(result, labels.size)
@@ -249,7 +256,8 @@ proof fn counts_rule_out_intruders(items: [Int], repair: Repair, members: [Int])
 }
 
 pub spec fn Repair.fits_in<Label: Exact + Equal>(self, labels: [Label?]) -> Bool {
-  @has_sides_in(labels)
+  labels.size >= @item_count
+    and @has_sides_in(labels)
     and every item in 0..labels.size { not (@has_in_a_group(labels, item) and @leaves_out(item)) }
 }
 
@@ -292,7 +300,10 @@ pub proof fn whole_groups_fit<Label: Exact + Equal>(
     }
   }
 
-  claim if repair.has_groups_in(leaders.as_labels()) { repair.fits_in(labels) }
+  claim if repair.has_groups_in(leaders.as_labels()) and repair.item_count == labels.size {
+    repair.fits_in(labels)
+  }
+
   claim if repair.fits_in(labels) and every item in 0..labels.size { repair.judged.covers(item) } {
     repair.has_groups_in(leaders.as_labels())
   }
@@ -380,8 +391,10 @@ pub spec fn Repair.watches_judged_in(self, trusted: [Int?]) -> Bool {
   every item, leader in trusted { leader is none or @judged.covers(item) }
 }
 
-// Whether it knows just which items the trusted set covers.
-pub spec fn Repair.knows_judged_in(self, trusted: [Int?]) -> Bool { @judged.is_of(trusted) }
+// Whether it knows how many items there are, and just which of them the trusted set covers.
+pub spec fn Repair.knows_items_in(self, trusted: [Int?]) -> Bool {
+  @item_count == trusted.size and @judged.is_of(trusted)
+}
 
 // Whether the promise is for just the judged pairs across the two sides.
 pub spec fn Repair.is_priced_by(self, trusted: [Int?]) -> Bool {

@@ -58,7 +58,7 @@ test "a repair is refused if its groups have gained a judged item, shrunk or gon
 }
 
 test "borrowed labels can be repaired too" {
-  var labels: List<Str?> = ["a", "a", "a"]
+  var labels: List<Str?> = ["a", "a", "a", none, none]
   repair_of(:split, [0, 1], [2]).apply(edit labels, "b")
-  expect labels == ["a", "a", "b"]
+  expect labels == ["a", "a", "b", none, none]
 }

@@ -104,11 +104,17 @@ test "a group that was just repaired is looked at again for another trusted set"
 test "a repair that has lost nothing is made, unless that would break its promise" (seed: u32) {
   var rng = random.new(seed)
   (labels, new_label) = (random_labels(edit rng, 1 + rng.below(10)), Int('n'))
+  loses_last_record = each(false, true)
   for repair in graded(labels).repairs(9) {
-    later = drifted(labels, edit rng)
+    var later = drifted(labels, edit rng)
+    if loses_last_record {
+      later.proposed.truncate(later.proposed.size - 1)
+      later.trusted.truncate(later.trusted.size - 1)
+    }
+
     var alone = copy later.proposed, listed = copy later.proposed
     outcomes = apply_all([repair], edit listed, [new_label]).outcomes
-    if later.repaired(repair, new_label) is some(after)
+    if later.repaired(repair, labels, new_label) is some(after)
         and after.pairs() == later.pairs().plus(repair.change) {
       repair.apply(edit alone, new_label)
       expect repair.fits(later.proposed) and outcomes == [:made] and alone == after.proposed

@@ -173,11 +173,11 @@ pub fn Labels.group_of(self, item: Int) -> List<Int> {
   List.filled_by(@proposed.size, other => Int(other)).filter(other => @proposes(item, other))
 }
 
-// The labels after a repair, whatever its groups have gained. It's none if a group has lost a
-// listed item, or if a merge's sides are already in one group.
-pub fn Labels.repaired(self, repair: Repair, new_label: Int) -> Labels? {
+// The labels after a repair, whatever its groups have gained. It's none if there are fewer items
+// than it was suggested for, a group has lost a listed item, or a merge's sides are in one group.
+pub fn Labels.repaired(self, repair: Repair, suggested_for: Labels, new_label: Int) -> Labels? {
+  if @proposed.size < suggested_for.proposed.size { return none }
   (staying, moving) = (repair.staying.value, repair.moving.value)
-  if (staying + moving).any(item => item >= @proposed.size) { return none }
   (stays, moves) = (@group_of(staying[0]), @group_of(moving[0]))
   if staying.any(item => not stays.has(item)) or moving.any(item => not moves.has(item)) {
     return none

@@ -170,7 +170,8 @@ test "making the best repair again and again ends with no error" (seed: u32) {
   expect errors == 0 and labels.pairs().errors() == 0
 }
 
-test "a repair that's suggested again after new records is the same one, even as a key" {
+test "a repair that's suggested again for as many items is the same one, even as a key" {
   seen = Set.of(spelled("aab", "xxx").repairs(9))
-  expect spelled("aabcc", "xxx??").repairs(9).map(repair => seen.has(repair)) == [true]
+  expect spelled("ppq", "yyy").repairs(9).map(repair => seen.has(repair)) == [true]
+  expect spelled("aabcc", "xxx??").repairs(9).map(repair => seen.has(repair)) == [false]
 }
