@@ -113,9 +113,45 @@ fn merges_that_are_undone() {
   if grown != applied { panic("a new record changed what was made") }
 }
 
+fn skip_all(shape: Str, repairs: [Repair], labels: Labels) {
+  var proposed = copy labels.proposed
+  applied = timed(shape, repairs, edit proposed, [])
+  if made(applied) != 0 or proposed != labels.proposed { panic("no repair fits") }
+}
+
+// Group 0 is trusted to be with the small pieces that follow it, and group 1 has the other items.
+fn pieces_of_a_huge_group(start: Int, end: Int, piece_size: Int) -> Labels {
+  Labels.of(
+    item => if item < start { 0 } else if item < end { 2 + (item - start) / piece_size } else { 1 },
+    item => Int(item >= end),
+  )
+}
+
+fn merges_of_pairs_that_were_parted() {
+  labels = pieces_of_a_huge_group(400_000, 490_000, 2)
+  merges = labels.best(45_000)
+  for place in 0..2 {
+    var later = copy labels
+    for item in 400_000 + place..490_000 by 2 { later.proposed[item] = labels.proposed[size - 1] }
+    skip_all("pairs that lost item {place} to a huge group", merges, later)
+  }
+}
+
+fn merges_of_groups_that_were_halved() {
+  var labels = pieces_of_a_huge_group(300_000, 900_000, 30), rng = random.new(1)
+  merges = labels.best(20_000)
+  for item in 300_000..900_000 {
+    if rng.chance(0.5) { labels.proposed[item] = labels.proposed[size - 1] }
+  }
+
+  skip_all("small groups that lost half to a huge group", merges, labels)
+}
+
 fn main() {
   many_small_repairs()
   merges_of_groups_that_have_grown()
   merges_of_one_huge_group()
   merges_that_are_undone()
+  merges_of_pairs_that_were_parted()
+  merges_of_groups_that_were_halved()
 }
