@@ -51,8 +51,10 @@ pub fn Draft.of(labels: [Label?]) -> Draft<Label> {
   Draft { roster: Roster.of(labels) }
 }
 
-// Gives the same answer as `Repair.fits`. Many repairs may share one huge group, and not fit. So no
-// group is read through until all the quick checks have passed, and then the smaller goes first.
+// Gives the same answer as `Repair.fits`. Many merges may share one huge group, and not fit. So
+// once the quick checks have passed, a merge's sides and groups are read shortest first. One that
+// fails then costs only a few times the list in which its fault was found. That fault is noted, so
+// the other repairs that share the list fail at once.
 pub fn Draft.fits(edit self, repair: Repair) -> Bool {
   claim result == repair.fits_in(@roster.labels) and @roster.labels == old @roster.labels
 
@@ -68,7 +70,15 @@ pub fn Draft.fits(edit self, repair: Repair) -> Bool {
     return not @finds_stray(repair.moving) and @is_intact(repair, repair.staying, repair.moving)
   }
 
-  is_staying_smaller = @roster.group_size(stays) < @roster.group_size(moves)
+  // A side may be far shorter than its group, and the moving side is never the longer one.
+  (staying_group, moving_group) = (@roster.group_size(stays), @roster.group_size(moves))
+  shortest_group = min(staying_group, moving_group)
+  if (repair.moving.size < shortest_group and @finds_stray(repair.moving))
+      or (repair.staying.size < shortest_group and @finds_stray(repair.staying)) {
+    return false
+  }
+
+  is_staying_smaller = staying_group < moving_group
   smaller = if is_staying_smaller { repair.staying } else { repair.moving }
   larger = if is_staying_smaller { repair.moving } else { repair.staying }
   @is_intact(repair, smaller, []) and @is_intact(repair, larger, [])

@@ -7,7 +7,7 @@ const size = 1_000_000
 const list_size = 45_000
 const draws_per_shape = 30
 
-// A list takes about a twentieth of this. One that rereads large groups takes several times more.
+// This leaves room for a slow machine. A list that rereads its large groups takes several times it.
 const time_limit = 2s
 
 // Some groups of one size, which come one after another. Each is labeled by its first item.
