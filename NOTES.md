@@ -34,6 +34,7 @@
 - A list of repairs is applied in the order given, wherever they came from. One that doesn't fit when its turn comes is skipped, which is no failure.
 - New labels are taken in order, and only by a repair that's made and needs one. A label that an earlier merge emptied is free again. If none is left, or the next is in use at that moment, the whole call fails and says which.
 - On a million items, any 45,000 repairs from one comparison are applied or skipped in about a second at most, however the labels have changed since.
+- A list that takes the same repairs in turn from several comparisons takes about as long as one comparison's own list.
 - The memory for a list of repairs grows with the items plus the repairs listed, and not with their product.
 - Ties in gain are broken the same way each time, splits first, so a longer list of repairs begins with the shorter one.
 - In a merge, the group that had fewer items when it was suggested moves, even if it's now the larger, and takes the other's label. If that other is an unassigned item, it's the moving side's label that's kept.

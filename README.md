@@ -157,7 +157,7 @@ unclear: gain 3, margin 9.38
 ## Speed
 A million items are scored in about half a second, with up to about 250 MB, and their best 100 repairs usually take less time. A large group is listed once, however many merges it's in.
 
-`apply_all` makes or skips 45,000 repairs from one comparison of a million items in about a fifth of a second, however the labels have changed since, and even if they all involve one huge group. It works on a copy of the labels.
+`apply_all` makes or skips 45,000 repairs from one comparison of a million items in about a fifth of a second, however the labels have changed since, and even if they all involve one huge group. Taking the same repairs in turn from several comparisons is no slower. It works on a copy of the labels.
 
 `compare_runs` takes about a second on a million items, even if a run puts them all in one group. The slowest shape that was tried, with texts as labels and a million groups listed, took about 2.3 seconds and 500 MB.
 
@@ -212,7 +212,7 @@ If your program lists repairs, `stet release` runs some of this package's proofs
 - Which side of a merge moves, and which side of a split does if their largest parts are equal.
 - That repairs to different groups can all be applied.
 - That a repair which is refused for a gained judged item would always have broken its promise.
-- That valid calls end without a panic, and the time and memory that they take. The largest tests have a million items: test/large.stet grades eight shapes, test/long_lists.stet applies ten lists, test/stale_lists.stet times 150 more after random changes to the labels, and test/large_runs.stet compares seven pairs of runs.
+- That valid calls end without a panic, and the time and memory that they take. Most of the large tests have a million items: test/large.stet grades eight shapes, test/long_lists.stet applies ten lists, test/stale_lists.stet times 150 more after random changes to the labels, and test/large_runs.stet compares seven pairs of runs. With four million, test/mixed_lists.stet times lists that come from several comparisons.
 
 ## What's checked at run time
 Indexes and overflow are checked on every call. So is it that no overlap, and no side of a repair, is empty, that a merge is of two different groups, and that a per-item score is above 0 and at most 1. A negative `limit`, or an `item` that's out of range, panics.

@@ -1,6 +1,6 @@
 // The labels that a list of repairs is made in. Checking a repair only has to look at its groups.
 import ./labels { are_together, is_with, together }
-import ./repair { Repair, intruder_in, is_for_more_items, is_intruder, judge_same_items }
+import ./repair { Repair, are_seen_to_judge_alike, intruder_in, is_for_more_items, is_intruder }
 import ./roster { Roster }
 
 pub type Draft<Label: Key + Copy> {
@@ -121,11 +121,15 @@ fn Draft.is_intact(edit self, repair: Repair, side: Frozen<List<Int>>, other_sid
   if not has_stayed and @finds_stray(side) { return false }
   label = @roster.labels[side[0]] else return true
 
-  // The last repair let in no judged item but its own moving ones.
-  found = if has_stayed and judge_same_items(@stayed[label], repair) {
-    @stayed[label].moving.first_where(item => @is_with(side[0], item) and is_intruder(repair, item))
+  // The last repair let in no item that it judged, but for its own moving ones.
+  members = @roster.items_with(label)
+  found = if has_stayed {
+    last = @stayed[label]
+    let_in = last.moving.first_where(item => @is_with(side[0], item) and is_intruder(repair, item))
+    if let_in is none and are_seen_to_judge_alike(last, repair, members.size) { return true }
+    let_in else intruder_in(repair, members, side, other_side)
   } else {
-    intruder_in(repair, @roster.items_with(label), side, other_side)
+    intruder_in(repair, members, side, other_side)
   }
 
   intruder = found else return true

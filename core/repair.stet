@@ -186,7 +186,11 @@ pub fn is_intruder(repair: Repair, item: Int) -> Bool {
     and not is_among(repair.moving, item)
 }
 
-pub fn judge_same_items(a: Repair, b: Repair) -> Bool { a.judged == b.judged }
+// Whether they judge the same items. It's also false if finding out could take longer than
+// searching a group of this size.
+pub fn are_seen_to_judge_alike(a: Repair, b: Repair, group_size: Size) -> Bool {
+  a.judged.compares_as_fast_as_counting(group_size) and a.judged == b.judged
+}
 
 fn is_among(side: [Int], item: Int) -> Bool {
   claim if is_rising(side) { result == side.has(item) }
