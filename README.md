@@ -152,7 +152,11 @@ unclear: gain 3, margin 9.38
 | `examples` | A `found`, `lost`, `cleared` and `introduced` pair, lower item first, or `none` where that count is 0 |
 | `was_exact`, `is_exact` | Whether one proposed group holds all of its items and no other judged item, before and after. `is_broken()` and `is_mended()` follow from those |
 
-**The conclusion is a rule of thumb.** It supposes that the trusted groups were picked at random and judged whole, so it doesn't suit a set that was picked for being hard, or that you tuned against. It goes by groups because pairs aren't independent evidence: one large group can supply thousands, and a gain that's all inside one group is unclear however large it is.
+**The conclusion is a rule of thumb.** It supposes that the trusted groups were picked at random and judged whole, so it doesn't suit a set that was picked for being hard, or that you tuned against. It goes by trusted groups because pairs aren't independent evidence: one large group can supply thousands.
+
+- **The margin allows only for the luck of which trusted groups were picked.** It doesn't say that a run with chance in it, or a run on other records, would do as well again. A few large lumps can decide it: two runs that were drawn in the same way, each lumping about two sets of 50 trusted groups, were called better or worse in 58% of tries.
+- **A gain that's all inside one *trusted* group is always unclear,** however large it is. That isn't so for a proposed group: breaking up one of 17 `:alone` items is better.
+- **One large trusted group can widen the margin,** so mending more can turn better into unclear. With trusted `vvwwxxyyzzuuuu` and nothing assigned before, assigning just the five pairs is better, but the perfect `aabbccddeeffff` is unclear.
 
 ## Speed
 A million items are scored in about half a second, with up to about 250 MB, and their best 100 repairs usually take less time. A large group is listed once, however many merges it's in.

@@ -39,6 +39,30 @@ test "five pairs that were mended or broken are enough, and four aren't" {
   expect summary("aabbccdd", "--------", "vvwwxxyy") == "-4 against 4.00: unclear"
 }
 
+test "a gain that's all inside one proposed group can be better" {
+  expect summary("a".repeat(17), "-".repeat(17), "-".repeat(17)) == "136 against 131.94: better"
+  expect summary("a".repeat(16), "-".repeat(16), "-".repeat(16)) == "120 against 120.00: unclear"
+}
+
+test "mending a large trusted group as well can turn better into unclear" {
+  (before, trusted) = ("--------------", "vvwwxxyyzzuuuu")
+  expect summary(before, "aabbccddee----", trusted) == "5 against 4.47: better"
+  expect summary(before, "aabbccddeeffff", trusted) == "11 against 12.81: unclear"
+}
+
+// The other items are labeled alike in both runs, and apart from those of trusted group 0.
+test "any change that's all inside one trusted group is unclear" (items: List<TunedItem>) {
+  var trial = Trial.of(items)
+  for item, verdict in trial.before.trusted {
+    if verdict is :group(0) { continue }
+    label = trial.before.proposed[item].map(name => 100 + name)
+    trial.before.proposed[item] = label
+    trial.after.proposed[item] = label
+  }
+
+  expect tuned(trial).conclusion == :unclear
+}
+
 test "a gain that's all from one group is unclear, even if its square passes 64 bits" {
   expect summary("----------", "aaaaaaaaaa", "xxxxxxxxxx") == "45 against 90.00: unclear"
   tuning = tuned(Trial {
