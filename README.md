@@ -76,6 +76,8 @@ Nothing can say where an unjudged item belongs, so **where a split leaves it is 
 
 Each repair is priced as if it were the only one. Repairs to different groups can all be applied. Once a group has been merged or split, its other repairs are refused, so compare again for new ones.
 
+**A short list may mend almost nothing.** One group's merges can fill it, and only one of those can be made before you compare again. A longer list helps. For a trusted group with 1,000 items together and 1,000 unassigned, just one repair is made from a list of 100, and 139 from a list of 45,000.
+
 ### When a repair fits
 A repair still fits when its groups have gained items that its trusted set didn't judge. Those may be new records at the end of the labels, or unjudged items that were somewhere else.
 

@@ -53,6 +53,16 @@ test "of the merges of one item, the first in the list is made" {
   expect labels == proposal("-n-n")
 }
 
+test "one group's merges can fill a short list, and a longer list makes more" {
+  labels = Labels.spelled("a".repeat(1000) + "-".repeat(1000), "x".repeat(2000))
+  (limit, made) = each((100, 1), (45_000, 139))
+  var proposed = copy labels.proposed
+  new_labels = List.filled_by(limit, at => 1000 + at)
+  applied = apply_all(graded(labels).repairs(limit), edit proposed, new_labels)
+  expect applied.outcomes.size == limit
+  expect applied.outcomes.count(outcome => outcome is :made) == made
+}
+
 test "a label is free once a merge has emptied it, and not before" {
   repairs = spelled("aaabbccc", "xxxxxyyz").repairs(9)
   var labels = proposal("aaabbccc")
