@@ -169,6 +169,7 @@ A million items are scored in about half a second, with up to about 250 MB, and 
 
 These can cost much more:
 - **Many groups that are each mostly of the same trusted group,** with strays from the same few hundred others. The search for merges can then take time in the square of the number of groups. It took 3 seconds for 40,000 groups, and 40 for 160,000.
+- **One huge group that's only just mostly of one trusted group,** with many small groups that are mostly of it too. Ranking 100 repairs took 38 seconds for ten million items, where one group had 60% of them, of which 51% belonged together and the rest were alone, and every other group had two more of that trusted group and one item alone. For a million items it took about a second.
 - **Applying a long list one by one.** Each `fits` or `apply` reads all the labels, so 45,000 repairs to a million items took over a minute. Use `apply_all`.
 - **A list that merges and splits one huge group over and over,** as repairs against trusted sets that disagree can. Each repair that's made takes time in proportion to its items, so adding an item to a group of a million and taking it out again, 1,000 times, takes a second.
 - **Repairs as a Map's keys.** Hashing one reads its bit for each item, so a Set of 45,000 repairs to a million items takes 0.7 seconds.
