@@ -1,7 +1,7 @@
 # Notes
 
 ## Open questions
-- **Should a repair fit when one of its groups has gained a judged item?** The ticket on grown groups lets in any item "that was somewhere else before". But a judged one always adds pairs that the repair didn't promise, which breaks SPEC.md and rules 5 and 10. Proposed `aabc` and trusted `xxxy` suggest merging `[0, 1]` and `[2]`, for correct +2 and no wrong pair, and in `aabb` that merge would also make 2 wrong pairs. So such a repair is still refused. To allow it, the promise would have to cover only the items listed, and a repair could then do harm.
+None.
 
 ## Rules that must always hold
 1. Renaming groups changes no score.
@@ -22,7 +22,7 @@
 16. No repair is made in labels that have fewer items than those it was suggested for.
 
 ## Other rules
-- A repair still fits when its groups have gained items, unless its trusted set judged one of them. A new record at the end of the labels counts as unjudged, for the repairs that were suggested before it came.
+- A repair still fits when its groups have gained items, unless its trusted set judged one of them, since its promise comes first. A new record at the end of the labels counts as unjudged, for the repairs that were suggested before it came.
 - A split cuts one group in two, and a side may still be mixed. A group that mixes three trusted groups needs two splits.
 - In a split, the side that holds the largest part stays, with the label and all the unjudged items. A part is the group's items from one trusted group. An item that's `:alone` is in no part, though a trusted group of one is a part.
 - If the two sides' largest parts are equal, the side with more judged items stays. If those are equal too, the search picks the same side each time.
