@@ -163,7 +163,7 @@ unclear: gain 3, margin 9.38
 ## Speed
 A million items are scored in about half a second, with up to about 250 MB, and their best 100 repairs usually take less time. A large group is listed once, however many merges it's in.
 
-`apply_all` makes or skips 45,000 repairs from one comparison of a million items in about a fifth of a second, however the labels have changed since, and even if they all involve one huge group. Taking the same repairs in turn from several comparisons is no slower. It works on a copy of the labels.
+`apply_all` makes or skips 45,000 repairs from one comparison of a million items in about a fifth of a second, however the labels have changed since, and even if they all involve one huge group. Taking the same repairs in turn from several comparisons is about as quick. It works on a copy of the labels.
 
 `compare_runs` takes about a second on a million items, even if a run puts them all in one group. The slowest shape that was tried, with texts as labels and a million groups listed, took about 2.3 seconds and 500 MB.
 
