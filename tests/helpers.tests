@@ -1,5 +1,5 @@
 import random
-import regroup { Comparison, Tuning, compare, compare_runs }
+import regroup { Comparison, Repair, Tuning, apply_all, compare, compare_runs }
 import ./model { Labels }
 import ./tuning_model { Trial }
 
@@ -11,6 +11,41 @@ pub fn graded(labels: Labels) -> Comparison { compare(labels.proposed, labels.tr
 
 pub fn spelled(proposed: Str, trusted: Str) -> Comparison {
   graded(Labels.spelled(proposed, trusted))
+}
+
+pub fn only_repair(proposed: Str, trusted: Str) -> Repair {
+  [repair] = spelled(proposed, trusted).repairs(9) else panic("there's one repair")
+  repair
+}
+
+// For the labels "aaa--a", the split of item 2, and then the merge of 3 and 4.
+pub fn split_then_merge() -> List<Repair> { spelled("aaa--a", "xx-yy?").repairs(9) }
+
+// The staying items, and the moving ones.
+pub fn sides(repair: Repair) -> (List<Int>, List<Int>) {
+  (repair.staying.value, repair.moving.value)
+}
+
+// Whether it fits, and both `apply` and `apply_all` turn `before` into `after`.
+pub fn gives(repair: Repair, before: Str, after: Str) -> Bool {
+  var alone = proposal(before), listed = proposal(before)
+  repair.apply(edit alone, Int('n'))
+  repair.fits(proposal(before))
+    and apply_all([repair], edit listed, names("n")).outcomes == [:made]
+    and alone == proposal(after)
+    and listed == proposal(after)
+}
+
+// Whether it doesn't fit, and both `apply` and `apply_all` leave the labels alone.
+pub fn is_refused(repair: Repair, before: Str) -> Bool {
+  var labels = proposal(before)
+  repair.apply(edit labels, Int('n')) catch :groups_changed {
+    return not repair.fits(labels)
+      and apply_all([repair], edit labels, names("n")).outcomes == [:skipped]
+      and labels == proposal(before)
+  }
+
+  false
 }
 
 pub fn tuned(trial: Trial) -> Tuning {
@@ -64,4 +99,23 @@ pub fn drifted(labels: Labels, edit rng: random.Rng) -> Labels {
   }
 
   later
+}
+
+// Repairs for these labels, and for others that are a few repairs or swaps away. They come once in
+// the order found, and again shuffled.
+pub fn repairs_around(labels: Labels, edit rng: random.Rng) -> List<Repair> {
+  var nearby = copy labels, repairs = List<Repair>()
+  for round in 0..4 {
+    if rng.chance(0.3) {
+      nearby.proposed.swap(rng.below(labels.proposed.size), rng.below(labels.proposed.size))
+    }
+
+    found = graded(nearby).repairs(4)
+    if found.first() is some(best) { best.apply(edit nearby.proposed, round) }
+    repairs += found
+  }
+
+  var shuffled = copy repairs
+  rng.shuffle(edit shuffled)
+  if rng.chance(0.5) { repairs + shuffled } else { shuffled + repairs }
 }

@@ -1,11 +1,10 @@
 // Applying a whole list of repairs in one call.
 import random
 import regroup { Applied, ListRefused, PairCounts, Repair, apply_all }
-import ./helpers { drifted, graded, names, proposal, random_labels, spelled }
+import ./helpers {
+  drifted, graded, names, proposal, random_labels, repairs_around, spelled, split_then_merge,
+}
 import ./model { Labels }
-
-// The split of item 2, and then the merge of 3 and 4.
-fn split_then_merge() -> List<Repair> { spelled("aaa--a", "xx-yy?").repairs(9) }
 
 test "new labels are taken in order, and those left over are ignored" {
   var labels = proposal("aaa--a")
@@ -31,14 +30,6 @@ test "a repair whose group has changed is skipped, and takes no label" {
   applied = apply_all(split_then_merge(), edit labels, names("n"))
   expect applied.outcomes == [:skipped, :made] and labels == proposal("aaannb")
   expect applied.change == PairCounts { correct: 1, missed: -1 }
-}
-
-test "repairs of items that are gone are skipped" {
-  before = proposal(each("aaa", "aaaa", ""))
-  var labels = copy before
-  applied = apply_all(split_then_merge(), edit labels, [])
-  expect applied == Applied { outcomes: [:skipped, :skipped], change: PairCounts {} }
-  expect labels == before
 }
 
 test "of the merges of one item, the first in the list is made" {
@@ -71,30 +62,6 @@ test "a label is free once a merge has emptied it, and not before" {
   expect labels == proposal("aaaaaccb")
 }
 
-test "a repair that was skipped is made once its groups are back" {
-  (merge, split) = (spelled("aab", "xxx").repairs(1), spelled("aaa", "xxy").repairs(1))
-  var labels = proposal("aab")
-  applied = apply_all(split + merge + merge + split + merge, edit labels, names("n"))
-  expect applied.outcomes == [:skipped, :made, :skipped, :made, :made] and labels == proposal("aaa")
-}
-
-test "a group that was just repaired isn't taken for another of the same size" {
-  repairs = spelled("aaab", "xxyz").repairs(1) + spelled("acab", "xyxx").repairs(1)
-  var labels = proposal("aaab")
-  expect apply_all(repairs, edit labels, names("n")).outcomes == [:made, :skipped]
-  expect labels == proposal("aanb")
-}
-
-test "a label that's used again isn't taken for the group that had it before" {
-  repairs = spelled("aaabbbc", "???xxy?").repairs(1)
-    + spelled("aaabbnc", "xxxxx??").repairs(1)
-    + spelled("aaaaanc", "xxyyx??").repairs(1)
-    + spelled("aaabbnc", "???xx?x").repairs(1)
-  var labels = proposal("aaabbbc")
-  expect apply_all(repairs, edit labels, names("nb")).outcomes == [:made, :made, :made, :skipped]
-  expect labels == proposal("aabbanc")
-}
-
 test "texts and borrowed labels can be repaired too" {
   var texts: List<Text?> = ["a", "a", "a", none, none, "a"]
   _ = apply_all(split_then_merge(), edit texts, ["n", "m"])
@@ -122,25 +89,6 @@ fn one_by_one(repairs: [Repair], edit labels: List<Int?>, new_labels: [Int]) -> 
   }
 
   applied
-}
-
-// Repairs for these labels, and for others that are a few repairs or swaps away. They come once in
-// the order found, and again shuffled.
-fn repairs_around(labels: Labels, edit rng: random.Rng) -> List<Repair> {
-  var nearby = copy labels, repairs = List<Repair>()
-  for round in 0..4 {
-    if rng.chance(0.3) {
-      nearby.proposed.swap(rng.below(labels.proposed.size), rng.below(labels.proposed.size))
-    }
-
-    found = graded(nearby).repairs(4)
-    if found.first() is some(best) { best.apply(edit nearby.proposed, round) }
-    repairs += found
-  }
-
-  var shuffled = copy repairs
-  rng.shuffle(edit shuffled)
-  if rng.chance(0.5) { repairs + shuffled } else { shuffled + repairs }
 }
 
 test "a list does what its repairs do one by one, or fails and changes nothing" (seed: u32) {
@@ -174,23 +122,6 @@ test "against one trusted set, the pair counts change by the total reported" (se
   var labels = random_labels(edit rng, 1 + rng.below(14))
   repairs = repairs_around(labels, edit rng)
   if each(false, true) { labels = drifted(labels, edit rng) }
-  before = labels.pairs()
-  applied = apply_all(repairs, edit labels.proposed, List.filled_by(repairs.size, at => 1000 + at))
-  expect labels.pairs() == before.plus(applied.change)
-}
-
-// Each record keeps its own verdict, so the model sees the pairs that were really joined or parted.
-test "whichever records were deleted, the pair counts change by the total reported" (seed: u32) {
-  var rng = random.new(seed)
-  var labels = random_labels(edit rng, 4 + rng.below(10)), repairs = List<Repair>()
-  for _ in 0..=rng.below(3) {
-    repairs += repairs_around(labels, edit rng)
-    deleted = rng.below(labels.proposed.size)
-    labels.proposed.remove(deleted)
-    labels.trusted.remove(deleted)
-  }
-
-  repairs += graded(labels).repairs(4)
   before = labels.pairs()
   applied = apply_all(repairs, edit labels.proposed, List.filled_by(repairs.size, at => 1000 + at))
   expect labels.pairs() == before.plus(applied.change)

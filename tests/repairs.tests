@@ -1,6 +1,6 @@
 import random
 import regroup { PairCounts }
-import ./helpers { graded, spelled }
+import ./helpers { gives, graded, only_repair, sides, spelled }
 import ./model { Item, Labels }
 
 const no_limit = Int.max_value()
@@ -46,24 +46,21 @@ test "a shorter list is the start of a longer one" (items: List<Item>) {
 }
 
 test "a split moves the strays, and leaves unjudged items where they are" {
-  [split] = spelled("aaaaa", "?yxx?").repairs(9) else panic("there's one repair")
-  expect split.kind == :split and split.staying.value == [0, 2, 3, 4] and split.moving.value == [1]
+  split = only_repair("aaaaa", "?yxx?")
+  expect split.kind == :split and sides(split) == ([0, 2, 3, 4], [1])
   expect split.change == PairCounts { wrong: -2, apart: 2 }
 }
 
 // The staying and moving items of the split of one group that has all the items.
 fn sides_of_split(trusted: Str) -> (List<Int>, List<Int>) {
-  [split] = spelled("a".repeat(trusted.size), trusted).repairs(9) else panic("there's one repair")
-  (split.staying.value, split.moving.value)
+  sides(only_repair("a".repeat(trusted.size), trusted))
 }
 
 test "a split's largest part keeps the label and the unjudged items" {
-  var labels = Labels.spelled("aaaaaaaaaaa", "xxxxyyyzz??")
-  [split] = graded(labels).repairs(9) else panic("there's one repair")
-  expect split.staying.value == [0, 1, 2, 3, 9, 10] and split.moving.value == [4, 5, 6, 7, 8]
+  split = only_repair("aaaaaaaaaaa", "xxxxyyyzz??")
+  expect sides(split) == ([0, 1, 2, 3, 9, 10], [4, 5, 6, 7, 8])
   expect split.gain() == 20
-  split.apply(edit labels.proposed, Int('n'))
-  expect labels == Labels.spelled("aaaannnnnaa", "xxxxyyyzz??")
+  expect gives(split, "aaaaaaaaaaa", "aaaannnnnaa")
 }
 
 test "an item that's alone is in no part" {
@@ -79,12 +76,12 @@ test "between equal largest parts, the side with more judged items stays, or els
 }
 
 test "a part counts only the items in the group that's split" {
-  [split] = spelled("aaaaabbb", "xxyzwyyy").repairs(9) else panic("there's one repair")
-  expect split.staying.value == [0, 1, 4] and split.moving.value == [2, 3]
+  split = only_repair("aaaaabbb", "xxyzwyyy")
+  expect sides(split) == ([0, 1, 4], [2, 3])
 }
 
 test "a split is even where taking the largest part first wouldn't be" {
-  [split] = spelled("aaaaaaaaaaaa", "vvvwwwxxyyzz").repairs(9) else panic("there's one repair")
+  split = only_repair("aaaaaaaaaaaa", "vvvwwwxxyyzz")
   expect split.gain() == 36
 }
 
@@ -108,8 +105,8 @@ test "a crowd of mixed groups loses no merge, whatever the limit" {
 }
 
 test "a merge moves the smaller group, with its unjudged items" {
-  [merge] = spelled("aabbb", "x?xxx").repairs(9) else panic("there's one repair")
-  expect merge.kind == :merge and merge.staying.value == [2, 3, 4] and merge.moving.value == [0, 1]
+  merge = only_repair("aabbb", "x?xxx")
+  expect merge.kind == :merge and sides(merge) == ([2, 3, 4], [0, 1])
   expect merge.change == PairCounts { correct: 3, missed: -3 }
 }
 
