@@ -58,3 +58,12 @@ test "a group's only changed pair of a kind is its example" {
   ]
   expect examples("aabb", "abab", "wxyz")[3] == ExamplePairs { cleared: (2, 3), introduced: (1, 3) }
 }
+
+test "an example includes the group's first item that's in such a pair" {
+  tuning = spelled_tuning("abbb", "pqrs", "xxxx")
+  [group] = tuning.groups else panic("there's one group")
+  expect group.changes == counts(0, 3, 0, 0) and not group.was_exact and not group.is_exact
+  expect group.examples == ExamplePairs { lost: (1, 2) }
+  expect tuning.gain() == -3 and tuning.margin == 6.0 and tuning.conclusion == :unclear
+  expect tuning.broken == 0 and tuning.mended == 0
+}

@@ -27,11 +27,11 @@ pub fn sides(repair: Repair) -> (List<Int>, List<Int>) {
 }
 
 // Whether it fits, and both `apply` and `apply_all` turn `before` into `after`.
-pub fn gives(repair: Repair, before: Str, after: Str) -> Bool {
+pub fn gives(repair: Repair, before: Str, after: Str, new_label: u8 = 'n') -> Bool {
   var alone = proposal(before), listed = proposal(before)
-  repair.apply(edit alone, Int('n'))
+  repair.apply(edit alone, Int(new_label))
   repair.fits(proposal(before))
-    and apply_all([repair], edit listed, names("n")).outcomes == [:made]
+    and apply_all([repair], edit listed, [Int(new_label)]).outcomes == [:made]
     and alone == proposal(after)
     and listed == proposal(after)
 }

@@ -126,6 +126,37 @@ test "a split comes before a merge that gains as much" {
   expect spelled("--aa", "xxyz").repairs(1) == repairs[..1]
 }
 
+test "the best repair lowers the errors, though another score may fall" {
+  (before, after) = (spelled("abbabb", "xxxxyx"), spelled("bbbbbb", "xxxxyx"))
+  [merge, split] = before.repairs(9) else panic("there are two repairs")
+  expect merge.kind == :merge and sides(merge) == ([1, 2, 4, 5], [0, 3]) and merge.gain() == 4
+  expect split.kind == :split and sides(split) == ([1, 2, 5], [4]) and split.gain() == 3
+  expect merge.items() == [1, 2, 4, 5, 0, 3] and gives(merge, "abbabb", "bbbbbb")
+  expect before.pairs().errors() == 9 and after.pairs().errors() == 5
+  expect (try before.information().v_measure()).to_fixed(3) == "0.139"
+  expect after.information().v_measure() == 0.0
+}
+
+test "a group that mixes three trusted groups needs two splits" {
+  first = only_repair("aaaaaa", "xxyyzz")
+  expect first.moving.value == [0, 1] and first.gain() == 8
+  expect gives(first, "aaaaaa", "mmaaaa", new_label: 'm')
+
+  second = only_repair("mmaaaa", "xxyyzz")
+  expect second.moving.value == [2, 3] and second.gain() == 4 and gives(second, "mmaaaa", "mmnnaa")
+  expect spelled("mmnnaa", "xxyyzz").pairs().errors() == 0
+}
+
+test "moving an item takes a split, and then a merge" {
+  split = only_repair("aaabb", "xxyyy")
+  expect split.kind == :split and sides(split) == ([0, 1], [2]) and split.gain() == 2
+  expect gives(split, "aaabb", "aanbb")
+
+  merge = only_repair("aanbb", "xxyyy")
+  expect merge.kind == :merge and sides(merge) == ([3, 4], [2]) and merge.gain() == 2
+  expect gives(merge, "aanbb", "aabbb")
+}
+
 test "the lesser side moves, and a split moves no unjudged item" (items: List<Item>) {
   labels = Labels.of(items)
   judged = labels.judged()
@@ -171,4 +202,15 @@ test "a repair that's suggested again for as many items is the same one, even as
   seen = Set.of(spelled("aab", "xxx").repairs(9))
   expect spelled("ppq", "yyy").repairs(9).map(repair => seen.has(repair)) == [true]
   expect spelled("aabcc", "xxx??").repairs(9).map(repair => seen.has(repair)) == [false]
+}
+
+test "the same merge is another repair if other items were judged" {
+  (fewer, all) = (only_repair("aabc", "xxx?"), only_repair("aabc", "xxxy"))
+  for merge in [fewer, all] {
+    expect merge.kind == :merge and sides(merge) == ([0, 1], [2])
+    expect merge.change == PairCounts { correct: 2, missed: -2 }
+  }
+
+  expect fewer != all and Set.of([fewer, all]).size == 2
+  expect only_repair("aabc", "xxx-") == all
 }
