@@ -1,7 +1,8 @@
 // Applies long lists of repairs to a million items with texts as labels, and checks what each list
 // did and that it took about a second.
 import random
-import regroup { Applied, PairCounts, Repair, Verdict, apply_all, compare }
+import regroup { PairCounts, Repair, Verdict, compare }
+import ./timing { Timed, timed }
 
 const size = 1_000_000
 
@@ -29,27 +30,16 @@ fn Labels.best(self, count: Int) -> List<Repair> {
   repairs
 }
 
-fn timed(shape: Str, repairs: [Repair], edit proposed: [Text?], new_labels: [Text]) -> Applied {
-  start = Clock.monotonic()
-  applied = apply_all(repairs, edit proposed, new_labels)
-  time = Clock.monotonic() - start
-  Console.print("{shape}: {made(applied)} of {repairs.size} made in {time.ms()} ms")
-  if time > time_limit { panic("the list took too long") }
-  applied
-}
-
-fn follow(shape: Str, repairs: [Repair], labels: Labels, new_labels: [Text]) -> Applied {
-  var proposed = copy labels.proposed
-  applied = timed(shape, repairs, edit proposed, new_labels)
+fn follow(shape: Str, repairs: [Repair], labels: Labels, new_labels: [Text]) -> Timed<Text> {
+  list = timed(repairs, labels.proposed, new_labels)
+  list.check_time(shape, time_limit)
   before = compare(labels.proposed, labels.trusted).pairs()
-  if compare(proposed, labels.trusted).pairs() != before.plus(applied.change) {
+  if compare(list.labels, labels.trusted).pairs() != before.plus(list.applied.change) {
     panic("the list broke its promise")
   }
 
-  applied
+  list
 }
-
-fn made(applied: Applied) -> Int { applied.outcomes.count(outcome => outcome is :made) }
 
 fn many_small_repairs() {
   var rng = random.new(1)
@@ -58,8 +48,8 @@ fn many_small_repairs() {
     item => item / 4,
   )
   new_labels = List.filled_by(45_000, at => "new {at}")
-  applied = follow("small groups with slips", labels.best(45_000), labels, new_labels)
-  if made(applied) == 0 { panic("no repair was made") }
+  list = follow("small groups with slips", labels.best(45_000), labels, new_labels)
+  if list.made() == 0 { panic("no repair was made") }
 }
 
 // Each trusted group of four is proposed as a three and a one, and each one then gains a record.
@@ -67,12 +57,13 @@ fn merges_of_groups_that_have_grown() {
   var labels = Labels.of(item => item / 4 * 2 + Int(item % 4 == 3), item => item / 4)
   merges = labels.best(45_000)
   for item in 3..size by 4 { labels.add_record_to(item) }
-  applied = timed("small groups that have grown", merges, edit labels.proposed, [])
-  if made(applied) != 45_000 { panic("every merge fits") }
+  list = timed(merges, labels.proposed, [])
+  list.check_time("small groups that have grown", time_limit)
+  if list.made() != 45_000 { panic("every merge fits") }
 
   var sizes = Map<Text?, Int>()
-  for label in labels.proposed { sizes.increment(label) }
-  if merges.any(merge => sizes[labels.proposed[merge.staying[0]]] != 5) {
+  for label in list.labels { sizes.increment(label) }
+  if merges.any(merge => sizes[list.labels[merge.staying[0]]] != 5) {
     panic("a merge didn't leave a group of five")
   }
 }
@@ -80,21 +71,21 @@ fn merges_of_groups_that_have_grown() {
 fn merges_of_one_huge_group() {
   var labels = Labels.of(item => if item < 1000 { none } else { 0 }, _ => 0)
   merges = labels.best(1000)
-  applied = follow("one huge group and its strays", merges, labels, [])
-  if applied.outcomes[0] is :skipped or made(applied) != 1 { panic("just the first merge fits") }
-  if applied.change != (PairCounts { correct: 999_000, missed: -999_000 }) {
+  list = follow("one huge group and its strays", merges, labels, [])
+  if list.applied.outcomes[0] is :skipped or list.made() != 1 { panic("just the first merge fits") }
+  if list.applied.change != (PairCounts { correct: 999_000, missed: -999_000 }) {
     panic("the total is wrong")
   }
 
   var grown = copy labels
   grown.add_record_to(size - 1)
-  if follow("a huge group that has grown", merges, grown, []) != applied {
+  if follow("a huge group that has grown", merges, grown, []).applied != list.applied {
     panic("a new record changed what was made")
   }
 
   labels.proposed.swap(0, size - 1)
   stale = follow("a huge group whose last item was swapped", merges, labels, [])
-  if made(stale) != 0 { panic("no merge fits") }
+  if stale.made() != 0 { panic("no merge fits") }
 }
 
 // Two trusted sets disagree about item 0, so each merge is made, and then undone by a split.
@@ -103,20 +94,21 @@ fn merges_that_are_undone() {
   both = labels.best(1) + Labels.of(_ => 0, item => min(item, 1)).best(1)
   repairs = List.filled_by(1000, at => both[at % 2])
   new_labels: List<Text> = List.filled(500, "stray")
-  applied =
-    timed("a huge group that's merged and split in turn", repairs, edit labels.proposed, new_labels)
-  if made(applied) != 1000 { panic("every repair fits") }
+  list = timed(repairs, labels.proposed, new_labels)
+  list.check_time("a huge group that's merged and split in turn", time_limit)
+  if list.made() != 1000 { panic("every repair fits") }
 
+  labels.proposed = list.labels
   labels.add_record_to(1)
-  grown =
-    timed("the same, once it has grown", repairs, edit labels.proposed, List.filled(500, "stray"))
-  if grown != applied { panic("a new record changed what was made") }
+  grown = timed(repairs, labels.proposed, new_labels)
+  grown.check_time("the same, once it has grown", time_limit)
+  if grown.applied != list.applied { panic("a new record changed what was made") }
 }
 
 fn skip_all(shape: Str, repairs: [Repair], labels: Labels) {
-  var proposed = copy labels.proposed
-  applied = timed(shape, repairs, edit proposed, [])
-  if made(applied) != 0 or proposed != labels.proposed { panic("no repair fits") }
+  list = timed(repairs, labels.proposed, [])
+  list.check_time(shape, time_limit)
+  if list.made() != 0 or list.labels != labels.proposed { panic("no repair fits") }
 }
 
 // Group 0 is trusted to be with the small pieces that follow it, and group 1 has the other items.

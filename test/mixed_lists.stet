@@ -1,31 +1,18 @@
 // Times lists whose repairs come from several comparisons of four million items. Each repair knows
 // which items were judged, and the list mustn't go through all of that for each one.
 import random
-import regroup { Applied, Repair, Verdict, apply_all, compare }
+import regroup { Repair, Verdict, compare }
+import ./timing { Timed, timed }
 
 const size = 4_000_000
 
 // This leaves room for a busy machine.
 const slack = 3
 
-data Run { applied: Applied, labels: List<Int?>, time: Duration }
-
-// The time is the best of three tries.
-fn run(repairs: [Repair], labels: [Int?]) -> Run {
+fn best_of_three(repairs: [Repair], labels: [Int?]) -> Timed<Int> {
   new_labels = List.filled_by(repairs.size, at => size + at)
-  runs = List.filled_by(3, _ => {
-    var proposed = copy labels
-    start = Clock.monotonic()
-    applied = apply_all(repairs, edit proposed, new_labels)
-    Run { applied, labels: proposed, time: Clock.monotonic() - start }
-  })
-
-  runs.min_by(each => each.time) else panic("there are three")
-}
-
-fn check_time(shape: Str, time: Duration, expected: Duration) {
-  Console.print("{shape}: {time.ms()} ms, against {expected.ms()}")
-  if time > expected * slack { panic("the list took too long") }
+  tries = List.filled_by(3, _ => timed(repairs, labels, new_labels))
+  tries.min_by(each => each.time) else panic("there are three")
 }
 
 // Each trusted group of ten is proposed as a seven and three unassigned items.
@@ -33,10 +20,10 @@ fn same_repairs_from_two_comparisons() {
   proposed = List.filled_by(size, item => if item % 10 < 7 { some(item / 10) } else { none })
   trusted = List.filled_by(size, item => Verdict.group(item / 10))
   lists = List.filled_by(2, _ => compare(proposed, trusted).repairs(450_000))
-  own = run(lists[0], proposed)
-  mixed = run(List.filled_by(450_000, at => lists[at % 2][at]), proposed)
+  own = best_of_three(lists[0], proposed)
+  mixed = best_of_three(List.filled_by(450_000, at => lists[at % 2][at]), proposed)
   if mixed.applied != own.applied or mixed.labels != own.labels { panic("the lists differ") }
-  check_time("two comparisons in turn", mixed.time, own.time)
+  mixed.check_time("two comparisons in turn", own.time * slack)
 }
 
 // Small groups are drawn, and one list repairs them and undoes that, over and over. The items past
@@ -51,13 +38,14 @@ fn drawn_repairs_among_other_items() {
 
   // New records then join some of the groups.
   arrivals = List.filled_by(drawn / 10, _ => proposed[rng.below(drawn)])
-  alone = run(to_and_fro(proposed, trusted), proposed + arrivals)
+  alone = best_of_three(to_and_fro(proposed, trusted), proposed + arrivals)
 
   padded = proposed + List<Int?>.filled(size - drawn, none)
   repairs = to_and_fro(padded, trusted + List<Verdict<Int>>.filled(size - drawn, :alone))
-  among = run(repairs, padded + arrivals)
+  among = best_of_three(repairs, padded + arrivals)
   if among.applied != alone.applied { panic("the other items changed what was made") }
-  check_time("drawn repairs", among.time, alone.time + run([], padded + arrivals).time)
+  empty = best_of_three([], padded + arrivals)
+  among.check_time("drawn repairs", (alone.time + empty.time) * slack)
 }
 
 // The repairs for some labels, and then those that lead back to them, many times.
@@ -71,7 +59,7 @@ fn to_and_fro(proposed: [Int?], trusted: [Verdict<Int>]) -> List<Repair> {
     }
   })
 
-  back = compare(run(there, proposed).labels, as_proposed).repairs(size)
+  back = compare(best_of_three(there, proposed).labels, as_proposed).repairs(size)
   List.filled_by(30, _ => there + back).flat_map(round => round)
 }
 

@@ -1,7 +1,8 @@
 // Any 45,000 repairs from one comparison of a million items have to be applied quickly, however the
 // labels have changed since. This draws changes to groups of several shapes, and times each list.
 import random
-import regroup { Repair, Verdict, apply_all, compare }
+import regroup { Repair, Verdict, compare }
+import ./timing { timed }
 
 const size = 1_000_000
 const list_size = 45_000
@@ -89,13 +90,6 @@ fn Drift.apply(self, shape: Shape, tier: Tier, edit labels: [Int?], edit rng: ra
   }
 }
 
-fn time_of(repairs: [Repair], edit labels: [Int?]) -> Duration {
-  new_labels = List.filled_by(repairs.size, at => size + at)
-  start = Clock.monotonic()
-  _ = apply_all(repairs, edit labels, new_labels)
-  Clock.monotonic() - start
-}
-
 fn try_drifts(shape: Shape, edit rng: random.Rng) {
   proposed = List.filled_by(size, item => some(shape.label_of(item)))
   comparison = compare(proposed, List.filled_by(size, item => shape.verdict_on(item)))
@@ -106,24 +100,18 @@ fn try_drifts(shape: Shape, edit rng: random.Rng) {
   both = ranked + again
   mixed = List.filled_by(list_size, _ => both[rng.below(both.size)])
 
-  var slowest = 0s
+  new_labels = List.filled_by(list_size, at => size + at)
   for _ in 0..draws_per_shape {
-    var labels = copy proposed, story = ""
+    var labels = copy proposed, story = "{shape}"
     for _ in 0..=rng.below(3) {
       (tier, drift) = ([shape.large, shape.small][rng.below(2)], Drift.drawn(edit rng))
       drift.apply(shape, tier, edit labels, edit rng)
-      story.add(" {tier}: {drift}.")
+      story.add(", where {tier} {drift}")
     }
 
-    time = time_of(if rng.chance(0.5) { ranked } else { mixed }, edit labels)
-    slowest = max(slowest, time)
-    if time > time_limit {
-      Console.print("{time.ms()} ms for{story}")
-      panic("the list took too long")
-    }
+    repairs = if rng.chance(0.5) { ranked } else { mixed }
+    timed(repairs, labels, new_labels).check_time(story, time_limit)
   }
-
-  Console.print("{shape}: at most {slowest.ms()} ms")
 }
 
 fn main() {

@@ -54,18 +54,23 @@ test "a large group isn't counted again for each of its merges" {
   expect gains.size == 10_000 and gains.all(gain => gain == 90_000)
 }
 
+fn count_made_quickly(repairs: [Repair], labels: [Int?]) -> Int {
+  applied = tasks.isolated(limits: Limits { cpu: :total(2s), memory: 32 << 20 }, () => {
+    var proposed = copy labels
+    apply_all(repairs, edit proposed, [])
+  })
+
+  expect applied.outcomes.size == repairs.size
+  applied.outcomes.count(outcome => outcome is :made)
+}
+
 // Swapping two labels leaves every group's size as it was, and only a group's last item gives it
 // away. Going through the large group for each merge would take 1.8 billion steps.
 test "a large group that has changed isn't read again for each of its merges" {
   var labels = Labels.numbered(110_000, item => min(item, 20_000), _ => 0)
   merges = graded(labels).repairs(20_000)
   labels.proposed.swap(0, 109_999)
-  applied = tasks.isolated(limits: Limits { cpu: :total(2s), memory: 32 << 20 }, () => {
-    var proposed = copy labels.proposed
-    apply_all(merges, edit proposed, [])
-  })
-
-  expect applied.outcomes.size == 20_000 and not applied.outcomes.has(:made)
+  expect merges.size == 20_000 and count_made_quickly(merges, labels.proposed) == 0
 }
 
 // One side of each merge is still whole, and the other differs at a place of its own.
@@ -81,19 +86,7 @@ test "stale merges of large groups are skipped quickly, though they take turns" 
   })
 
   merges = List.filled_by(20_000, at => stale[at % 3])
-  applied = tasks.isolated(limits: Limits { cpu: :total(2s), memory: 32 << 20 }, () => {
-    var proposed = copy labels.proposed
-    apply_all(merges, edit proposed, [])
-  })
-
-  expect applied.outcomes.size == 20_000 and not applied.outcomes.has(:made)
-}
-
-fn count_made_quickly(repairs: [Repair], labels: [Int?]) -> Int {
-  tasks.isolated(limits: Limits { cpu: :total(2s), memory: 32 << 20 }, () => {
-    var proposed = copy labels
-    apply_all(repairs, edit proposed, []).outcomes.count(outcome => outcome is :made)
-  })
+  expect merges.size == 20_000 and count_made_quickly(merges, labels.proposed) == 0
 }
 
 // The first merge gives the large group a judged item, which comes after all of its own.
