@@ -1,23 +1,27 @@
 // Laws about several calls. This file is only here for its proofs, and users can't import it.
-import ./core/accounts { rise_is_gained_less_dropped }
-import ./core/changes { ChangeKind, count_for, runs_of }
-import ./core/dropping { figure_is_kept, kept_labels_give_judged_part, totals_are_kept }
-import ./core/judged { Judged }
 import ./core/labels { belong_together, is_judged, leaders, leaders_of, together, trusted_leaders }
-import ./core/listed { are_right_about, leaves_out, list_is_true_of_labels, totals_drop_by_group }
-import ./core/overlaps {
+import ./core/repairs/judged { Judged }
+import ./core/repairs/lists/proofs/turns { after_turns, refusal_is_final, reports }
+import ./core/repairs/proofs/promise { promise_is_the_change, promises_add_up }
+import ./core/repairs/repair { priced, whole_groups_fit }
+import ./core/repairs/search/proofs/parts { keeps_largest_part, parts_are_the_labels }
+import ./core/repairs/search/proofs/progress { empty_list_means_no_error }
+import ./core/repairs/search/proofs/rivals { is_outdone, rival_is_outdone }
+import ./core/repairs/sides { Side }
+import ./core/scores/overlaps {
   Table, are_shared_by, cells_by, cells_of, judged_cells, overlaps_of_cells_are_shared,
 }
-import ./core/pairs { no_pair_is_of_kind }
-import ./core/parts { keeps_largest_part, parts_are_the_labels }
-import ./core/progress { empty_list_means_no_error }
-import ./core/promise { promise_is_the_change, promises_add_up }
-import ./core/repair { priced, whole_groups_fit }
-import ./core/rivals { is_outdone, rival_is_outdone }
-import ./core/sides { Side }
-import ./core/turns { after_turns, refusal_is_final, reports }
-import ./core/unjudged {
+import ./core/scores/pairs { no_pair_is_of_kind }
+import ./core/scores/proofs/unjudged {
   is_part, judged_cells_group_alike, judged_items, pair_counts_are_kept, tables_have_same_sizes,
+}
+import ./core/two_runs/changes { ChangeKind, count_for, runs_of }
+import ./core/two_runs/proofs/accounts { rise_is_gained_less_dropped }
+import ./core/two_runs/proofs/dropping {
+  figure_is_kept, kept_labels_give_judged_part, totals_are_kept,
+}
+import ./core/two_runs/proofs/listed {
+  are_right_about, leaves_out, list_is_true_of_labels, totals_drop_by_group,
 }
 import ./regroup {
   Applied, Comparison, Information, ItemScore, ListRefused, Overlap, PairCounts, Repair, Tuning,

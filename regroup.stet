@@ -5,23 +5,27 @@
 
 pub module
 
-import ./core/batch
-import ./core/chance
-import ./core/changes { ChangeKind, count_for, pairs_changed, runs_of, totals_count_labels }
-import ./core/examples
-import ./core/information { information_in }
-import ./core/items
 import ./core/labels { Leaders, leaders, leaders_of, trusted_leaders }
-import ./core/margin
-import ./core/overlaps { Table, are_overlaps_of, cell_of, cells_by, cells_of, table_counts_labels }
-import ./core/pairs { are_pair_counts }
-import ./core/parts { keeps_largest_part_by }
-import ./core/ranking { best_repairs, entries_of }
-import ./core/repair
-import ./core/shortlist { answer_for_all }
-import ./core/touched
-import ./core/tuning { are_worst_first, sums_up_its_list, tuning_of }
-import ./core/turns { after_turns, reports }
+import ./core/repairs/lists/batch
+import ./core/repairs/lists/proofs/turns { after_turns, reports }
+import ./core/repairs/repair
+import ./core/repairs/search/proofs/parts { keeps_largest_part_by }
+import ./core/repairs/search/ranking { best_repairs, entries_of }
+import ./core/repairs/search/shortlist { answer_for_all }
+import ./core/scores/chance
+import ./core/scores/information { information_in }
+import ./core/scores/items
+import ./core/scores/overlaps {
+  Table, are_overlaps_of, cell_of, cells_by, cells_of, table_counts_labels,
+}
+import ./core/scores/pairs { are_pair_counts }
+import ./core/two_runs/changes {
+  ChangeKind, count_for, pairs_changed, runs_of, totals_count_labels,
+}
+import ./core/two_runs/examples
+import ./core/two_runs/margin
+import ./core/two_runs/touched
+import ./core/two_runs/tuning { are_worst_first, sums_up_its_list, tuning_of }
 
 // What the trusted set says of an item: `:group(label)`, `:alone` or `:unjudged`.
 pub type Verdict<Label> = labels.Verdict<Label>

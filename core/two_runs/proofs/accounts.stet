@@ -1,0 +1,65 @@
+// Why the changes account for the two runs' pair counts. It's all proofs.
+import /core/labels { Verdict, together }
+import /core/scores/pairs { is_judged_as, pairs_of_kind, pairs_where }
+import /core/two_runs/changes { ChangeKind, is_changed, pairs_changed }
+
+// Each pair count rises by the pairs that changed to its kind, less those that changed from it.
+pub proof fn rise_is_gained_less_dropped<B: Equal, A: Equal, T: Equal>(
+  before: [B?],
+  after: [A?],
+  trusted: [Verdict<T>],
+  in_proposed: Bool,
+  is_match: Bool,
+  gained: ChangeKind,
+  dropped: ChangeKind,
+) {
+  require before.size == trusted.size, after.size == trusted.size
+  require match (in_proposed, is_match) {
+    (true, true) => gained is :found and dropped is :lost
+    (true, false) => gained is :introduced and dropped is :cleared
+    (false, true) => gained is :lost and dropped is :found
+    (false, false) => gained is :cleared and dropped is :introduced
+  }
+
+  claim pairs_of_kind(after, trusted, in_proposed, is_match)
+      - pairs_of_kind(before, trusted, in_proposed, is_match)
+    == pairs_changed(before, after, trusted, gained)
+      - pairs_changed(before, after, trusted, dropped)
+
+  pairs_differ_alike(
+    trusted.size,
+    (a, b) => together(after, a, b) == in_proposed and is_judged_as(trusted, a, b, is_match),
+    (a, b) => together(before, a, b) == in_proposed and is_judged_as(trusted, a, b, is_match),
+    (a, b) => is_changed(before, after, trusted, gained, a, b),
+    (a, b) => is_changed(before, after, trusted, dropped, a, b),
+  )
+}
+
+proof fn pairs_differ_alike(
+  size: Int,
+  f: fn(Int, Int) -> Bool,
+  g: fn(Int, Int) -> Bool,
+  plus: fn(Int, Int) -> Bool,
+  minus: fn(Int, Int) -> Bool,
+) {
+  require every b in 0..size {
+    every a in 0..b {
+      Int(f(a, b)) - Int(g(a, b)) == Int(plus(a, b)) - Int(minus(a, b))
+    }
+  }
+
+  claim pairs_where(size, f) - pairs_where(size, g)
+    == pairs_where(size, plus) - pairs_where(size, minus)
+
+  if size > 0 {
+    last = size - 1
+    pairs_differ_alike(last, f, g, plus, minus)
+
+    // The same holds of the pairs that end at the last item.
+    prove every n in 0..size {
+      items = range_list(0, n)
+      items.count(a => f(a, last)) - items.count(a => g(a, last))
+        == items.count(a => plus(a, last)) - items.count(a => minus(a, last))
+    }
+  }
+}
