@@ -1,11 +1,11 @@
 // Laws about several calls. This file is only here for its proofs, and users can't import it.
 import ./core/labels { belong_together, is_judged, leaders, leaders_of, together, trusted_leaders }
 import ./core/repairs/judged { Judged }
-import ./core/repairs/lists/proofs/turns { after_turns, refusal_is_final, reports }
+import ./core/repairs/lists/proofs/steps { after_steps, refusal_is_final, reports }
 import ./core/repairs/proofs/promise { promise_is_the_change, promises_add_up }
 import ./core/repairs/repair { priced, whole_groups_fit }
+import ./core/repairs/search/proofs/errors { empty_list_means_no_error }
 import ./core/repairs/search/proofs/parts { keeps_largest_part, parts_are_the_labels }
-import ./core/repairs/search/proofs/progress { empty_list_means_no_error }
 import ./core/repairs/search/proofs/rivals { is_outdone, rival_is_outdone }
 import ./core/repairs/sides { Side }
 import ./core/scores/overlaps {
@@ -13,15 +13,16 @@ import ./core/scores/overlaps {
 }
 import ./core/scores/pairs { no_pair_is_of_kind }
 import ./core/scores/proofs/unjudged {
-  is_part, judged_cells_group_alike, judged_items, pair_counts_are_kept, tables_have_same_sizes,
+  is_selection, judged_cells_group_alike, judged_items, pair_counts_are_kept,
+  tables_have_same_sizes,
 }
 import ./core/two_runs/changes { ChangeKind, count_for, runs_of }
 import ./core/two_runs/proofs/accounts { rise_is_gained_less_dropped }
 import ./core/two_runs/proofs/dropping {
-  figure_is_kept, kept_labels_give_judged_part, totals_are_kept,
+  figure_is_kept, kept_labels_give_judged_selection, totals_are_kept,
 }
 import ./core/two_runs/proofs/listed {
-  are_right_about, leaves_out, list_is_true_of_labels, totals_drop_by_group,
+  are_right_about, has_group_unjudged, list_is_true_of_labels, totals_drop_by_group,
 }
 import ./regroup {
   Applied, Comparison, Information, ItemScore, ListRefused, Overlap, PairCounts, Repair, Tuning,
@@ -133,7 +134,8 @@ pub fn unjudged_items_change_no_score<P: Key + Copy, T: Key + Copy>(
 ) -> ProofOnly<Bool> {
   spec kept = judged_items(trusted, trusted.size)
 
-  proved require is_part(kept_proposed, proposed, kept), is_part(kept_trusted, trusted, kept)
+  proved require is_selection(kept_proposed, proposed, kept),
+    is_selection(kept_trusted, trusted, kept)
   proved require kept.is_empty() or kept.get(kept_item) == item
   claim if succeeds { result }
 
@@ -343,7 +345,7 @@ fn one_by_one<P: Key + Copy>(
 ) -> Applied fails ListRefused {
   from new_labels, any_label
 
-  spec end = after_turns(repairs, old labels, new_labels)
+  spec end = after_steps(repairs, old labels, new_labels)
 
   claim match end.refusal {
     some(:out_of_labels) => fails :out_of_labels
@@ -353,7 +355,7 @@ fn one_by_one<P: Key + Copy>(
 
   var applied = Applied { outcomes: [], change: PairCounts {} }, taken = 0
   for at, repair in repairs {
-    invariant after_turns(repairs[..at], old labels, new_labels).is_at(labels, taken, applied)
+    invariant after_steps(repairs[..at], old labels, new_labels).is_at(labels, taken, applied)
 
     proof refusal_is_final(repairs, at + 1, old labels, new_labels)
     if not repair.fits(labels) {
@@ -561,13 +563,13 @@ pub fn group_counts_are_the_drop<B: Key + Copy, A: Key + Copy, T: Key + Copy>(
   item: Size,
   kind: ChangeKind,
 ) -> Bool {
-  claim if succeeds and leaves_out(fewer, trusted, item) { result }
+  claim if succeeds and has_group_unjudged(fewer, trusted, item) { result }
 
   (all, rest) = (compare_runs(before, after, trusted), compare_runs(before, after, fewer))
   runs = runs_of(before, after, trusted)
   proof {
     list_is_true_of_labels(all.groups, runs, before, after, trusted, item)
-    if leaves_out(fewer, trusted, item) {
+    if has_group_unjudged(fewer, trusted, item) {
       totals_drop_by_group(before, after, trusted, fewer, item)
     }
   }
@@ -589,21 +591,22 @@ pub fn unjudged_items_change_no_tuning<B: Key + Copy, A: Key + Copy, T: Key + Co
 ) -> ProofOnly<Bool> {
   spec kept = judged_items(trusted, trusted.size)
 
-  proved require is_part(kept_before, before, kept), is_part(kept_after, after, kept)
-  proved require is_part(kept_trusted, trusted, kept)
+  proved require is_selection(kept_before, before, kept), is_selection(kept_after, after, kept)
+  proved require is_selection(kept_trusted, trusted, kept)
   claim if succeeds { result }
 
   all = compare_runs(before, after, trusted)
   judged = compare_runs(kept_before, kept_after, kept_trusted)
-  (runs, part) = (runs_of(before, after, trusted), runs_of(kept_before, kept_after, kept_trusted))
+  (runs, kept_runs) =
+    (runs_of(before, after, trusted), runs_of(kept_before, kept_after, kept_trusted))
   proof {
-    kept_labels_give_judged_part(
-      runs, before, after, trusted, part, kept_before, kept_after, kept_trusted,
+    kept_labels_give_judged_selection(
+      runs, before, after, trusted, kept_runs, kept_before, kept_after, kept_trusted,
     )
-    totals_are_kept(runs, part, trusted)
-    figure_is_kept(runs, part, trusted, :broken)
-    figure_is_kept(runs, part, trusted, :mended)
-    figure_is_kept(runs, part, trusted, :squares)
+    totals_are_kept(runs, kept_runs, trusted)
+    figure_is_kept(runs, kept_runs, trusted, :broken)
+    figure_is_kept(runs, kept_runs, trusted, :mended)
+    figure_is_kept(runs, kept_runs, trusted, :squares)
   }
 
   prove count_for(all.changes, :found) == count_for(judged.changes, :found)

@@ -7,7 +7,7 @@ pub module
 
 import ./core/labels { Leaders, leaders, leaders_of, trusted_leaders }
 import ./core/repairs/lists/batch
-import ./core/repairs/lists/proofs/turns { after_turns, reports }
+import ./core/repairs/lists/proofs/steps { after_steps, reports }
 import ./core/repairs/repair
 import ./core/repairs/search/proofs/parts { keeps_largest_part_by }
 import ./core/repairs/search/ranking { best_repairs, entries_of }
@@ -170,7 +170,7 @@ pub fn apply_all<Label: Key + Copy>(
 ) -> Applied fails ListRefused {
   from new_labels
 
-  spec end = after_turns(repairs, old labels, new_labels)
+  spec end = after_steps(repairs, old labels, new_labels)
 
   claim if fails { labels == old labels }
   claim match end.refusal {

@@ -14,8 +14,8 @@ pub fn adjusted_mutual_information(
   trusted_sizes: [Int],
 ) -> F64? {
   expected = expected_variation(proposed_sizes, trusted_sizes)
-  share_of_chance = try ratio(information.variation(), expected)
-  1.0 - share_of_chance
+  ratio_to_chance = try ratio(information.variation(), expected)
+  1.0 - ratio_to_chance
 }
 
 // The mean variation of information over all shuffles of the items. Groups of one size add the same

@@ -18,10 +18,10 @@ pub fn information_in(cells: [Sizes], items: Int) -> Information {
   judged = F64(items)
   for cell in cells {
     (overlap, proposed, trusted) = (F64(cell.overlap), F64(cell.proposed), F64(cell.trusted))
-    share = overlap / judged
-    mutual.add(share * (judged * overlap / (proposed * trusted)).ln())
-    mixing.add(share * (proposed / overlap).ln())
-    scattering.add(share * (trusted / overlap).ln())
+    weight = overlap / judged
+    mutual.add(weight * (judged * overlap / (proposed * trusted)).ln())
+    mixing.add(weight * (proposed / overlap).ln())
+    scattering.add(weight * (trusted / overlap).ln())
   }
 
   // Only `mutual` has terms of both signs, whose rounding could leave it just under 0.

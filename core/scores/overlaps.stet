@@ -1,6 +1,6 @@
 // The sparse table of overlaps between the proposed groups and the trusted ones.
 import /core/labels { Leaders, Verdict, belong_together, is_judged, together }
-import /core/lemmas/chunks { runs_are_groups }
+import /core/lemmas/chunks { chunks_are_groups }
 import /core/lemmas/tally { is_tally }
 import ./pairs { PairCounts, are_pair_counts, is_judged_as, pairs_of_kind, pairs_same, pairs_where }
 
@@ -169,7 +169,7 @@ pub fn rows_of(list: [Overlap]) -> List<Row> {
   proved require list.sorted((a, b) => a.proposed_item < b.proposed_item)
   claim are_rows_of(result, list)
 
-  proof runs_are_groups(list, overlap => overlap.proposed_item)
+  proof chunks_are_groups(list, overlap => overlap.proposed_item)
   list.chunks_by(overlap => overlap.proposed_item).map(overlaps => {
     Row { group: overlaps[0].proposed_item, size: overlaps.sum(overlap => overlap.size), overlaps }
   })

@@ -96,12 +96,12 @@ pub fn Runs.has_change(self, kind: ChangeKind, a: Int, b: Int) -> Bool {
 // `has_change`, for any two numbers.
 pub spec fn Runs.is_change(self, kind: ChangeKind, a: Int, b: Int) -> Bool {
   is_parted = kind is :lost | :cleared
-  share_leader(@before, a, b) == is_parted
-    and share_leader(@after, a, b) != is_parted
+  have_same_leader(@before, a, b) == is_parted
+    and have_same_leader(@after, a, b) != is_parted
     and leaders_say(@trusted, a, b, kind is :found | :lost)
 }
 
-pub spec fn share_leader(groups: [Int], a: Int, b: Int) -> Bool {
+pub spec fn have_same_leader(groups: [Int], a: Int, b: Int) -> Bool {
   0 <= a < groups.size and 0 <= b < groups.size and groups[a] == groups[b]
 }
 
@@ -119,8 +119,8 @@ pub spec fn Runs.stand_for<B: Equal, A: Equal, T: Equal>(
   size = @trusted.size
   before.size == size and after.size == size and trusted.size == size and every a in 0..size {
     every b in 0..size {
-      share_leader(@before, a, b) == together(before, a, b)
-        and share_leader(@after, a, b) == together(after, a, b)
+      have_same_leader(@before, a, b) == together(before, a, b)
+        and have_same_leader(@after, a, b) == together(after, a, b)
         and leaders_say(@trusted, a, b, true) == is_judged_as(trusted, a, b, true)
         and leaders_say(@trusted, a, b, false) == is_judged_as(trusted, a, b, false)
     }

@@ -2,7 +2,7 @@
 // the sizes of groups, and never looks at a pair.
 import /core/labels { leader_at, leaders, leaders_say }
 import /core/lemmas/ends { pairs_by_ends }
-import ./changes { ChangeKind, PairChanges, Runs, count_for, share_leader }
+import ./changes { ChangeKind, PairChanges, Runs, count_for, have_same_leader }
 
 // The judged items in an item's group: those that belong with it, as it does itself, and the rest.
 pub data Company { right: Int, wrong: Int }
@@ -35,7 +35,7 @@ pub spec fn partner_count(runs: Runs, kind: ChangeKind, item: Int) -> Int {
 
 pub spec fn company_size(groups: [Int], trusted: [Int?], item: Int, is_match: Bool) -> Int {
   range_list(0, trusted.size).count(
-    other => share_leader(groups, item, other) and leaders_say(trusted, item, other, is_match)
+    other => have_same_leader(groups, item, other) and leaders_say(trusted, item, other, is_match)
   )
 }
 

@@ -109,8 +109,8 @@ fn touched_group(
     items,
     changes,
     examples: examples_around(items, runs, companies, samples),
-    was_exact: is_whole_group(first.before, items.size),
-    is_exact: is_whole_group(first.after, items.size),
+    was_exact: is_exact_company(first.before, items.size),
+    is_exact: is_exact_company(first.after, items.size),
   }
 }
 
@@ -149,6 +149,6 @@ spec fn partners_at(companies: [Companies], item: Int, kind: ChangeKind) -> Int 
 }
 
 // Whether an item's company is its trusted group, of this size, and no other item.
-fn is_whole_group(company: Company, size: Int) -> Bool {
+fn is_exact_company(company: Company, size: Int) -> Bool {
   company.right == size and company.wrong == 0
 }

@@ -2,7 +2,7 @@
 import ./changes { ChangeKind, PairChanges, Runs, count_for, exact_gain }
 import ./margin { Conclusion, conclusion_for, follows_from, margin_for }
 import ./partners { all_changes, companies_of, partners_add_up }
-import ./proofs/figures { figure_in, list_gives_figure, share_of }
+import ./proofs/figures { figure_in, list_gives_figure, term_of }
 import ./touched { TouchedGroup, are_all_touched, first_item, touched_groups }
 
 pub data Tuning {
@@ -35,8 +35,8 @@ pub fn tuning_of(runs: Runs) -> Tuning {
 
   broken = groups.count(group => group.is_broken())
   mended = groups.count(group => group.is_mended())
-  prove broken == groups.sum(group => share_of(group, :broken))
-  prove mended == groups.sum(group => share_of(group, :mended))
+  prove broken == groups.sum(group => term_of(group, :broken))
+  prove mended == groups.sum(group => term_of(group, :mended))
   squares = sum_of_squares(groups)
   groups.sort_by_int(group => group.gain())
   prove groups.sorted((a, b) => exact_gain(a.changes) < exact_gain(b.changes))
@@ -51,7 +51,7 @@ pub fn tuning_of(runs: Runs) -> Tuning {
 }
 
 fn sum_of_squares(groups: [TouchedGroup]) -> i128 {
-  claim result == groups.sum(group => share_of(group, :squares))
+  claim result == groups.sum(group => term_of(group, :squares))
 
   // The proof of the order needs this, since a sort's key mustn't overflow.
   claim every group in groups { gain_fits(group.changes) }
@@ -80,9 +80,9 @@ pub spec fn are_worst_first(groups: [TouchedGroup]) -> Bool {
 }
 
 pub spec fn sums_up_its_list(tuning: Tuning) -> Bool {
-  squares = tuning.groups.sum(group => share_of(group, :squares))
-  tuning.broken == tuning.groups.sum(group => share_of(group, :broken))
-    and tuning.mended == tuning.groups.sum(group => share_of(group, :mended))
+  squares = tuning.groups.sum(group => term_of(group, :squares))
+  tuning.broken == tuning.groups.sum(group => term_of(group, :broken))
+    and tuning.mended == tuning.groups.sum(group => term_of(group, :mended))
     and follows_from(tuning.conclusion, exact_gain(tuning.changes), squares)
 }
 

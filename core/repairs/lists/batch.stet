@@ -2,7 +2,7 @@
 import /core/repairs/repair { Repair }
 import /core/scores/pairs { PairCounts }
 import ./draft { Draft }
-import ./proofs/turns { after_turns, refusal_is_final, reports }
+import ./proofs/steps { after_steps, refusal_is_final, reports }
 
 pub type Outcome = made | skipped
 
@@ -32,7 +32,7 @@ pub fn apply_all<Label: Key + Copy>(
 ) -> Applied fails ListRefused {
   from new_labels
 
-  spec end = after_turns(repairs, old labels, new_labels)
+  spec end = after_steps(repairs, old labels, new_labels)
 
   claim if fails { labels == old labels }
   claim match end.refusal {
@@ -44,7 +44,7 @@ pub fn apply_all<Label: Key + Copy>(
   var draft = Draft.of(labels), taken = 0
   var applied = Applied { outcomes: [], change: PairCounts {} }
   for at, repair in repairs {
-    invariant after_turns(repairs[..at], labels, new_labels)
+    invariant after_steps(repairs[..at], labels, new_labels)
       .is_at(draft.roster.labels, taken, applied)
 
     proof refusal_is_final(repairs, at + 1, labels, new_labels)

@@ -78,18 +78,18 @@ pub proof fn join_moves_pairs<P: Equal, T: Equal>(
 pub proof fn pairs_add(
   size: Int,
   whole: fn(Int, Int) -> Bool,
-  part: fn(Int, Int) -> Bool,
+  first: fn(Int, Int) -> Bool,
   rest: fn(Int, Int) -> Bool,
 ) {
   require every b in 0..size {
-    every a in 0..b { Int(whole(a, b)) == Int(part(a, b)) + Int(rest(a, b)) }
+    every a in 0..b { Int(whole(a, b)) == Int(first(a, b)) + Int(rest(a, b)) }
   }
 
-  claim pairs_where(size, whole) == pairs_where(size, part) + pairs_where(size, rest)
+  claim pairs_where(size, whole) == pairs_where(size, first) + pairs_where(size, rest)
 
   if size > 0 {
     last = size - 1
-    pairs_add(last, whole, part, rest)
+    pairs_add(last, whole, first, rest)
   }
 }
 

@@ -1,6 +1,6 @@
 // Why a repair's promise is just what applying it changes. It's all proofs.
 import /core/labels { Verdict, is_judged, leaders_say }
-import /core/repairs/lists/proofs/turns { after_turns, turn_makes_all_or_nothing }
+import /core/repairs/lists/proofs/steps { after_steps, step_makes_all_or_nothing }
 import /core/repairs/repair { Repair }
 import /core/scores/pairs { is_judged_as, pairs_of_kind }
 import ./crossing { join_moves_pairs, joins, pairs_across }
@@ -39,7 +39,7 @@ pub proof fn promises_add_up<P: Equal, T: Equal>(
   trusted: [Verdict<T>],
   by_trust: [Int?],
 ) {
-  spec end = after_turns(repairs, before, new_labels)
+  spec end = after_steps(repairs, before, new_labels)
 
   require before.size == trusted.size, agree(by_trust, trusted)
   require every repair in repairs {
@@ -59,8 +59,8 @@ pub proof fn promises_add_up<P: Equal, T: Equal>(
   if repairs.last() is some(last) {
     rest = repairs[..repairs.size - 1]
     promises_add_up(rest, before, new_labels, trusted, by_trust)
-    earlier = after_turns(rest, before, new_labels)
-    turn_makes_all_or_nothing(earlier, last, new_labels)
+    earlier = after_steps(rest, before, new_labels)
+    step_makes_all_or_nothing(earlier, last, new_labels)
     if end.made.size > earlier.made.size {
       promise_is_the_change(last, earlier.labels, end.labels, trusted, by_trust)
     }

@@ -9,7 +9,7 @@
 // - No group in a block is a better partner than one that had the block's smallest size and all of
 //   its largest overlaps.
 import /core/labels { Leaders }
-import /core/lemmas/chunks { runs_are_groups }
+import /core/lemmas/chunks { chunks_are_groups }
 import /core/scores/overlaps { Row }
 import ./block { Block, gain_of }
 import ./contenders {
@@ -33,10 +33,10 @@ pub fn offer_merges(rows: [Row], edit best: Shortlist) {
   }
 
   contenders = contenders_in(rows, best.leaders)
-  runs = contenders.chunks_by(each => each.majority)
-  proof runs_are_peers(contenders, runs, best.leaders)
-  for at, peers in runs {
-    invariant every later in at..runs.size { are_untried(best, runs[later], 0) }
+  chunks = contenders.chunks_by(each => each.majority)
+  proof chunks_are_peers(contenders, chunks, best.leaders)
+  for at, peers in chunks {
+    invariant every later in at..chunks.size { are_untried(best, chunks[later], 0) }
 
     if peers.size > 1 { offer_among(peers, edit best) }
   }
@@ -46,7 +46,7 @@ pub fn offer_merges(rows: [Row], edit best: Shortlist) {
       a.group == b.group or best.has_settled(both(a.group, b.group))
     }
   } by {
-    peers_settle_all(best, contenders, runs, a.group, b.group)
+    peers_settle_all(best, contenders, chunks, a.group, b.group)
   }
 }
 
@@ -175,29 +175,29 @@ proof fn low_leads_settle(best: Shortlist, peers: [Contender], first: Int, secon
   }
 }
 
-spec fn are_runs_of(runs: [List<Contender>], contenders: [Contender]) -> Bool {
+spec fn are_chunks_of(chunks: [List<Contender>], contenders: [Contender]) -> Bool {
   every each in contenders {
-    any run in runs {
-      run == contenders.filter(other => other.majority == each.majority)
+    any chunk in chunks {
+      chunk == contenders.filter(other => other.majority == each.majority)
     }
   }
 }
 
-proof fn runs_are_peers(contenders: [Contender], runs: [List<Contender>], leaders: Leaders) {
-  require are_contenders(contenders, leaders), runs == contenders.chunks_by(each => each.majority)
-  claim are_runs_of(runs, contenders)
-  claim every run in runs { are_peers(run, leaders) }
-  claim every j in 0..runs.size {
+proof fn chunks_are_peers(contenders: [Contender], chunks: [List<Contender>], leaders: Leaders) {
+  require are_contenders(contenders, leaders), chunks == contenders.chunks_by(each => each.majority)
+  claim are_chunks_of(chunks, contenders)
+  claim every chunk in chunks { are_peers(chunk, leaders) }
+  claim every j in 0..chunks.size {
     every i in 0..j {
-      every a in runs[i] {
-        every b in runs[j] { a.row.group != b.row.group }
+      every a in chunks[i] {
+        every b in chunks[j] { a.row.group != b.row.group }
       }
     }
   }
 
-  runs_are_groups(contenders, each => each.majority)
-  prove every run in runs { are_peers(run, leaders) } by {
-    prove run == contenders.filter(each => each.majority == run[0].majority)
+  chunks_are_groups(contenders, each => each.majority)
+  prove every chunk in chunks { are_peers(chunk, leaders) } by {
+    prove chunk == contenders.filter(each => each.majority == chunk[0].majority)
   }
 }
 
@@ -205,12 +205,12 @@ proof fn runs_are_peers(contenders: [Contender], runs: [List<Contender>], leader
 proof fn peers_settle_all(
   best: Shortlist,
   contenders: [Contender],
-  runs: [List<Contender>],
+  chunks: [List<Contender>],
   a: Int,
   b: Int,
 ) {
-  require a != b, are_contenders(contenders, best.leaders), are_runs_of(runs, contenders)
-  require every run in runs { are_settled(best, run, 0, run.size) }
+  require a != b, are_contenders(contenders, best.leaders), are_chunks_of(chunks, contenders)
+  require every chunk in chunks { are_settled(best, chunk, 0, chunk.size) }
   require has_no_majority(makeup_of(best.leaders, a))
     or any each in contenders { each.row.group == a }
   require has_no_majority(makeup_of(best.leaders, b))

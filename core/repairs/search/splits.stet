@@ -8,8 +8,8 @@ import ./proofs/cuts { most_even_cut_is_best, one_overlap_has_no_cut }
 import ./proofs/gains { picked_overlaps_leave }
 import ./proofs/makeup { is_true_row, makeup_of }
 import ./proofs/picking {
-  can_pick, is_run, is_shortest, more_overlaps_pick_more, order_picks_the_same, run_adds_one,
-  run_reaches,
+  can_pick, chunk_adds_one, chunk_reaches, is_chunk, is_shortest, more_overlaps_pick_more,
+  order_picks_the_same,
 }
 import ./shortlist { Shortlist }
 
@@ -80,19 +80,19 @@ fn shortest_starts(by_size: [Overlap], room: Int) -> List<Int?> {
   var needed: List<Int?> = List.filled(room + 1, none)
   needed[0] = 0
   var start = 0
-  runs = by_size.chunks_by(overlap => overlap.size)
-  for at, run in runs {
+  chunks = by_size.chunks_by(overlap => overlap.size)
+  for at, chunk in chunks {
     invariant 0 <= start <= by_size.size and needed.size == room + 1
-    invariant runs[at..] == by_size[start..].chunks_by(overlap => overlap.size)
+    invariant chunks[at..] == by_size[start..].chunks_by(overlap => overlap.size)
     invariant every total, length in needed { is_shortest(length, by_size, start, total) }
 
-    (size, end) = (run[0].size, start + run.size)
-    prove run == by_size[start..end] and is_run(by_size, start, end, size)
-    prove runs[at + 1..] == by_size[end..].chunks_by(overlap => overlap.size)
+    (size, end) = (chunk[0].size, start + chunk.size)
+    prove chunk == by_size[start..end] and is_chunk(by_size, start, end, size)
+    prove chunks[at + 1..] == by_size[end..].chunks_by(overlap => overlap.size)
     prove every total in 0..min(size, room + 1) {
       is_shortest(needed[total], by_size, end, total)
     } by {
-      if needed[total] is none { run_adds_one(by_size, start, end, size, total) }
+      if needed[total] is none { chunk_adds_one(by_size, start, end, size, total) }
     }
 
     for total in size..room + 1 {
@@ -104,7 +104,7 @@ fn shortest_starts(by_size: [Overlap], room: Int) -> List<Int?> {
       invariant every later in total..room + 1 { is_shortest(needed[later], by_size, start, later) }
 
       proof if needed[total] is none {
-        run_reaches(by_size, start, end, size, total, needed[total - size])
+        chunk_reaches(by_size, start, end, size, total, needed[total - size])
       }
 
       if needed[total] is none and needed[total - size] is some(used) and used < end {

@@ -12,10 +12,10 @@ pub spec fn judged_items<T>(trusted: [Verdict<T>], size: Int) -> [Int] {
   range_list(0, size).filter(item => is_judged(trusted, item))
 }
 
-// Whether `part` is what `whole` has at these positions.
-pub spec fn is_part<Item: Equal>(part: [Item], whole: [Item], positions: [Int]) -> Bool {
-  part.size == positions.size
-    and every at, item in positions { 0 <= item < whole.size and part[at] == whole[item] }
+// Whether `selection` is what `whole` has at these positions.
+pub spec fn is_selection<Item: Equal>(selection: [Item], whole: [Item], positions: [Int]) -> Bool {
+  selection.size == positions.size
+    and every at, item in positions { 0 <= item < whole.size and selection[at] == whole[item] }
 }
 
 // Whether two lists of cells differ only in the leaders by which they know their groups.
@@ -63,7 +63,7 @@ pub proof fn judged_cells_group_alike<P: Equal, T: Equal>(
   spec kept = judged_items(trusted, trusted.size)
 
   require stand_for(cells, proposed, trusted), stand_for(kept_cells, kept_proposed, kept_trusted)
-  require is_part(kept_proposed, proposed, kept), is_part(kept_trusted, trusted, kept)
+  require is_selection(kept_proposed, proposed, kept), is_selection(kept_trusted, trusted, kept)
 
   claim judged_cells(cells).size == kept.size
     and group_alike(judged_cells(cells), judged_cells(kept_cells))
@@ -109,7 +109,7 @@ pub proof fn pair_counts_are_kept<P: Equal, T: Equal>(
 ) {
   spec kept = judged_items(trusted, proposed.size)
 
-  require is_part(kept_proposed, proposed, kept), is_part(kept_trusted, trusted, kept)
+  require is_selection(kept_proposed, proposed, kept), is_selection(kept_trusted, trusted, kept)
 
   claim are_pair_counts(counts, proposed, trusted)
     == are_pair_counts(counts, kept_proposed, kept_trusted)
@@ -130,7 +130,7 @@ proof fn kind_is_kept<P: Equal, T: Equal>(
 ) {
   spec kept = judged_items(trusted, proposed.size)
 
-  require is_part(kept_proposed, proposed, kept), is_part(kept_trusted, trusted, kept)
+  require is_selection(kept_proposed, proposed, kept), is_selection(kept_trusted, trusted, kept)
 
   claim pairs_of_kind(proposed, trusted, in_proposed, in_trusted)
     == pairs_of_kind(kept_proposed, kept_trusted, in_proposed, in_trusted)

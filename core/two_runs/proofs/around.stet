@@ -3,7 +3,7 @@
 import /core/labels { is_rising, leader_at, leaders_say }
 import /core/lemmas/ends { pairs_by_ends }
 import /core/scores/pairs { pairs_none, pairs_where }
-import /core/two_runs/changes { ChangeKind, Runs, share_leader }
+import /core/two_runs/changes { ChangeKind, Runs, have_same_leader }
 import /core/two_runs/partners { company_size, partner_count }
 
 // Those of the first `size` items that this one leads.
@@ -35,7 +35,7 @@ pub spec fn is_touched(runs: Runs, leader: Int) -> Bool {
 // Whether this item leads a trusted group, and its proposed group has just those judged items.
 pub spec fn leads_exact_group(groups: [Int], trusted: [Int?], leader: Int) -> Bool {
   leader_at(trusted, leader) == leader and every item in 0..trusted.size {
-    trusted[item] is none or share_leader(groups, leader, item) == (trusted[item] == leader)
+    trusted[item] is none or have_same_leader(groups, leader, item) == (trusted[item] == leader)
   }
 }
 
@@ -100,17 +100,17 @@ pub proof fn company_shows_exact_group(groups: [Int], trusted: [Int?], leader: I
 proof fn company_shows_exact_so_far(groups: [Int], trusted: [Int?], leader: Int, size: Int) {
   spec items = range_list(0, size)
   spec right = items.count(
-    other => share_leader(groups, leader, other) and leaders_say(trusted, leader, other, true)
+    other => have_same_leader(groups, leader, other) and leaders_say(trusted, leader, other, true)
   )
   spec wrong = items.count(
-    other => share_leader(groups, leader, other) and leaders_say(trusted, leader, other, false)
+    other => have_same_leader(groups, leader, other) and leaders_say(trusted, leader, other, false)
   )
 
   require leader_at(trusted, leader) == leader, 0 <= size <= trusted.size
 
   claim right <= led_by(trusted, leader, size).size
   claim (right == led_by(trusted, leader, size).size and wrong == 0) == every item in 0..size {
-    trusted[item] is none or share_leader(groups, leader, item) == (trusted[item] == leader)
+    trusted[item] is none or have_same_leader(groups, leader, item) == (trusted[item] == leader)
   }
 
   if size > 0 {

@@ -138,7 +138,11 @@ proof fn leader_stands_for_group<B: Equal, A: Equal, T: Equal>(
 }
 
 // Whether `fewer` is `trusted` with this item's group unjudged.
-pub spec fn leaves_out<T: Equal>(fewer: [Verdict<T>], trusted: [Verdict<T>], item: Int) -> Bool {
+pub spec fn has_group_unjudged<T: Equal>(
+  fewer: [Verdict<T>],
+  trusted: [Verdict<T>],
+  item: Int,
+) -> Bool {
   fewer.size == trusted.size and every other, verdict in fewer {
     if belong_together(trusted, item, other) {
       verdict is :unjudged
@@ -155,7 +159,7 @@ pub proof fn totals_drop_by_group<B: Equal, A: Equal, T: Equal>(
   fewer: [Verdict<T>],
   item: Int,
 ) {
-  require leaves_out(fewer, trusted, item)
+  require has_group_unjudged(fewer, trusted, item)
   claim every kind: ChangeKind {
     pairs_changed(before, after, trusted, kind)
       == pairs_changed(before, after, fewer, kind)

@@ -118,14 +118,14 @@ spec fn cleaned(overlaps: [Overlap], left: [Int], a: Int, b: Int) -> Int {
   }
 }
 
-proof fn whole_gains_as_much(a: Int, b: Int, part: Int, size: Int) {
-  require 0 <= part <= size
-  claim (a + part) * (b + size - part) - 2 * part * (size - part)
+proof fn whole_gains_as_much(a: Int, b: Int, moved: Int, size: Int) {
+  require 0 <= moved <= size
+  claim (a + moved) * (b + size - moved) - 2 * moved * (size - moved)
     <= if a <= b { (a + size) * b } else { a * (b + size) }
 
   // What the cut gives up is the pairs that it parts.
-  prove part * (size - part) >= 0
+  prove moved * (size - moved) >= 0
 
   // It also gives up the lead of the heavier side.
-  prove if a <= b { (size - part) * (b - a) >= 0 } else { part * (a - b) >= 0 }
+  prove if a <= b { (size - moved) * (b - a) >= 0 } else { moved * (a - b) >= 0 }
 }

@@ -31,20 +31,20 @@ pub proof fn more_overlaps_pick_more(overlaps: [Overlap], fewer: Int, more: Int,
   if fewer < more { more_overlaps_pick_more(overlaps, fewer, more - 1, total) }
 }
 
-pub spec fn is_run(overlaps: [Overlap], start: Int, end: Int, size: Int) -> Bool {
+pub spec fn is_chunk(overlaps: [Overlap], start: Int, end: Int, size: Int) -> Bool {
   0 <= start < end <= overlaps.size and every at in start..end { overlaps[at].size == size }
 }
 
-// A total that needs some of a run of equal overlaps may as well use the last one.
-pub proof fn run_adds_one(overlaps: [Overlap], start: Int, end: Int, size: Int, total: Int) {
-  require is_run(overlaps, start, end, size), not can_pick(overlaps[..start], total)
+// A total that needs some of a chunk of equal overlaps may as well use the last one.
+pub proof fn chunk_adds_one(overlaps: [Overlap], start: Int, end: Int, size: Int, total: Int) {
+  require is_chunk(overlaps, start, end, size), not can_pick(overlaps[..start], total)
   claim can_pick(overlaps[..end], total) == can_pick(overlaps[..end - 1], total - size)
 
-  if start < end - 1 { run_adds_one(overlaps, start, end - 1, size, total) }
+  if start < end - 1 { chunk_adds_one(overlaps, start, end - 1, size, total) }
 }
 
 // This is the step that `shortest_starts` takes for a total that it hasn't yet reached.
-pub proof fn run_reaches(
+pub proof fn chunk_reaches(
   overlaps: [Overlap],
   start: Int,
   end: Int,
@@ -52,7 +52,7 @@ pub proof fn run_reaches(
   total: Int,
   before: Int?,
 ) {
-  require is_run(overlaps, start, end, size), not can_pick(overlaps[..start], total)
+  require is_chunk(overlaps, start, end, size), not can_pick(overlaps[..start], total)
   require is_shortest(before, overlaps, end, total - size)
   claim if before is some(used) and used < end {
     is_shortest(max(used, start) + 1, overlaps, end, total)
@@ -62,7 +62,7 @@ pub proof fn run_reaches(
 
   if before is some(used) and used < end {
     more_overlaps_pick_more(overlaps, used, max(used, start), total - size)
-    if used > start { run_adds_one(overlaps, start, used, size, total) }
+    if used > start { chunk_adds_one(overlaps, start, used, size, total) }
   }
 }
 

@@ -1,8 +1,8 @@
-// What it means to apply a list of repairs, a turn at a time. It's all proofs.
+// What it means to apply a list of repairs, with a step for each. It's all proofs.
 import /core/repairs/lists/batch { Applied, ListRefused, Outcome }
 import /core/repairs/repair { Repair }
 
-// How things stand after some of the repairs have had their turns.
+// How things stand after some of the steps.
 pub spec data Progress<Label: Equal> {
   labels: List<Label?>,
   taken: Int,  // How many of the new labels have been used.
@@ -11,7 +11,7 @@ pub spec data Progress<Label: Equal> {
   refusal: ListRefused?,
 }
 
-pub spec fn after_turns<Label: Equal>(
+pub spec fn after_steps<Label: Equal>(
   repairs: [Repair],
   labels: [Label?],
   new_labels: [Label],
@@ -20,10 +20,10 @@ pub spec fn after_turns<Label: Equal>(
 
   last = repairs.last()
     else return Progress { labels, taken: 0, outcomes: [], made: [], refusal: none }
-  after_turn(after_turns(repairs[..repairs.size - 1], labels, new_labels), last, new_labels)
+  after_step(after_steps(repairs[..repairs.size - 1], labels, new_labels), last, new_labels)
 }
 
-spec fn after_turn<Label: Equal>(
+spec fn after_step<Label: Equal>(
   before: Progress<Label>,
   repair: Repair,
   new_labels: [Label],
@@ -65,27 +65,27 @@ pub spec fn Progress.is_at(self, labels: [Label?], taken: Int, applied: Applied)
 
 pub proof fn refusal_is_final<Label: Equal>(
   repairs: [Repair],
-  turns: Int,
+  steps: Int,
   labels: [Label?],
   new_labels: [Label],
 ) {
-  spec early = after_turns(repairs[..turns], labels, new_labels).refusal
+  spec early = after_steps(repairs[..steps], labels, new_labels).refusal
 
-  require 0 <= turns <= repairs.size
+  require 0 <= steps <= repairs.size
 
-  claim early is none or after_turns(repairs, labels, new_labels).refusal == early
+  claim early is none or after_steps(repairs, labels, new_labels).refusal == early
 
-  if turns < repairs.size {
-    refusal_is_final(repairs[..repairs.size - 1], turns, labels, new_labels)
+  if steps < repairs.size {
+    refusal_is_final(repairs[..repairs.size - 1], steps, labels, new_labels)
   }
 }
 
-pub proof fn turn_makes_all_or_nothing<Label: Equal>(
+pub proof fn step_makes_all_or_nothing<Label: Equal>(
   before: Progress<Label>,
   repair: Repair,
   new_labels: [Label],
 ) {
-  spec after = after_turn(before, repair, new_labels)
+  spec after = after_step(before, repair, new_labels)
 
   claim if after.made.size > before.made.size {
     identical(after.made, before.made + [repair]) and repair.turns(before.labels, after.labels)
