@@ -126,5 +126,17 @@ pub spec fn Leaders.members(self, group: Int) -> [Int] {
 
 pub spec fn is_rising(items: [Int]) -> Bool { items.strictly_sorted((a, b) => a < b) }
 
+// Whether these are items of a list of this size, with none listed twice.
+pub spec fn are_items(items: [Int], size: Int) -> Bool {
+  (every item in items { 0 <= item < size }) and every j in 0..items.size {
+    every i in 0..j { items[i] != items[j] }
+  }
+}
+
+// The same for two lists, which have no item in common.
+pub spec fn are_sides(left: [Int], right: [Int], size: Int) -> Bool {
+  are_items(left, size) and are_items(right, size) and every item in left { not right.has(item) }
+}
+
 // The proposal, with each group labeled by its leader.
 pub spec fn Leaders.as_labels(self) -> [Int?] { @proposed.map(leader => some(leader)) }

@@ -1,8 +1,10 @@
 // One merge or split: the items involved, what it promises, and how it's applied.
-import /core/labels { Leaders, are_together, is_rising, is_with, leaders_say, together }
+import /core/labels {
+  Leaders, are_items, are_sides, are_together, is_rising, is_with, leaders_say, together,
+}
+import /core/lemmas/counting { pairs_across }
 import /core/scores/pairs { PairCounts }
 import ./judged { Judged }
-import ./proofs/crossing { are_items, are_sides, pairs_across }
 import ./sides { Side }
 
 pub type RepairKind = merge | split

@@ -1,5 +1,6 @@
 // The four kinds of item pair, and the scores that follow from them.
 import /core/labels { Verdict, belong_together, is_judged, together }
+import /core/lemmas/counting { pairs_where }
 import ./ratios { ratio }
 
 // How many pairs of judged items there are of each kind.
@@ -80,30 +81,6 @@ pub spec fn pairs_of_kind<P: Equal, T: Equal>(
 
 pub spec fn is_judged_as<T: Equal>(trusted: [Verdict<T>], a: Int, b: Int, is_match: Bool) -> Bool {
   is_judged(trusted, a) and is_judged(trusted, b) and belong_together(trusted, a, b) == is_match
-}
-
-// Looks at every pair a < b of the first `size` items, and counts those that pass the test.
-pub spec fn pairs_where(size: Int, test: fn(Int, Int) -> Bool) -> Int {
-  if size <= 0 { return 0 }
-  pairs_where(size - 1, test) + range_list(0, size - 1).count(a => test(a, size - 1))
-}
-
-pub proof fn pairs_same(size: Int, f: fn(Int, Int) -> Bool, g: fn(Int, Int) -> Bool) {
-  require every b in 0..size {
-    every a in 0..b { f(a, b) == g(a, b) }
-  }
-
-  claim pairs_where(size, f) == pairs_where(size, g)
-
-  if size > 0 { pairs_same(size - 1, f, g) }
-}
-
-pub proof fn pairs_none(size: Int, test: fn(Int, Int) -> Bool) {
-  require every b in 0..size {
-    every a in 0..b { not test(a, b) }
-  }
-
-  claim pairs_where(size, test) == 0
 }
 
 pub proof fn no_pair_is_of_kind<P: Equal, T: Equal>(

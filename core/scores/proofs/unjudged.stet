@@ -1,9 +1,10 @@
 // Why dropping the unjudged items leaves the table's sizes and pair counts as they were, though its
 // groups get other leaders. It's all proofs.
 import /core/labels { Verdict, belong_together, is_judged, together }
+import /core/lemmas/counting { pairs_where }
 import /core/lemmas/tally { alike_keys_tally_alike }
 import /core/scores/overlaps { Cell, Table, judged_cells, stand_for }
-import /core/scores/pairs { PairCounts, are_pair_counts, is_judged_as, pairs_of_kind, pairs_where }
+import /core/scores/pairs { PairCounts, are_pair_counts, is_judged_as, pairs_of_kind }
 
 pub spec fn judged_items<T>(trusted: [Verdict<T>], size: Int) -> [Int] {
   claim every item in result { 0 <= item < size and is_judged(trusted, item) }

@@ -1,6 +1,7 @@
 // Why the changes account for the two runs' pair counts. It's all proofs.
 import /core/labels { Verdict, together }
-import /core/scores/pairs { is_judged_as, pairs_of_kind, pairs_where }
+import /core/lemmas/counting { pairs_differ_alike }
+import /core/scores/pairs { is_judged_as, pairs_of_kind }
 import /core/two_runs/changes { ChangeKind, is_changed, pairs_changed }
 
 // Each pair count rises by the pairs that changed to its kind, less those that changed from it.
@@ -33,33 +34,4 @@ pub proof fn rise_is_gained_less_dropped<B: Equal, A: Equal, T: Equal>(
     (a, b) => is_changed(before, after, trusted, gained, a, b),
     (a, b) => is_changed(before, after, trusted, dropped, a, b),
   )
-}
-
-proof fn pairs_differ_alike(
-  size: Int,
-  f: fn(Int, Int) -> Bool,
-  g: fn(Int, Int) -> Bool,
-  plus: fn(Int, Int) -> Bool,
-  minus: fn(Int, Int) -> Bool,
-) {
-  require every b in 0..size {
-    every a in 0..b {
-      Int(f(a, b)) - Int(g(a, b)) == Int(plus(a, b)) - Int(minus(a, b))
-    }
-  }
-
-  claim pairs_where(size, f) - pairs_where(size, g)
-    == pairs_where(size, plus) - pairs_where(size, minus)
-
-  if size > 0 {
-    last = size - 1
-    pairs_differ_alike(last, f, g, plus, minus)
-
-    // The same holds of the pairs that end at the last item.
-    prove every n in 0..size {
-      items = range_list(0, n)
-      items.count(a => f(a, last)) - items.count(a => g(a, last))
-        == items.count(a => plus(a, last)) - items.count(a => minus(a, last))
-    }
-  }
 }

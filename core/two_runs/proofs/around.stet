@@ -1,8 +1,7 @@
 // What's said of one trusted group, and why its items' company is enough to say it. It's all
 // proofs.
 import /core/labels { is_rising, leader_at, leaders_say }
-import /core/lemmas/ends { pairs_by_ends }
-import /core/scores/pairs { pairs_none, pairs_where }
+import /core/lemmas/counting { pairs_by_ends, pairs_none, pairs_where }
 import /core/two_runs/changes { ChangeKind, Runs, have_same_leader }
 import /core/two_runs/partners { company_size, partner_count }
 

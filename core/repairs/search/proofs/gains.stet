@@ -1,6 +1,6 @@
 // What a merge or a split gains, in terms of its sides' makeups. It's all proofs.
 import /core/labels { Leaders, leader_at, leaders_say }
-import /core/repairs/proofs/crossing { pairs_across }
+import /core/lemmas/counting { pairs_across }
 import /core/scores/overlaps { Overlap, Row }
 import ./makeup { is_true_row, makeup, makeup_of, share, sum_by_overlaps, tallies }
 
