@@ -1,5 +1,6 @@
 // Laws about several calls. This file is only here for its proofs, and users can't import it.
 import ./core/labels { belong_together, is_judged, leaders, leaders_of, together, trusted_leaders }
+import ./core/lemmas/among_judged { is_selection, judged_items }
 import ./core/repairs/judged { Judged }
 import ./core/repairs/lists/proofs/steps { after_steps, refusal_is_final, reports }
 import ./core/repairs/proofs/promise { promise_is_the_change, promises_add_up }
@@ -13,8 +14,7 @@ import ./core/scores/overlaps {
 }
 import ./core/scores/pairs { no_pair_is_of_kind }
 import ./core/scores/proofs/unjudged {
-  is_selection, judged_cells_group_alike, judged_items, pair_counts_are_kept,
-  tables_have_same_sizes,
+  judged_cells_group_alike, pair_counts_are_kept, tables_have_same_sizes,
 }
 import ./core/two_runs/changes { ChangeKind, count_for, runs_of }
 import ./core/two_runs/proofs/accounts { rise_is_gained_less_dropped }

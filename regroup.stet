@@ -72,7 +72,6 @@ pub fn compare<P: Key + Copy, T: Key + Copy>(proposed: [P?], trusted: [Verdict<T
   claim if succeeds { are_pair_counts(result.pairs(), proposed, trusted) }
 
   // The four kinds add up to all the pairs judged.
-  claim if succeeds { result.pairs().add_up_to_pairs_among(result.judged()) }
   claim if succeeds {
     2 * result.pairs().total() == result.judged() * (result.judged() - 1)
   }

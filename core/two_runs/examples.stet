@@ -65,8 +65,7 @@ fn example_of(
 }
 
 // Whether the items are a trusted group of these runs, and the rest was worked out from them too.
-// Claims have this as a condition, since a `proved require` would be proved again in the release of
-// every program that uses the package.
+// touched.stet says why claims have this as a condition.
 pub spec fn are_from_runs(
   items: [Int],
   runs: Runs,

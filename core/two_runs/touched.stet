@@ -1,4 +1,8 @@
 // The trusted groups that have an item in a changed pair.
+//
+// The claims here and in examples.stet hold if `is_sound`, which says that the arguments were all
+// worked out from the same runs. `tuning_of` proves that they were. It's a condition because a
+// `proved require` would be proved again in the release of every program that uses the package.
 import ./changes { ChangeKind, PairChanges, Runs, count_for }
 import ./examples { ExamplePairs, are_from_runs, example_for, examples_around, is_example }
 import ./partners { Companies, Company, are_companies_in, partner_count }

@@ -1,23 +1,10 @@
 // Why dropping the unjudged items leaves the table's sizes and pair counts as they were, though its
 // groups get other leaders. It's all proofs.
 import /core/labels { Verdict, belong_together, is_judged, together }
-import /core/lemmas/counting { pairs_where }
+import /core/lemmas/among_judged { is_selection, judged_items, pairs_among_judged }
 import /core/lemmas/tally { alike_keys_tally_alike }
 import /core/scores/overlaps { Cell, Table, judged_cells, stand_for }
 import /core/scores/pairs { PairCounts, are_pair_counts, is_judged_as, pairs_of_kind }
-
-pub spec fn judged_items<T>(trusted: [Verdict<T>], size: Int) -> [Int] {
-  claim every item in result { 0 <= item < size and is_judged(trusted, item) }
-  claim result.strictly_sorted((a, b) => a < b)
-
-  range_list(0, size).filter(item => is_judged(trusted, item))
-}
-
-// Whether `selection` is what `whole` has at these positions.
-pub spec fn is_selection<Item: Equal>(selection: [Item], whole: [Item], positions: [Int]) -> Bool {
-  selection.size == positions.size
-    and every at, item in positions { 0 <= item < whole.size and selection[at] == whole[item] }
-}
 
 // Whether two lists of cells differ only in the leaders by which they know their groups.
 pub spec fn group_alike(a: [Cell], b: [Cell]) -> Bool {
@@ -143,59 +130,4 @@ proof fn kind_is_kept<P: Equal, T: Equal>(
     (a, b) => together(kept_proposed, a, b) == in_proposed
       and is_judged_as(kept_trusted, a, b, in_trusted),
   )
-}
-
-// A test that only judged pairs pass counts the same among the judged items alone.
-pub proof fn pairs_among_judged<T>(
-  trusted: [Verdict<T>],
-  size: Int,
-  test: fn(Int, Int) -> Bool,
-  kept_test: fn(Int, Int) -> Bool,
-) {
-  spec kept = judged_items(trusted, size)
-
-  require every b in 0..size {
-    every a in 0..b {
-      not test(a, b) or (is_judged(trusted, a) and is_judged(trusted, b))
-    }
-  }
-
-  require every j in 0..kept.size {
-    every i in 0..j { kept_test(i, j) == test(kept[i], kept[j]) }
-  }
-
-  claim pairs_where(size, test) == pairs_where(kept.size, kept_test)
-
-  if size > 0 {
-    last = size - 1
-    earlier = judged_items(trusted, last)
-    prove kept == if is_judged(trusted, last) { earlier + [last] } else { earlier }
-    prove every i, item in earlier { kept[i] == item }
-    pairs_among_judged(trusted, last, test, kept_test)
-    if is_judged(trusted, last) {
-      count_among_judged(trusted, last, a => test(a, last), i => kept_test(i, earlier.size))
-    }
-  }
-}
-
-proof fn count_among_judged<T>(
-  trusted: [Verdict<T>],
-  size: Int,
-  test: fn(Int) -> Bool,
-  kept_test: fn(Int) -> Bool,
-) {
-  spec kept = judged_items(trusted, size)
-
-  require every item in 0..size { not test(item) or is_judged(trusted, item) }
-  require every at, item in kept { kept_test(at) == test(item) }
-
-  claim range_list(0, size).count(test) == range_list(0, kept.size).count(kept_test)
-
-  if size > 0 {
-    last = size - 1
-    earlier = judged_items(trusted, last)
-    prove kept == if is_judged(trusted, last) { earlier + [last] } else { earlier }
-    prove every i, item in earlier { kept[i] == item }
-    count_among_judged(trusted, last, test, kept_test)
-  }
 }

@@ -1,7 +1,9 @@
 // Why dropping the unjudged items leaves a tuning's counts and figures as they were, though its
 // groups get other leaders. It's all proofs.
 import /core/labels { Verdict, is_judged, is_rising, leader_at, leaders_say }
-import /core/scores/proofs/unjudged { is_selection, judged_items, pairs_among_judged }
+import /core/lemmas/among_judged {
+  is_selection, judged_items, pairs_among_judged, sum_among_judged,
+}
 import /core/two_runs/changes { ChangeKind, Runs, have_same_leader }
 import ./around { count_around, group_begins_with_leader, leads_exact_group, touches }
 import ./figures { Figure, figure_in, term_at }
@@ -131,25 +133,4 @@ proof fn leader_is_kept(runs: Runs, kept_runs: Runs, kept: [Int], at: Int) {
   require is_judged_selection(kept_runs, runs, kept), 0 <= at < kept.size
   claim kept_runs.trusted[at] is some(first)
     and leader_at(runs.trusted, kept[at]) == kept.get(first)
-}
-
-proof fn sum_among_judged<T>(
-  trusted: [Verdict<T>],
-  size: Int,
-  value: fn(Int) -> Int,
-  kept_value: fn(Int) -> Int,
-) {
-  spec kept = judged_items(trusted, size)
-
-  require every item in 0..size { value(item) == 0 or is_judged(trusted, item) }
-  require every at, item in kept { kept_value(at) == value(item) }
-
-  claim range_list(0, size).sum(value) == range_list(0, kept.size).sum(kept_value)
-
-  if size > 0 {
-    last = size - 1
-    earlier = judged_items(trusted, last)
-    prove every i, item in earlier { kept[i] == item }
-    sum_among_judged(trusted, last, value, kept_value)
-  }
 }
