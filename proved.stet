@@ -1,7 +1,7 @@
 // Laws about several calls. This file is only here for its proofs, and users can't import it.
 import ./core/labels { belong_together, is_judged, leaders, leaders_of, together, trusted_leaders }
 import ./core/lemmas/among_judged { is_selection, judged_items }
-import ./core/repairs/judged { Judged }
+import ./core/repairs/coverage { Coverage }
 import ./core/repairs/lists/proofs/steps { after_steps, refusal_is_final, reports }
 import ./core/repairs/proofs/promise { promise_is_the_change, promises_add_up }
 import ./core/repairs/repair { priced, whole_groups_fit }
@@ -432,7 +432,7 @@ pub fn no_better_repair_is_left_out<P: Key + Copy, T: Key + Copy>(
 
   // Its sides may be any that list the whole of its groups, and what it promised doesn't matter.
   // With every item taken as judged, those are just the ones that `apply` accepts.
-  every_item = Judged.of(both.proposed.map(leader => some(leader)))
+  every_item = Coverage.of(both.proposed.map(leader => some(leader)))
   staying = Side.of(any_change.staying, both.trusted)
   moving = Side.of(any_change.moving, both.trusted)
   rival = priced(any_change.kind, staying, moving, both.trusted, every_item)

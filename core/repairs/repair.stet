@@ -4,7 +4,7 @@ import /core/labels {
 }
 import /core/lemmas/counting { pairs_across }
 import /core/scores/pairs { PairCounts }
-import ./judged { Judged }
+import ./coverage { Coverage }
 import ./sides { Side }
 
 pub type RepairKind = merge | split
@@ -16,8 +16,7 @@ pub type Repair {
   pub readonly staying: Frozen<List<Int>>,
   pub readonly moving: Frozen<List<Int>>,  // These join the staying items, or leave them.
   pub readonly change: PairCounts,  // What applying it adds to each count, which may be negative.
-  item_count: Size,  // How many items it was suggested for.
-  judged: Judged,  // The items that its trusted set covers, on its sides or not.
+  internal readonly coverage: Coverage,
 } where staying.size > 0 and moving.size > 0 and staying[0] != moving[0]
   claim is_rising(@staying) and is_rising(@moving)
   claim @kind is :merge or every item in @staying { not @moving.has(item) }
@@ -56,13 +55,12 @@ pub fn priced(
   staying: Side,
   moving: Side,
   trusted: [Int?],
-  judged: Judged,
+  coverage: Coverage,
 ) -> Repair {
   proved require is_rising(staying.items), is_rising(moving.items), staying.is_counted_by(trusted)
   proved require kind is :merge or every item in staying.items { not moving.items.has(item) }
   claim result.kind == kind and result.staying == staying.items and result.moving == moving.items
-  claim result.is_priced_by(trusted)
-  claim identical(result.judged, judged) and result.item_count == trusted.size
+  claim is_made_from(result, trusted, coverage)
 
   (matches, others) = staying.pairs_with(moving.items, trusted)
   change = match kind {
@@ -70,8 +68,7 @@ pub fn priced(
     :split => PairCounts { correct: -matches, missed: matches, wrong: -others, apart: others }
   }
 
-  item_count = trusted.size
-  Repair { kind, staying: staying.items, moving: moving.items, change, item_count, judged }
+  Repair { kind, staying: staying.items, moving: moving.items, change, coverage }
 }
 
 // Makes the repair in the proposed labels, which may have changed since it was suggested, so long
@@ -143,7 +140,7 @@ fn Repair.members_if_it_fits<Label: Equal>(self, labels: [Label?]) -> List<Int>?
   }
 
   (stays, moves) = (@staying[0], @moving[0])
-  if is_for_more_items(self, labels.size)
+  if labels.size < @coverage.item_count
       or is_with(labels, stays, moves) != (@kind is :split)
       or not @moving.all(item => is_with(labels, moves, item))
       or not @staying.all(item => is_with(labels, stays, item)) {
@@ -158,9 +155,6 @@ fn Repair.members_if_it_fits<Label: Equal>(self, labels: [Label?]) -> List<Int>?
   prove are_listed_members(@staying.value + @moving.value, self, members)
   if intruder_in(self, members, @staying, @moving) is none { members } else { none }
 }
-
-// If so, a record has been deleted, and the repair's positions may now name other records.
-pub fn is_for_more_items(repair: Repair, item_count: Int) -> Bool { repair.item_count > item_count }
 
 fn group_of<Label: Equal>(labels: [Label?], item: Int) -> List<Int> {
   claim are_items(result, labels.size)
@@ -183,7 +177,7 @@ fn group_of<Label: Equal>(labels: [Label?], item: Int) -> List<Int> {
 pub fn is_intruder(repair: Repair, item: Int) -> Bool {
   claim result == repair.leaves_out(item)
 
-  repair.judged.has(item)
+  repair.coverage.has(item)
     and not is_among(repair.staying, item)
     and not is_among(repair.moving, item)
 }
@@ -191,7 +185,7 @@ pub fn is_intruder(repair: Repair, item: Int) -> Bool {
 // Whether they judge the same items. It's also false if finding out could take longer than
 // searching a group of this size.
 pub fn are_seen_to_judge_alike(a: Repair, b: Repair, group_size: Size) -> Bool {
-  a.judged.compares_as_fast_as_counting(group_size) and a.judged == b.judged
+  a.coverage.compares_as_fast_as_counting(group_size) and a.coverage.words == b.coverage.words
 }
 
 fn is_among(side: [Int], item: Int) -> Bool {
@@ -212,9 +206,9 @@ pub fn intruder_in(repair: Repair, members: [Int], side: [Int], other_side: [Int
     counts_rule_out_intruders(side + other_side, repair, members)
   }
 
-  judged = repair.judged
+  coverage = repair.coverage
   if members.size == side.size + other_side.size
-      or judged.count_in(members) == judged.count_in(side) + judged.count_in(other_side) {
+      or coverage.count_in(members) == coverage.count_in(side) + coverage.count_in(other_side) {
     return none
   }
 
@@ -244,25 +238,26 @@ pub spec fn are_listed_members(items: [Int], repair: Repair, members: [Int]) -> 
 }
 
 proof fn counts_rule_out_intruders(items: [Int], repair: Repair, members: [Int]) {
-  spec judged = repair.judged
+  spec coverage = repair.coverage
 
   require are_listed_members(items, repair, members)
 
   claim if members.size == items.size
-      or members.count(item => judged.covers(item)) == items.count(item => judged.covers(item)) {
+      or members.count(item => coverage.covers(item))
+        == items.count(item => coverage.covers(item)) {
     every item in members { not repair.leaves_out(item) }
   }
 
   pigeonhole(items, item => item, members)
   pigeonhole(
-    items.filter(item => judged.covers(item)),
+    items.filter(item => coverage.covers(item)),
     item => item,
-    members.filter(item => judged.covers(item)),
+    members.filter(item => coverage.covers(item)),
   )
 }
 
 pub spec fn Repair.fits_in<Label: Exact + Equal>(self, labels: [Label?]) -> Bool {
-  labels.size >= @item_count
+  labels.size >= @coverage.item_count
     and @has_sides_in(labels)
     and every item in 0..labels.size { not (@has_in_a_group(labels, item) and @leaves_out(item)) }
 }
@@ -280,7 +275,7 @@ pub spec fn Repair.has_in_a_group<Label: Exact + Equal>(self, labels: [Label?], 
 
 // Whether this is a judged item that's on neither side.
 pub spec fn Repair.leaves_out(self, item: Int) -> Bool {
-  @judged.covers(item) and not @staying.has(item) and not @moving.has(item)
+  @coverage.covers(item) and not @staying.has(item) and not @moving.has(item)
 }
 
 // Whether a merge's sides are two whole groups, or a split's make up one.
@@ -306,11 +301,12 @@ pub proof fn whole_groups_fit<Label: Exact + Equal>(
     }
   }
 
-  claim if repair.has_groups_in(leaders.as_labels()) and repair.item_count == labels.size {
+  claim if repair.has_groups_in(leaders.as_labels()) and repair.coverage.item_count == labels.size {
     repair.fits_in(labels)
   }
 
-  claim if repair.fits_in(labels) and every item in 0..labels.size { repair.judged.covers(item) } {
+  claim if repair.fits_in(labels)
+      and every item in 0..labels.size { repair.coverage.covers(item) } {
     repair.has_groups_in(leaders.as_labels())
   }
 
@@ -392,14 +388,16 @@ pub spec fn Repair.turns<Label: Exact + Equal>(self, before: [Label?], after: [L
   }
 }
 
-// Whether it knows of every item that the trusted set covers, which is all that its promise needs.
-pub spec fn Repair.watches_judged_in(self, trusted: [Int?]) -> Bool {
-  every item, leader in trusted { leader is none or @judged.covers(item) }
-}
+// Whether its coverage is exactly this trusted set's, as every suggested repair's is.
+pub spec fn Repair.knows_items_in(self, trusted: [Int?]) -> Bool { @coverage.is_of(trusted) }
 
-// Whether it knows how many items there are, and just which of them the trusted set covers.
-pub spec fn Repair.knows_items_in(self, trusted: [Int?]) -> Bool {
-  @item_count == trusted.size and @judged.is_of(trusted)
+// The weaker condition that's all a promise needs. It also holds of a repair that takes every item
+// as judged, like the rival in `no_better_repair_is_left_out`.
+pub spec fn Repair.watches_judged_in(self, trusted: [Int?]) -> Bool { @coverage.includes(trusted) }
+
+// Whether it's what `priced` makes from these two.
+pub spec fn is_made_from(repair: Repair, trusted: [Int?], coverage: Coverage) -> Bool {
+  repair.is_priced_by(trusted) and identical(repair.coverage, coverage)
 }
 
 // Whether the promise is for just the judged pairs across the two sides.

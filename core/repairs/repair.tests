@@ -2,7 +2,7 @@
 const trusted: List<Int?> = [0, 0, 2, 0, none]
 
 fn repair_of(kind: RepairKind, staying: [Int], moving: [Int]) -> Repair {
-  priced(kind, Side.of(staying, trusted), Side.of(moving, trusted), trusted, Judged.of(trusted))
+  priced(kind, Side.of(staying, trusted), Side.of(moving, trusted), trusted, Coverage.of(trusted))
 }
 
 test "a merge promises the pairs between its sides, and keeps the staying side's label" {

@@ -1,8 +1,6 @@
 // The labels that a list of repairs is made in. Checking a repair only has to look at its groups.
 import /core/labels { are_together, is_with, together }
-import /core/repairs/repair {
-  Repair, are_seen_to_judge_alike, intruder_in, is_for_more_items, is_intruder,
-}
+import /core/repairs/repair { Repair, are_seen_to_judge_alike, intruder_in, is_intruder }
 import ./roster { Roster }
 
 pub type Draft<Label: Key + Copy> {
@@ -61,7 +59,7 @@ pub fn Draft.fits(edit self, repair: Repair) -> Bool {
   claim result == repair.fits_in(@roster.labels) and @roster.labels == old @roster.labels
 
   (stays, moves) = (repair.staying[0], repair.moving[0])
-  if is_for_more_items(repair, @roster.labels.size)
+  if @roster.labels.size < repair.coverage.item_count
       or @is_with(stays, moves) != (repair.kind is :split)
       or @is_known_to_fail(repair, repair.moving)
       or @is_known_to_fail(repair, repair.staying) {

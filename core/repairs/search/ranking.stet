@@ -1,7 +1,7 @@
 // Searches the table for the repairs that help most, and then finds the items that they involve.
 import /core/labels { Leaders, is_rising }
-import /core/repairs/judged { Judged }
-import /core/repairs/repair { Repair, priced }
+import /core/repairs/coverage { Coverage }
+import /core/repairs/repair { Repair, is_made_from, priced }
 import /core/repairs/sides { Side, part_among }
 import /core/scores/overlaps { Table, cells_by, rows_of }
 import ./merges { offer_merges }
@@ -32,8 +32,8 @@ pub fn best_repairs(table: Table, leaders: Leaders, limit: Int) -> List<Repair> 
   if limit == 0 { return [] }
   plans = best_plans(table, leaders, limit)
   sides = sides_of(members_of(plans, leaders), leaders)
-  judged = Judged.of(leaders.trusted)
-  repairs = plans.map(plan => repair_for(plan, sides, leaders, judged))
+  coverage = Coverage.of(leaders.trusted)
+  repairs = plans.map(plan => repair_for(plan, sides, leaders, coverage))
   prove entries_of(repairs, leaders) == plans.map(plan => plan.entry_in(leaders))
   repairs
 }
@@ -101,29 +101,27 @@ spec fn are_groups_in(sides: Map<Int, Side>, leaders: Leaders) -> Bool {
   }
 }
 
-fn repair_for(plan: Plan, sides: Map<Int, Side>, leaders: Leaders, judged: Judged) -> Repair {
+fn repair_for(plan: Plan, sides: Map<Int, Side>, leaders: Leaders, coverage: Coverage) -> Repair {
   proved require are_groups_in(sides, leaders)
-  claim result.is_priced_by(leaders.trusted)
-  claim if judged.is_of(leaders.trusted) { result.knows_items_in(leaders.trusted) }
+  claim is_made_from(result, leaders.trusted, coverage)
   claim result.has_groups_in(leaders.as_labels())
   claim result.kind is :merge or keeps_largest_part_by(result, leaders)
   claim entry_of(result, leaders) == plan.entry_in(leaders)
 
   match plan {
-    :merge(a, b) => merge_of(sides[a], sides[b], leaders.trusted, judged)
+    :merge(a, b) => merge_of(sides[a], sides[b], leaders.trusted, coverage)
     :split(group, cut) => {
-      split = split_along(cut, sides[group], leaders, judged)
+      split = split_along(cut, sides[group], leaders, coverage)
       proof split_has_group(split, group, leaders)
       split
     }
   }
 }
 
-fn merge_of(a: Side, b: Side, trusted: [Int?], judged: Judged) -> Repair {
+fn merge_of(a: Side, b: Side, trusted: [Int?], coverage: Coverage) -> Repair {
   proved require is_rising(a.items), is_rising(b.items)
   proved require a.is_counted_by(trusted), b.is_counted_by(trusted)
-  claim result.is_merge_of(a.items, b.items) and result.is_priced_by(trusted)
-  claim if judged.is_of(trusted) { result.knows_items_in(trusted) }
+  claim result.is_merge_of(a.items, b.items) and is_made_from(result, trusted, coverage)
   claim result.errors_mended() == join_gain(makeup(a.items, trusted), makeup(b.items, trusted))
 
   a_stays = a.items.size >= b.items.size
@@ -131,10 +129,10 @@ fn merge_of(a: Side, b: Side, trusted: [Int?], judged: Judged) -> Repair {
   smaller = if a_stays { b } else { a }
   proof join_gain_is_mutual(makeup(a.items, trusted), makeup(b.items, trusted))
   proof join_gain_counts_pairs(larger.items, smaller.items, trusted)
-  priced(:merge, larger, smaller, trusted, judged)
+  priced(:merge, larger, smaller, trusted, coverage)
 }
 
-fn split_along(cut: Set<Int>, group: Side, leaders: Leaders, judged: Judged) -> Repair {
+fn split_along(cut: Set<Int>, group: Side, leaders: Leaders, coverage: Coverage) -> Repair {
   spec whole = makeup(group.items, leaders.trusted)
 
   proved require is_rising(group.items), group.is_counted_by(leaders.trusted)
@@ -142,14 +140,13 @@ fn split_along(cut: Set<Int>, group: Side, leaders: Leaders, judged: Judged) -> 
     group.items.value == leaders.members(leaders.proposed.get(item) else -1)
   }
 
-  claim result.is_split_of(group.items) and result.is_priced_by(leaders.trusted)
-  claim if judged.is_of(leaders.trusted) { result.knows_items_in(leaders.trusted) }
+  claim result.is_split_of(group.items) and is_made_from(result, leaders.trusted, coverage)
   claim result.errors_mended() == clean_cut_gain(whole, cut)
   claim keeps_largest_part_by(result, leaders)
 
   leaving = group.groups_leaving(cut, leaders)
   proof either_side_can_leave(whole, cut, leaving)
-  split = split_of(group.items, leaving, leaders.trusted, judged)
+  split = split_of(group.items, leaving, leaders.trusted, coverage)
   prove group.items.has(split.staying[0])
     and part_among(group.items, split.staying[0], leaders) >= 0
   prove every item in split.moving {
@@ -161,10 +158,9 @@ fn split_along(cut: Set<Int>, group: Side, leaders: Leaders, judged: Judged) -> 
   split
 }
 
-fn split_of(items: [Int], leaving: Set<Int>, trusted: [Int?], judged: Judged) -> Repair {
+fn split_of(items: [Int], leaving: Set<Int>, trusted: [Int?], coverage: Coverage) -> Repair {
   proved require is_rising(items)
-  claim result.is_split_of(items) and result.is_priced_by(trusted)
-  claim if judged.is_of(trusted) { result.knows_items_in(trusted) }
+  claim result.is_split_of(items) and is_made_from(result, trusted, coverage)
   claim result.errors_mended() == clean_cut_gain(makeup(items, trusted), leaving)
   claim every item in items { result.moving.has(item) == leaves(item, leaving, trusted) }
 
@@ -182,7 +178,7 @@ fn split_of(items: [Int], leaving: Set<Int>, trusted: [Int?], judged: Judged) ->
 
   proof clean_cut_parts_no_match(items, leaving, trusted)
   proof join_gain_counts_pairs(staying, moving, trusted)
-  priced(:split, Side.of(staying, trusted), Side.of(moving, trusted), trusted, judged)
+  priced(:split, Side.of(staying, trusted), Side.of(moving, trusted), trusted, coverage)
 }
 
 pub spec fn entries_of(repairs: [Repair], leaders: Leaders) -> [Entry] {

@@ -1,11 +1,0 @@
-test "it has just the items that have a trusted leader" (gaps: List<u8>) {
-  trusted = gaps.flat_map(gap => List<Int?>.filled(gap, none) + [some(0)])
-  judged = Judged.of(trusted)
-  for item in -70..trusted.size + 70 {
-    expect judged.has(item) == (trusted.get(item) is some(some(_)))
-  }
-}
-
-test "unjudged items at the end make no difference" {
-  expect Judged.of([0, none, 0]) == Judged.of([0, none, 2] + List<Int?>.filled(each(1, 200), none))
-}
