@@ -1,6 +1,7 @@
 // The labels that a list of repairs is made in. Checking a repair only has to look at its groups.
 import /core/labels { are_together, is_with, together }
-import /core/repairs/repair { Repair, are_seen_to_judge_alike, intruder_in, is_intruder }
+import /core/repairs/intruders { intruder_beside, is_intruder }
+import /core/repairs/repair { Repair }
 import ./roster { Roster }
 
 pub type Draft<Label: Key + Copy> {
@@ -127,9 +128,9 @@ fn Draft.is_intact(edit self, repair: Repair, side: Frozen<List<Int>>, other_sid
     last = @stayed[label]
     let_in = last.moving.first_where(item => @is_with(side[0], item) and is_intruder(repair, item))
     if let_in is none and are_seen_to_judge_alike(last, repair, members.size) { return true }
-    let_in else intruder_in(repair, members, side, other_side)
+    let_in else intruder_beside(side, repair, members)
   } else {
-    intruder_in(repair, members, side, other_side)
+    intruder_beside(side, repair, members)
   }
 
   intruder = found else return true
@@ -144,6 +145,12 @@ fn Draft.has_just_stayed(self, side: Frozen<List<Int>>) -> Bool {
   @roster.labels[side[0]] is some(label)
     and @stayed.get(label) is some(last)
     and last.staying == side
+}
+
+// Whether they judge the same items. It's also false if finding out could take longer than
+// searching a group of this size.
+fn are_seen_to_judge_alike(a: Repair, b: Repair, group_size: Size) -> Bool {
+  a.coverage.compares_as_fast_as_counting(group_size) and a.coverage.words == b.coverage.words
 }
 
 // Looks through a whole side for a stray, and notes where it was.
