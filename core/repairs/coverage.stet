@@ -40,10 +40,6 @@ pub fn Coverage.count_in(self, items: [Int]) -> Int {
   items.count(item => has_bit(words, item))
 }
 
-// Whether `==` is sure to be about as quick as `count_in` on this many items, or quicker. It may
-// read every word, though eight of those take no longer than looking up one item.
-pub fn Coverage.compares_as_fast_as_counting(self, items: Size) -> Bool { @words.size <= 8 * items }
-
 fn has_bit(words: [u64], at: Int) -> Bool {
   words.get(at >> 6) is some(word) and ((word >> (at & 63)) & 1) == 1
 }

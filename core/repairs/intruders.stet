@@ -3,7 +3,7 @@
 //
 // Searching the sides for each of a group's members is slow, so the two searches here count first.
 // There's no intruder if the group has no more items, or no more judged ones, than are listed.
-import /core/labels { is_rising }
+import /core/labels { is_rising, together }
 import ./repair { Repair }
 
 pub fn is_intruder(repair: Repair, item: Int) -> Bool {
@@ -58,6 +58,15 @@ pub fn intruder_beside(side: [Int], repair: Repair, members: [Int]) -> Int? {
   }
 
   members.first_where(item => is_intruder(repair, item))
+}
+
+// Whether there's an intruder in this item's group.
+pub spec fn has_intruder<Label: Exact + Equal>(
+  repair: Repair,
+  labels: [Label?],
+  member: Int,
+) -> Bool {
+  any item in 0..labels.size { together(labels, member, item) and repair.leaves_out(item) }
 }
 
 // Whether a search found an intruder among the members, or else there's none to find.

@@ -1,0 +1,89 @@
+// The last repair in which each label's group stayed, if nothing has changed that group since. A
+// list may add an item to a huge group and take it out again, over and over, and this saves reading
+// the group's labels each time.
+//
+// It's believed without a look at the labels, so it mustn't be wrong. A draft claims that it isn't.
+import /core/labels { are_together, is_with }
+import /core/repairs/intruders { hold_side, intruder_beside, is_intruder, is_intruder_if_any }
+import /core/repairs/repair { Repair }
+import ./roster { Roster }
+
+// Comparing this many words of two coverages takes no longer than looking up one item.
+const words_per_lookup = 8
+
+pub type Stayed<Label: Key + Copy> { last_repairs: Map<Label, Repair> = Map() }
+
+pub fn Stayed.new() -> Stayed<Label> { Stayed {} }
+
+pub fn Stayed.note(edit self, label: Label, repair: Repair) {
+  from label
+
+  claim every other, last in @last_repairs {
+    identical(
+      some(last),
+      if other == label { some(repair) } else { (old @last_repairs).get(other) },
+    )
+  }
+
+  @last_repairs[label] = repair
+}
+
+pub fn Stayed.forget(edit self, label: Label) {
+  claim every other, last in @last_repairs {
+    other != label and identical(some(last), (old @last_repairs).get(other))
+  }
+
+  @last_repairs.swap_remove(label)
+}
+
+// Whether these very items stayed in their group's last repair, and so are still together.
+// Comparing two lists of items is much quicker than comparing the items' labels.
+pub fn Stayed.has(self, side: Frozen<List<Int>>, labels: [Label?]) -> Bool {
+  claim if result and @is_true_of(labels) { are_together(labels, side) }
+
+  labels[side[0]] is some(label) and @last_repairs.get(label) is some(last) and last.staying == side
+}
+
+// `intruder_beside`, for a side that has just stayed in this label's group.
+pub fn Stayed.intruder_beside(
+  self,
+  side: [Int],
+  repair: Repair,
+  label: Label,
+  roster: Roster<Label>,
+) -> Int? {
+  claim if @is_true_of(roster.labels)
+      and @last_repairs.get(label) is some(earlier)
+      and earlier.staying.value == side
+      and (side == repair.staying.value or side == repair.moving.value)
+      and hold_side(roster.items_with(label), side, repair) {
+    is_intruder_if_any(result, repair, roster.items_with(label))
+  }
+
+  last = @last_repairs[label]
+  let_in = last.moving.first_where(
+    item => is_with(roster.labels, side[0], item) and is_intruder(repair, item)
+  )
+  if let_in is not none { return let_in }
+
+  // The group has no other unlisted item that the last repair judged, so it has no intruder if this
+  // one judged the same items. For a small group, it's quicker to search than to find that out.
+  members = roster.items_with(label)
+  is_worth_comparing = last.coverage.words.size <= words_per_lookup * members.size
+  if is_worth_comparing and last.coverage.words == repair.coverage.words { return none }
+  intruder_beside(side, repair, members)
+}
+
+pub spec fn Stayed.is_true_of(self, labels: [Label?]) -> Bool {
+  every label, last in @last_repairs { is_as_left_by(last, label, labels) }
+}
+
+// Whether a label's group has all of a repair's staying items, and no intruder.
+spec fn is_as_left_by<Label: Exact + Equal>(
+  repair: Repair,
+  label: Label,
+  labels: [Label?],
+) -> Bool {
+  (every item in repair.staying { 0 <= item < labels.size and labels[item] == label })
+    and every item, other in labels { not (other == label and repair.leaves_out(item)) }
+}
