@@ -1,5 +1,5 @@
 // A total to which unjudged items add nothing is the same among the judged items alone.
-import /core/labels { Verdict, is_judged }
+import ../labels { Verdict, is_judged }
 import ./counting { pairs_where }
 
 pub spec fn judged_items<T>(trusted: [Verdict<T>], size: Int) -> [Int] {

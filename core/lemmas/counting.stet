@@ -1,5 +1,5 @@
 // Counting the pairs that pass a test, and the facts that hold whatever the test is.
-import /core/labels { are_items, are_sides }
+import ../labels { are_items, are_sides }
 
 // Looks at every pair a < b of the first `size` items, and counts those that pass the test.
 pub spec fn pairs_where(size: Int, test: fn(Int, Int) -> Bool) -> Int {

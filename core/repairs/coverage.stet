@@ -1,6 +1,6 @@
 // All that a repair remembers of its comparison: how many items there were, and which were judged.
 // That tells it if a record has been deleted, or if a gained item would change its promise.
-import /core/labels { leader_at }
+import ../labels { leader_at }
 
 pub type Coverage {
   internal readonly item_count: Size,

@@ -3,7 +3,7 @@
 //
 // Searching the sides for each of a group's members is slow, so the two searches here count first.
 // There's no intruder if the group has no more items, or no more judged ones, than are listed.
-import /core/labels { is_rising, together }
+import ../labels { is_rising, together }
 import ./repair { Repair }
 
 pub fn is_intruder(repair: Repair, item: Int) -> Bool {

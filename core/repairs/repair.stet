@@ -1,11 +1,11 @@
 // One merge or split: the items involved, what it promises, and how it's applied.
 part pricing, proofs/meaning, proofs/whole_groups
 
-import /core/labels {
+import ../labels {
   Leaders, are_items, are_sides, are_together, is_rising, is_with, leaders_say, together,
 }
-import /core/lemmas/counting { pairs_across }
-import /core/scores/pairs { PairCounts }
+import ../lemmas/counting { pairs_across }
+import ../scores/pairs { PairCounts }
 import ./coverage { Coverage }
 import ./intruders { are_listed_members, intruder_in }
 import ./sides { Side }

@@ -1,7 +1,7 @@
 // The items on one side of a repair. A group may be in many merges, so its items are listed and
 // counted once, and those merges share the list.
-import /core/labels { Leaders, leader_at, leaders_say }
-import /core/lemmas/counting { pairs_across }
+import ../labels { Leaders, leader_at, leaders_say }
+import ../lemmas/counting { pairs_across }
 import ./search/proofs/gains { leaves }
 
 pub type Side {

@@ -1,8 +1,8 @@
 // The sparse table of overlaps between the proposed groups and the trusted ones.
-import /core/labels { Leaders, Verdict, belong_together, is_judged, together }
-import /core/lemmas/chunks { chunks_are_groups }
-import /core/lemmas/counting { pairs_same, pairs_where }
-import /core/lemmas/tally { is_tally }
+import ../labels { Leaders, Verdict, belong_together, is_judged, together }
+import ../lemmas/chunks { chunks_are_groups }
+import ../lemmas/counting { pairs_same, pairs_where }
+import ../lemmas/tally { is_tally }
 import ./pairs { PairCounts, are_pair_counts, is_judged_as, pairs_of_kind }
 
 // A proposed group and a trusted one, each known by its first item.

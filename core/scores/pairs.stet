@@ -1,6 +1,6 @@
 // The four kinds of item pair, and the scores that follow from them.
-import /core/labels { Verdict, belong_together, is_judged, together }
-import /core/lemmas/counting { pairs_where }
+import ../labels { Verdict, belong_together, is_judged, together }
+import ../lemmas/counting { pairs_where }
 import ./ratios { ratio }
 
 // How many pairs of judged items there are of each kind.

@@ -1,7 +1,7 @@
 // The four ways in which a pair of items can change between two runs.
-import /core/labels { Verdict, leaders, leaders_say, together, trusted_leaders }
-import /core/lemmas/counting { pairs_same, pairs_where }
-import /core/scores/pairs { is_judged_as }
+import ../labels { Verdict, leaders, leaders_say, together, trusted_leaders }
+import ../lemmas/counting { pairs_same, pairs_where }
+import ../scores/pairs { is_judged_as }
 
 // How many pairs of judged items changed in each way.
 pub data PairChanges {

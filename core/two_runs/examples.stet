@@ -1,5 +1,5 @@
 // Finds a trusted group's example of each kind of change.
-import /core/lemmas/counting { pair_is_counted }
+import ../lemmas/counting { pair_is_counted }
 import ./changes { ChangeKind, Runs, count_for }
 import ./partners { Companies, are_companies_in, partner_count }
 import ./proofs/around { count_around, led_by, partners_add_up_around, touches }

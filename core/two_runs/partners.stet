@@ -1,7 +1,7 @@
 // Counts each item's partners, which are the items that it makes a changed pair with. It goes by
 // the sizes of groups, and never looks at a pair.
-import /core/labels { leader_at, leaders, leaders_say }
-import /core/lemmas/counting { pairs_by_ends }
+import ../labels { leader_at, leaders, leaders_say }
+import ../lemmas/counting { pairs_by_ends }
 import ./changes { ChangeKind, PairChanges, Runs, count_for, have_same_leader }
 
 // The judged items in an item's group: those that belong with it, as it does itself, and the rest.

@@ -3,7 +3,7 @@
 // Call two items of one run's group strangers if both the other run and the trusted set keep them
 // apart. That's a cleared pair in a group from before, and an introduced one in a group from after.
 // An item that has a stranger in its group has one in the group's sample.
-import /core/labels { leader_at }
+import ../labels { leader_at }
 import ./changes { Runs }
 
 // Each group's sample, at its leader.

@@ -1,6 +1,6 @@
 // Applies a whole list of repairs, without reading all the labels again for each one.
-import /core/repairs/repair { Repair }
-import /core/scores/pairs { PairCounts }
+import ../../scores/pairs { PairCounts }
+import ../repair { Repair }
 import ./draft { Draft }
 import ./proofs/steps { after_steps, refusal_is_final, reports }
 

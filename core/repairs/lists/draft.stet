@@ -8,9 +8,9 @@
 //
 // Only 3 and 4 take any time. The shortcuts for them are in `is_known_to_fail`, `merge_fits` and
 // stayed.stet, and none changes an answer.
-import /core/labels { are_together, is_with }
-import /core/repairs/intruders { intruder_beside }
-import /core/repairs/repair { Repair }
+import ../../labels { are_together, is_with }
+import ../intruders { intruder_beside }
+import ../repair { Repair }
 import ./faults { Faults }
 import ./roster { Roster }
 import ./stayed { Stayed }

@@ -3,9 +3,9 @@
 //
 // These are only hints of where to look. Each is checked against the labels whenever it's used, so
 // it may be out of date, or be from another comparison's repair.
-import /core/labels { are_together, is_with }
-import /core/repairs/intruders { has_intruder, is_intruder }
-import /core/repairs/repair { Repair }
+import ../../labels { are_together, is_with }
+import ../intruders { has_intruder, is_intruder }
+import ../repair { Repair }
 
 pub type Faults<Label: Key + Copy> {
   stray_places: Map<SideKey, List<Int>> = Map(),  // Where in each side a stray was found.

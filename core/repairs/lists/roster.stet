@@ -1,6 +1,6 @@
 // A copy of the proposed labels that also lists each label's items, so that a group can be found or
 // moved without reading all the labels.
-import /core/labels { are_items, are_together, is_rising, together }
+import ../../labels { are_items, are_together, is_rising, together }
 
 pub type Roster<Label: Key + Copy> {
   pub readonly labels: List<Label?>,

@@ -3,9 +3,9 @@
 // the group's labels each time.
 //
 // It's believed without a look at the labels, so it mustn't be wrong. A draft claims that it isn't.
-import /core/labels { are_together, is_with }
-import /core/repairs/intruders { hold_side, intruder_beside, is_intruder, is_intruder_if_any }
-import /core/repairs/repair { Repair }
+import ../../labels { are_together, is_with }
+import ../intruders { hold_side, intruder_beside, is_intruder, is_intruder_if_any }
+import ../repair { Repair }
 import ./roster { Roster }
 
 // Comparing this many words of two coverages takes no longer than looking up one item.

@@ -1,8 +1,8 @@
 // What joining two groups does to the pair counts. A split is a join run backward, so this covers
 // both kinds of repair. It's all proofs, and none of it is compiled.
-import /core/labels { Verdict, are_sides, is_judged, together }
-import /core/lemmas/counting { count_across, crosses, pairs_across, pairs_add }
-import /core/scores/pairs { is_judged_as, pairs_of_kind }
+import ../../labels { Verdict, are_sides, is_judged, together }
+import ../../lemmas/counting { count_across, crosses, pairs_across, pairs_add }
+import ../../scores/pairs { is_judged_as, pairs_of_kind }
 
 // Whether `coarse` is `fine` with the groups `left` and `right` joined, and nothing else changed,
 // as far as the judged items go.

@@ -1,9 +1,9 @@
 // Why a repair's promise is just what applying it changes. It's all proofs.
-import /core/labels { Verdict, is_judged, leaders_say }
-import /core/lemmas/counting { pairs_across }
-import /core/repairs/lists/proofs/steps { after_steps, step_makes_all_or_nothing }
-import /core/repairs/repair { Repair }
-import /core/scores/pairs { is_judged_as, pairs_of_kind }
+import ../../labels { Verdict, is_judged, leaders_say }
+import ../../lemmas/counting { pairs_across }
+import ../../scores/pairs { is_judged_as, pairs_of_kind }
+import ../lists/proofs/steps { after_steps, step_makes_all_or_nothing }
+import ../repair { Repair }
 import ./joining { join_moves_pairs, joins }
 
 pub proof fn promise_is_the_change<P: Equal, T: Equal>(

@@ -1,6 +1,6 @@
 // A few rows of the table, indexed by trusted group, so that another row can be tried against them
 // all at once. A row's slot is its position among them.
-import /core/scores/overlaps { Overlap, Row }
+import ../../scores/overlaps { Overlap, Row }
 import ./proofs/gains { row_gain, row_matches, size_in }
 
 pub type Block {

@@ -1,6 +1,6 @@
 // The groups that a merge could help, which are those that have a majority.
-import /core/labels { Leaders }
-import /core/scores/overlaps { Row }
+import ../../labels { Leaders }
+import ../../scores/overlaps { Row }
 import ./proofs/gains { join_gain_is_mutual }
 import ./proofs/leads {
   has_no_majority, lead_in, leads_limit_gain, merge_needs_a_majority, merge_needs_the_same_majority,

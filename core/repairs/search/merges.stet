@@ -8,9 +8,9 @@
 //   the two leads, and gets that if all those other items belong together.
 // - No group in a block is a better partner than one that had the block's smallest size and all of
 //   its largest overlaps.
-import /core/labels { Leaders }
-import /core/lemmas/chunks { chunks_are_groups }
-import /core/scores/overlaps { Row }
+import ../../labels { Leaders }
+import ../../lemmas/chunks { chunks_are_groups }
+import ../../scores/overlaps { Row }
 import ./block { Block, gain_of }
 import ./contenders {
   Contender, are_contenders, are_peers, contenders_in, leads_limit_merge, only_contenders_gain,

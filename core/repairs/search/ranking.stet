@@ -1,9 +1,9 @@
 // Searches the table for the repairs that help most, and then finds the items that they involve.
-import /core/labels { Leaders, is_rising }
-import /core/repairs/coverage { Coverage }
-import /core/repairs/repair { Repair, is_made_from, priced }
-import /core/repairs/sides { Side, part_among }
-import /core/scores/overlaps { Table, cells_by, rows_of }
+import ../../labels { Leaders, is_rising }
+import ../../scores/overlaps { Table, cells_by, rows_of }
+import ../coverage { Coverage }
+import ../repair { Repair, is_made_from, priced }
+import ../sides { Side, part_among }
 import ./merges { offer_merges }
 import ./proofs/gains {
   clean_cut_gain, clean_cut_parts_no_match, either_side_can_leave, join_gain,

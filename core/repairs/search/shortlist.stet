@@ -1,5 +1,5 @@
 // Keeps the few changes that help most, out of those that the searches offer.
-import /core/labels { Leaders }
+import ../../labels { Leaders }
 import ./proofs/cuts { cuts_gain_at_most }
 import ./proofs/gains { clean_cut_gain, join_gain }
 import ./proofs/makeup { makeup_of }

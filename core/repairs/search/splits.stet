@@ -3,7 +3,7 @@
 // A cut gains 1 for each wrong pair that it parts, and loses 1 for each correct one. That's convex
 // in how many of one overlap's items move, so some best cut keeps every overlap whole. Its gain is
 // then the product of its sides' sizes, which is greatest when they're as even as they can be.
-import /core/scores/overlaps { Overlap, Row }
+import ../../scores/overlaps { Overlap, Row }
 import ./proofs/cuts { most_even_cut_is_best, one_overlap_has_no_cut }
 import ./proofs/gains { picked_overlaps_leave }
 import ./proofs/makeup { is_true_row, makeup_of }

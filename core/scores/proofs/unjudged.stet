@@ -1,10 +1,10 @@
 // Why dropping the unjudged items leaves the table's sizes and pair counts as they were, though its
 // groups get other leaders. It's all proofs.
-import /core/labels { Verdict, belong_together, is_judged, together }
-import /core/lemmas/among_judged { is_selection, judged_items, pairs_among_judged }
-import /core/lemmas/tally { alike_keys_tally_alike }
-import /core/scores/overlaps { Cell, Table, judged_cells, stand_for }
-import /core/scores/pairs { PairCounts, are_pair_counts, is_judged_as, pairs_of_kind }
+import ../../labels { Verdict, belong_together, is_judged, together }
+import ../../lemmas/among_judged { is_selection, judged_items, pairs_among_judged }
+import ../../lemmas/tally { alike_keys_tally_alike }
+import ../overlaps { Cell, Table, judged_cells, stand_for }
+import ../pairs { PairCounts, are_pair_counts, is_judged_as, pairs_of_kind }
 
 // Whether two lists of cells differ only in the leaders by which they know their groups.
 pub spec fn group_alike(a: [Cell], b: [Cell]) -> Bool {

@@ -1,8 +1,8 @@
 // Why the changes account for the two runs' pair counts. It's all proofs.
-import /core/labels { Verdict, together }
-import /core/lemmas/counting { pairs_differ_alike }
-import /core/scores/pairs { is_judged_as, pairs_of_kind }
-import /core/two_runs/changes { ChangeKind, is_changed, pairs_changed }
+import ../../labels { Verdict, together }
+import ../../lemmas/counting { pairs_differ_alike }
+import ../../scores/pairs { is_judged_as, pairs_of_kind }
+import ../changes { ChangeKind, is_changed, pairs_changed }
 
 // Each pair count rises by the pairs that changed to its kind, less those that changed from it.
 pub proof fn rise_is_gained_less_dropped<B: Equal, A: Equal, T: Equal>(

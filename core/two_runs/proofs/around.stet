@@ -1,9 +1,9 @@
 // What's said of one trusted group, and why its items' company is enough to say it. It's all
 // proofs.
-import /core/labels { is_rising, leader_at, leaders_say }
-import /core/lemmas/counting { pairs_by_ends, pairs_none, pairs_where }
-import /core/two_runs/changes { ChangeKind, Runs, have_same_leader }
-import /core/two_runs/partners { company_size, partner_count }
+import ../../labels { is_rising, leader_at, leaders_say }
+import ../../lemmas/counting { pairs_by_ends, pairs_none, pairs_where }
+import ../changes { ChangeKind, Runs, have_same_leader }
+import ../partners { company_size, partner_count }
 
 // Those of the first `size` items that this one leads.
 pub spec fn led_by(trusted: [Int?], leader: Int, size: Int) -> [Int] {

@@ -1,10 +1,10 @@
 // Why dropping the unjudged items leaves a tuning's counts and figures as they were, though its
 // groups get other leaders. It's all proofs.
-import /core/labels { Verdict, is_judged, is_rising, leader_at, leaders_say }
-import /core/lemmas/among_judged {
+import ../../labels { Verdict, is_judged, is_rising, leader_at, leaders_say }
+import ../../lemmas/among_judged {
   is_selection, judged_items, pairs_among_judged, sum_among_judged,
 }
-import /core/two_runs/changes { ChangeKind, Runs, have_same_leader }
+import ../changes { ChangeKind, Runs, have_same_leader }
 import ./around { count_around, group_begins_with_leader, leads_exact_group, touches }
 import ./figures { Figure, figure_in, term_at }
 

@@ -1,9 +1,9 @@
 // The figures that are added up over the list are the same over all the trusted groups, since one
 // that wasn't touched adds nothing. It's all proofs.
-import /core/labels { leader_at }
-import /core/lemmas/counting { pair_is_counted }
-import /core/two_runs/changes { ChangeKind, Runs, exact_gain, have_same_leader }
-import /core/two_runs/touched { TouchedGroup, are_all_touched, first_item }
+import ../../labels { leader_at }
+import ../../lemmas/counting { pair_is_counted }
+import ../changes { ChangeKind, Runs, exact_gain, have_same_leader }
+import ../touched { TouchedGroup, are_all_touched, first_item }
 import ./around { count_around, is_touched, leads_exact_group, touches }
 
 pub type Figure = broken | mended | squares

@@ -1,9 +1,9 @@
 // What the list of touched groups says about the labels themselves. It's all proofs.
-import /core/labels { Verdict, belong_together, is_judged, is_rising, leader_at, together }
-import /core/lemmas/counting { pairs_add, pairs_none, pairs_same, pairs_where }
-import /core/two_runs/changes { ChangeKind, Runs, count_for, is_changed, pairs_changed }
-import /core/two_runs/examples { example_for }
-import /core/two_runs/touched { TouchedGroup, are_all_touched, first_item, is_true_of }
+import ../../labels { Verdict, belong_together, is_judged, is_rising, leader_at, together }
+import ../../lemmas/counting { pairs_add, pairs_none, pairs_same, pairs_where }
+import ../changes { ChangeKind, Runs, count_for, is_changed, pairs_changed }
+import ../examples { example_for }
+import ../touched { TouchedGroup, are_all_touched, first_item, is_true_of }
 import ./around { count_around, leads_exact_group, led_by, touches }
 
 // The pairs that changed in this way, and have at least one item in this item's trusted group.

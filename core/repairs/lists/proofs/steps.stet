@@ -1,6 +1,6 @@
 // What it means to apply a list of repairs, with a step for each. It's all proofs.
-import /core/repairs/lists/batch { Applied, ListRefused, Outcome }
-import /core/repairs/repair { Repair }
+import ../../repair { Repair }
+import ../batch { Applied, ListRefused, Outcome }
 
 // How things stand after some of the steps.
 pub spec data Progress<Label: Equal> {

@@ -1,6 +1,6 @@
 // Why no cut of a group gains more than the most even one that keeps each overlap whole. It's all
 // proofs.
-import /core/scores/overlaps { Overlap }
+import ../../../scores/overlaps { Overlap }
 import ./gains { join_gain, matches_between }
 import ./makeup { share, sum_by_overlaps, sum_by_shares, tallies }
 import ./picking { can_pick }

@@ -1,6 +1,6 @@
 // Why a proposal that has an error always has a repair that helps. It's all proofs.
-import /core/labels { Leaders, leader_at }
-import /core/repairs/search/shortlist { answer_for_all, both, gains_at_most }
+import ../../../labels { Leaders, leader_at }
+import ../shortlist { answer_for_all, both, gains_at_most }
 import ./cuts { Cut, cut_gains_at_most }
 import ./gains { join_gain, join_gain_is_mutual, matches_between }
 import ./makeup { makeup_of, share }

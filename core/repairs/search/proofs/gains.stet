@@ -1,7 +1,7 @@
 // What a merge or a split gains, in terms of its sides' makeups. It's all proofs.
-import /core/labels { Leaders, leader_at, leaders_say }
-import /core/lemmas/counting { pairs_across }
-import /core/scores/overlaps { Overlap, Row }
+import ../../../labels { Leaders, leader_at, leaders_say }
+import ../../../lemmas/counting { pairs_across }
+import ../../../scores/overlaps { Overlap, Row }
 import ./makeup { is_true_row, makeup, makeup_of, share, sum_by_overlaps, tallies }
 
 // The pairs across two sides that belong together.

@@ -1,8 +1,8 @@
 // The makeup of some items is the trusted leader of each one that was judged. A row of the table
 // tallies its group's makeup, and a repair's gain depends only on its sides' makeups, so this is
 // what ties the searches to the promises. It's all proofs, and none of it is compiled.
-import /core/labels { Leaders, leader_at }
-import /core/scores/overlaps {
+import ../../../labels { Leaders, leader_at }
+import ../../../scores/overlaps {
   Overlap, Row, are_overlaps_of, are_rows_of, cell_at, cell_for, cells_by,
 }
 

@@ -1,8 +1,8 @@
 // Which side of a split stays. A part is a proposed group's items from one trusted group. It's all
 // proofs.
-import /core/labels { Leaders, Verdict, belong_together, is_judged, leader_at, together }
-import /core/repairs/repair { Repair }
-import /core/repairs/sides { part_among }
+import ../../../labels { Leaders, Verdict, belong_together, is_judged, leader_at, together }
+import ../../repair { Repair }
+import ../../sides { part_among }
 
 // The size of the part that an item is in, or 0 if it's alone or unjudged.
 pub spec fn part_size<P: Equal, T: Equal>(proposed: [P?], trusted: [Verdict<T>], item: Int) -> Int {

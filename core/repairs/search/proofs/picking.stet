@@ -1,5 +1,5 @@
 // Which totals can be made from whole overlaps. It's all proofs.
-import /core/scores/overlaps { Overlap }
+import ../../../scores/overlaps { Overlap }
 
 // Whether the sizes of some of these overlaps add up to the total.
 pub spec fn can_pick(overlaps: [Overlap], total: Int) -> Bool {

@@ -1,11 +1,9 @@
 // Why no merge or split at all, suggested or not, beats a list of repairs. The searches prove that
 // of makeups, and this carries it over to items. It's all proofs.
-import /core/labels { Leaders, is_rising }
-import /core/repairs/repair { Repair }
-import /core/repairs/search/ranking { entries_of, groups_of }
-import /core/repairs/search/shortlist {
-  answer_for, answer_for_all, are_ranked, bar_of, gains_at_most,
-}
+import ../../../labels { Leaders, is_rising }
+import ../../repair { Repair }
+import ../ranking { entries_of, groups_of }
+import ../shortlist { answer_for, answer_for_all, are_ranked, bar_of, gains_at_most }
 import ./gains { join_gain_counts_pairs, join_gain_is_mutual }
 import ./makeup { makeup }
 
