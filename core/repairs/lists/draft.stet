@@ -9,8 +9,8 @@
 // Only 3 and 4 take any time. The shortcuts for them are in `is_known_to_fail`, `merge_fits` and
 // stayed.stet, and none changes an answer.
 import ../../labels { are_together, is_with }
-import ../intruders { intruder_beside }
-import ../repair { Repair }
+import ../intruders { has_intruder, intruder_beside }
+import ../repair { Repair, can_be_made }
 import ./faults { Faults }
 import ./roster { Roster }
 import ./stayed { Stayed }
@@ -93,6 +93,9 @@ fn Draft.whole_side(edit self, side: Frozen<List<Int>>) -> WholeSide? {
   from side
 
   claim (result is not none) == are_together(@roster.labels, side)
+  claim if result is some(whole) {
+    whole.items == side.value and whole.is_in(@roster.labels, @stayed)
+  }
 
   has_just_stayed = @stayed.has(side, @roster.labels)
   if not has_just_stayed and side.find_where(item => not @is_with(side[0], item)) is some(at) {
@@ -105,6 +108,10 @@ fn Draft.whole_side(edit self, side: Frozen<List<Int>>) -> WholeSide? {
 
 // Looks at one side's group. For a split, the other side has to be in it too.
 fn Draft.has_no_intruder(edit self, repair: Repair, side: WholeSide) -> Bool {
+  claim if side.is_in(@roster.labels, @stayed) and side.is_of(repair, @roster.labels) {
+    result == not has_intruder(repair, @roster.labels, side.items[0])
+  }
+
   label = @roster.labels[side.items[0]] else return true
   found = if side.has_just_stayed {
     @stayed.intruder_beside(side.items, repair, label, @roster)
@@ -114,6 +121,18 @@ fn Draft.has_no_intruder(edit self, repair: Repair, side: WholeSide) -> Bool {
 
   if found is some(item) { @faults.note_intruder(label, item) }
   found is none
+}
+
+spec fn WholeSide.is_in<Label: Key + Copy>(self, labels: [Label?], stayed: Stayed<Label>) -> Bool {
+  are_together(labels, @items) and (not @has_just_stayed or stayed.lists(@items, labels))
+}
+
+// Whether it's a side of a merge, or the staying side of a split whose other side is with it.
+spec fn WholeSide.is_of<Label: Exact + Equal>(self, repair: Repair, labels: [Label?]) -> Bool {
+  match repair.kind {
+    :merge => @items == repair.staying.value or @items == repair.moving.value
+    :split => @items == repair.staying.value and repair.has_sides_in(labels)
+  }
 }
 
 fn Draft.is_with(self, a: Int, b: Int) -> Bool { is_with(@roster.labels, a, b) }
@@ -128,29 +147,29 @@ pub fn Draft.label_kept_by(self, repair: Repair) -> Label? {
   }
 }
 
-// Makes a repair that fits. A staying side with no label is one unassigned item, which gets it too.
 pub fn Draft.make(edit self, repair: Repair, label: Label) {
   from label
 
-  proved require repair.fits_in(@roster.labels)
-  proved require if repair.label_kept_in(@roster.labels) is some(kept) {
-    label == kept
-  } else {
-    every other in @roster.labels { other != label }
-  }
-
+  proved require can_be_made(repair, @roster.labels, label)
   claim @roster.labels == repair.made_in(old @roster.labels, label)
 
-  if @roster.labels[repair.moving[0]] is some(left) { @stayed.forget(left) }
-  if repair.kind is :split {
-    @roster.relabel(repair.moving, label)
-  } else if @roster.labels[repair.moving[0]] != label {
-    @roster.relabel(@roster.group_of(repair.moving[0]), label)
+  @stayed.note(repair, @roster.labels, proof_only(label))
+  make_in(edit @roster, repair, label)
+}
+
+// A staying side with no label is one unassigned item, which gets the label too.
+fn make_in<Label: Key + Copy>(edit roster: Roster<Label>, repair: Repair, label: Label) {
+  from label
+
+  claim if can_be_made(repair, old roster.labels, label) {
+    roster.labels == repair.made_in(old roster.labels, label)
   }
 
-  if @roster.labels[repair.staying[0]] is some(kept) {
-    @stayed.note(kept, repair)
-  } else {
-    @roster.relabel(repair.staying, label)
+  if repair.kind is :split {
+    roster.relabel(repair.moving, label)
+  } else if roster.labels[repair.moving[0]] != label {
+    roster.relabel(roster.group_of(repair.moving[0]), label)
   }
+
+  if roster.labels[repair.staying[0]] is none { roster.relabel(repair.staying, label) }
 }

@@ -5,7 +5,7 @@
 // It's believed without a look at the labels, so it mustn't be wrong. A draft claims that it isn't.
 import ../../labels { are_together, is_with }
 import ../intruders { hold_side, intruder_beside, is_intruder, is_intruder_if_any }
-import ../repair { Repair }
+import ../repair { Repair, can_be_made }
 import ./roster { Roster }
 
 // Comparing this many words of two coverages takes no longer than looking up one item.
@@ -15,30 +15,30 @@ pub type Stayed<Label: Key + Copy> { last_repairs: Map<Label, Repair> = Map() }
 
 pub fn Stayed.new() -> Stayed<Label> { Stayed {} }
 
-pub fn Stayed.note(edit self, label: Label, repair: Repair) {
-  from label
+// Notes a repair that's about to be made in these labels, and will give its moving items `label`.
+pub fn Stayed.note(edit self, repair: Repair, labels: [Label?], label: ProofOnly<Label>) {
+  from labels
 
-  claim every other, last in @last_repairs {
-    identical(
-      some(last),
-      if other == label { some(repair) } else { (old @last_repairs).get(other) },
-    )
+  spec is_sound = (old self).is_true_of(labels) and can_be_made(repair, labels, label)
+
+  claim every group, last in @last_repairs {
+    if is_sound { is_as_left_by(last, group, repair.made_in(labels, label)) }
+  } by {
+    if labels[repair.staying[0]] == group {
+      staying_group_is_as_left(repair, labels, label, group)
+    } else {
+      other_group_is_as_left(repair, labels, label, group, last)
+    }
   }
 
-  @last_repairs[label] = repair
-}
-
-pub fn Stayed.forget(edit self, label: Label) {
-  claim every other, last in @last_repairs {
-    other != label and identical(some(last), (old @last_repairs).get(other))
-  }
-
-  @last_repairs.swap_remove(label)
+  if labels[repair.moving[0]] is some(left) { @last_repairs.swap_remove(left) }
+  if labels[repair.staying[0]] is some(kept) { @last_repairs[kept] = repair }
 }
 
 // Whether these very items stayed in their group's last repair, and so are still together.
 // Comparing two lists of items is much quicker than comparing the items' labels.
 pub fn Stayed.has(self, side: Frozen<List<Int>>, labels: [Label?]) -> Bool {
+  claim result == @lists(side, labels)
   claim if result and @is_true_of(labels) { are_together(labels, side) }
 
   labels[side[0]] is some(label) and @last_repairs.get(label) is some(last) and last.staying == side
@@ -70,8 +70,20 @@ pub fn Stayed.intruder_beside(
   // one judged the same items. For a small group, it's quicker to search than to find that out.
   members = roster.items_with(label)
   is_worth_comparing = last.coverage.words.size <= words_per_lookup * members.size
-  if is_worth_comparing and last.coverage.words == repair.coverage.words { return none }
+  if is_worth_comparing and last.coverage.words == repair.coverage.words {
+    prove every item in members { last.coverage.covers(item) == repair.coverage.covers(item) }
+    return none
+  }
+
   intruder_beside(side, repair, members)
+}
+
+// This is `has`, for proofs.
+pub spec fn Stayed.lists(self, side: [Int], labels: [Label?]) -> Bool {
+  side.first() is some(first)
+    and labels.get(first) is some(some(label))
+    and @last_repairs.get(label) is some(last)
+    and last.staying.value == side
 }
 
 pub spec fn Stayed.is_true_of(self, labels: [Label?]) -> Bool {
@@ -86,4 +98,26 @@ spec fn is_as_left_by<Label: Exact + Equal>(
 ) -> Bool {
   (every item in repair.staying { 0 <= item < labels.size and labels[item] == label })
     and every item, other in labels { not (other == label and repair.leaves_out(item)) }
+}
+
+proof fn staying_group_is_as_left<Label: Exact + Equal>(
+  repair: Repair,
+  labels: [Label?],
+  label: Label,
+  group: Label,
+) {
+  require can_be_made(repair, labels, label), labels[repair.staying[0]] == group
+  claim is_as_left_by(repair, group, repair.made_in(labels, label))
+}
+
+proof fn other_group_is_as_left<Label: Exact + Equal>(
+  repair: Repair,
+  labels: [Label?],
+  label: Label,
+  group: Label,
+  last: Repair,
+) {
+  require can_be_made(repair, labels, label), is_as_left_by(last, group, labels)
+  require labels[repair.staying[0]] != group, labels[repair.moving[0]] != group
+  claim is_as_left_by(last, group, repair.made_in(labels, label))
 }

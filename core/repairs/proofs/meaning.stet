@@ -35,6 +35,20 @@ pub spec fn Repair.label_kept_in<Label: Exact>(self, labels: [Label?]) -> Label?
   if labels.get(@moving[0]) is some(some(label)) { label } else { none }
 }
 
+// Whether the repair fits, and this is the label that it keeps, or else one that isn't in use.
+pub spec fn can_be_made<Label: Exact + Equal>(
+  repair: Repair,
+  labels: [Label?],
+  label: Label,
+) -> Bool {
+  repair.fits_in(labels)
+    and if repair.label_kept_in(labels) is some(kept) {
+      label == kept
+    } else {
+      every other in labels { other != label }
+    }
+}
+
 // The labels once a split's moving items, or all of a merge's two groups, have been given this one.
 pub spec fn Repair.made_in<Label: Exact + Equal>(self, labels: [Label?], label: Label) -> [Label?] {
   claim result.size == labels.size
