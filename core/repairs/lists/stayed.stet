@@ -71,6 +71,7 @@ pub fn Stayed.intruder_beside(
   members = roster.items_with(label)
   is_worth_comparing = last.coverage.words.size <= words_per_lookup * members.size
   if is_worth_comparing and last.coverage.words == repair.coverage.words {
+    // This step saves seconds in the release of each program that applies a list.
     prove every item in members { last.coverage.covers(item) == repair.coverage.covers(item) }
     return none
   }
