@@ -58,7 +58,7 @@ Wrong and missed pairs are the *errors*, and a repair's *gain* is how far it low
 The proofs are for every input with texts or whole numbers as labels, in any mix. Other types of label run the same code. They say what a call gives if it returns, and not how long it takes or that it can't panic. The laws are in proved.stet and regroup.stet.
 
 - **The counts are right.** Each pair count is what you'd get by looking at every pair of judged items, and they add up to all the pairs judged. An unassigned item is never counted as together with another. Each overlap has the right size, and each judged item is in just one. Only lists of different sizes are refused.
-- **Names and unjudged items don't matter.** Renaming groups in any list changes no score, repair or result of a tuning. Dropping the unjudged items changes no score, even in its last bit, and none of a tuning's counts, its margin or its conclusion. Turning `:alone` into a trusted group of one changes no score.
+- **Names and unjudged items don't matter.** Renaming groups in any list changes no score, repair or result of a tuning. Dropping the unjudged items changes no score, even in its last bit, and none of a tuning's counts, its margin or its conclusion. Turning `:alone` into a trusted group of one changes no score, though it can change which side of a split stays.
 - **The best repairs are listed.** Each one helps, and the greatest gain is first. The list keeps to its limit, and has no merge twice and at most one split of each group. A merge or split that would help is missing only if the list is full of repairs that help at least as much, or has as good a split of that group. While any error is left, the list is empty only if the limit is 0.
 - **A repair keeps its promise.** It changes the pair counts by exactly the amounts promised, even if the proposed labels have changed since. This goes by the trusted set that it was suggested against, with new records as unjudged, so it promises nothing once you've judged more items, changed a verdict or moved a record to another position.
 - **A repair moves only what it should.** A merge leaves no item of either group behind. A split moves only the items that it lists as moving, which never include an unjudged item, or a part that's larger than every part that stays. Items outside its groups keep their labels.
@@ -124,7 +124,9 @@ A repair still fits when its groups have gained items that its trusted set didn'
 
 For example, proposed `aabc` and trusted `xxx?`, where item 3 is unjudged, suggest merging `[0, 1]` and `[2]`. That fits `aabb`, and gives `aaaa`. With trusted `xxxy` the same merge is suggested, but doesn't fit `aabb`.
 
-**Keep every record in its place, or compare again.** An item is only a position, so reordering records, inserting one before the end, or deleting one and adding another can't be noticed. A repair may then join or part the wrong records, and still report what it had promised. It also goes by the trusted set that it was suggested against, so compare again if you've judged more items since.
+**Keep every record in its place, or compare again.** An item is only a position, so reordering records, inserting one before the end, or deleting one and adding another can't be noticed. A repair may then join or part the wrong records, and still report what it had promised.
+
+A repair goes by the trusted set that it was suggested against, so compare again if you've judged more items since.
 
 ### Applying a list
 `apply_all(repairs, edit labels, new_labels)` goes through the repairs in the order given. One that fits when its turn comes is made, just as `apply` makes it, and any other is skipped. They may be filtered, reordered, repeated, from several comparisons, or suggested for labels that have since changed, so long as every record has kept its place.
